@@ -2,6 +2,7 @@
 #ifndef DRB_H
 #define DRB_H
 
+#include <stdbool.h>
 #include <stddef.h>
 #include <stdint.h>
 
@@ -31,7 +32,7 @@ enum {
   DRB_MAX_SAMPLES = DRB_MAX_RECORDS_SIZE / 2
 };
 
-typedef enum { DRB_OK, DRB_BAD_ARGUMENT } drb_status;
+typedef enum { DRB_OK, DRB_BAD_ARGUMENT, DRB_END, DRB_WRONG_BOARD } drb_status;
 
 uint32_t drb_crc32(const uint8_t *data, size_t size);
 
@@ -64,5 +65,34 @@ void drb_advance(drb_writer *writer, uint32_t ticks);
 
 /* Ends the current tick, and sends the block that it's in. */
 void drb_flush(drb_writer *writer);
+
+/* Reading */
+
+typedef struct {
+  const uint8_t *data;
+  size_t size;
+  uint8_t board;
+} drb_block;
+
+/* Finds the first intact block at or after *at, and moves *at past it. */
+bool drb_next_block(const uint8_t *data, size_t size, size_t *at, drb_block *block);
+
+typedef struct {
+  uint32_t clock;
+  uint16_t value;
+  uint8_t channel;
+} drb_sample;
+
+/* Reads the blocks of a single board. Set the first three fields, and leave `at` zero. */
+typedef struct {
+  uint8_t board;
+  const uint8_t *data;
+  size_t size;
+  size_t at;
+} drb_reader;
+
+/* Gives the samples of the next intact block, in the order that they're stored. It knows nothing of
+   pulses or markers. Returns DRB_OK, DRB_END, or DRB_WRONG_BOARD for another board's block. */
+drb_status drb_read(drb_reader *reader, drb_sample samples[DRB_MAX_SAMPLES], size_t *count);
 
 #endif

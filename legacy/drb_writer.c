@@ -1,5 +1,4 @@
 /* Turns one board's samples into blocks, leaving out the quiet ones. */
-#include <stdbool.h>
 #include <stdlib.h>
 #include <string.h>
 #include "drb.h"
