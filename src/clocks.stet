@@ -1,0 +1,102 @@
+// Turns one board's ticks into shared time, and knows when it can't.
+
+import ./blocks { MarkerTime }
+import ./spans { Span }
+
+const million = 1_000_000
+
+pub type PartsPerMillion = Int where 0 <= it <= million
+pub type Ticks = Int where it >= 0
+
+pub data Tolerance {
+  holdover: Ticks,             // how long a marker is trusted for
+  max_drift: PartsPerMillion,  // how fast or slow a healthy clock may run
+}
+
+// Why a board isn't synchronized.
+pub type Loss = no_marker_yet | broken_stream | unlock | stale_marker | slip | marker_overdue
+
+pub type Placement = at(Int) | lost(Loss)
+
+// Something that starts or ends synchronization.
+pub data Change { tick: Int, kind: ChangeKind }
+pub type ChangeKind = marker(MarkerTime) | loss(Loss)
+
+pub type Timeline { pub readonly changes: List<Change>, tolerance: Tolerance }
+  where every i in 1..changes.size { changes[i - 1].tick <= changes[i].tick }
+
+// From one marker to the next, with no loss between them.
+data Interval { ticks: Int, shared_ticks: Int }
+
+pub fn Timeline.new(spans: [Span], tolerance: Tolerance) -> Timeline {
+  var changes = List<Change>(), latest_time: MarkerTime? = none
+  for index, span in spans {
+    if index > 0 and not span.is_continuation {
+      changes.push(Change { tick: spans[index - 1].end(), kind: :loss(:broken_stream) })
+    }
+
+    for signal in span.block.signals {
+      tick = span.start + signal.offset
+      match signal.kind {
+        :unlock => changes.push(Change { tick, kind: :loss(:unlock) })
+
+        // Trusting this would put two different moments at the same shared time.
+        :marker(time) if latest_time is some(latest) and time <= latest =>
+          changes.push(Change { tick, kind: :loss(:stale_marker) })
+
+        :marker(time) => {
+          changes.push(Change { tick, kind: :marker(time) })
+          latest_time = time
+        }
+      }
+    }
+  }
+
+  Timeline { changes, tolerance }
+}
+
+pub fn Timeline.place(self, tick: Int) -> Placement {
+  index = @changes.partition_point(change => change.tick <= tick) - 1
+  latest = @changes.get(index) else return :lost(:no_marker_yet)
+  match latest.kind {
+    :loss(loss) => :lost(loss)
+    :marker(time) => {
+      elapsed = tick - latest.tick
+      if elapsed > @tolerance.holdover { return :lost(:marker_overdue) }
+
+      // Nothing says when the clock slipped, so the whole interval is in doubt.
+      if @has_slipped_after(index) { return :lost(:slip) }
+      :at(time + elapsed + @drift_correction(index, elapsed))
+    }
+  }
+}
+
+// Returns none unless the change at `index` and the next are both markers.
+fn Timeline.interval_after(self, index: Int) -> Interval? {
+  first = try @changes.get(index)
+  second = try @changes.get(index + 1)
+  (:marker(from), :marker(to)) = (first.kind, second.kind) else return none
+  Interval { ticks: second.tick - first.tick, shared_ticks: to - from }
+}
+
+// A marker arrives between two ticks, so even a perfect clock may be one tick out.
+fn Interval.is_slip(self, max_drift: PartsPerMillion) -> Bool {
+  i128((@shared_ticks - @ticks).abs() - 1) * million > i128(@shared_ticks) * max_drift
+}
+
+fn Timeline.has_slipped_after(self, index: Int) -> Bool {
+  @interval_after(index) is some(interval) and interval.is_slip(@tolerance.max_drift)
+}
+
+fn Timeline.steady_interval_after(self, index: Int) -> Interval? {
+  if @has_slipped_after(index) { none } else { @interval_after(index) }
+}
+
+// Spreads an interval's drift evenly over it. With no next marker, the interval before stands in,
+// but for no more than its own length, since a short one says little about the clock's rate.
+fn Timeline.drift_correction(self, index: Int, elapsed: Int) -> Int {
+  interval = @steady_interval_after(index) else @steady_interval_after(index - 1) else return 0
+  drift = interval.shared_ticks - interval.ticks
+  drift.mul_div(min(elapsed, interval.ticks), interval.ticks, :half_even)
+    else panic("two markers are never on the same tick")
+}

@@ -1,0 +1,109 @@
+import ./blocks { Block, Signal, SignalKind }
+
+const tolerance = Tolerance { holdover: 1500, max_drift: 10_000 }
+
+fn span(
+  start: Int,
+  ticks: u32,
+  signals: [(u32, SignalKind)],
+  is_continuation: Bool = false,
+) -> Span {
+  block = Block {
+    board: 0,
+    sequence: 0,
+    clock: u32.wrap(start),
+    ticks,
+    signals: signals.map(((offset, kind)) => Signal { offset, kind }),
+  }
+
+  Span { start, is_continuation, block }
+}
+
+fn timeline_of(signals: [(u32, SignalKind)]) -> Timeline {
+  Timeline([span(0, 10_000, signals)], tolerance)
+}
+
+test "a board is synchronized from the tick of its first marker" {
+  timeline = timeline_of([(100, :marker(7000))])
+  expect timeline.place(99) == :lost(:no_marker_yet)
+  expect timeline.place(100) == :at(7000)
+  expect timeline.place(600) == :at(7500)
+  expect timeline_of([]).place(0) == :lost(:no_marker_yet)
+}
+
+test "drift is spread evenly between two markers" {
+  slow = timeline_of([(0, :marker(0)), (990, :marker(1000))])
+  expect [0, 495, 989, 990].map(tick => slow.place(tick)) == [:at(0), :at(500), :at(999), :at(1000)]
+
+  fast = timeline_of([(0, :marker(0)), (1010, :marker(1000))])
+  expect fast.place(505) == :at(500)
+}
+
+test "after the last marker, the rate before it is used for one interval" {
+  timeline = timeline_of([(0, :marker(0)), (990, :marker(1000))])
+  expect timeline.place(990 + 495) == :at(1500)
+  expect timeline.place(990 + 990 + 400) == :at(2400)
+}
+
+test "an unlock lasts until the next marker, and isn't measured across" {
+  timeline = timeline_of([(0, :marker(0)), (300, :unlock), (700, :marker(1000))])
+  expect [299, 300, 699, 700, 800].map(tick => timeline.place(tick))
+    == [:at(299), :lost(:unlock), :lost(:unlock), :at(1000), :at(1100)]
+}
+
+test "a break lasts until the next marker, through later blocks" {
+  board_spans = [
+    span(0, 100, [(0, :marker(0))]),
+    span(100, 100, []),
+    span(200, 100, [(50, :marker(250))], is_continuation: true),
+    span(300, 100, [], is_continuation: true),
+    span(500, 100, [(0, :marker(9000))]),
+  ]
+
+  timeline = Timeline(board_spans, tolerance)
+  expect [99, 100, 249, 250, 399, 500].map(tick => timeline.place(tick))
+    == [:at(99), :lost(:broken_stream), :lost(:broken_stream), :at(250), :at(399), :at(9000)]
+}
+
+test "a clock may be out by its allowed drift and one tick, and no more" {
+  for (ticks, is_slip) in [(988, true), (989, false), (1011, false), (1012, true)] {
+    timeline = timeline_of([(0, :marker(0)), (u32(ticks), :marker(1000))])
+    expect timeline.place(0) == if is_slip { :lost(:slip) } else { :at(0) }
+  }
+}
+
+test "a slip spoils only its own interval, and its rate is never used" {
+  timeline = timeline_of([(0, :marker(0)), (1000, :marker(1000)), (1500, :marker(2000))])
+  expect [999, 1000, 1499, 1500, 1700].map(tick => timeline.place(tick))
+    == [:at(999), :lost(:slip), :lost(:slip), :at(2000), :at(2200)]
+}
+
+test "a marker is trusted only for the holdover" {
+  timeline = timeline_of([(0, :marker(0)), (3000, :marker(3000))])
+  expect [1500, 1501, 2999, 3000].map(tick => timeline.place(tick))
+    == [:at(1500), :lost(:marker_overdue), :lost(:marker_overdue), :at(3000)]
+}
+
+test "a marker that repeats or goes back isn't trusted" {
+  timeline = timeline_of([
+    (0, :marker(500)),
+    (10, :marker(100)),
+    (20, :marker(200)),
+    (30, :marker(500)),
+    (40, :marker(501)),
+  ])
+
+  stale = Placement.lost(:stale_marker)
+  expect [9, 10, 20, 30, 40].map(tick => timeline.place(tick))
+    == [:at(509), stale, stale, stale, :at(501)]
+}
+
+test "the longest interval doesn't overflow" {
+  last_time = (1 << 48) - 1
+  changes = [
+    Change { tick: 0, kind: :marker(0) },
+    Change { tick: 1 << 47, kind: :marker(last_time) },
+  ]
+  loosest = Tolerance { holdover: Int.max_value(), max_drift: million }
+  expect Timeline { changes, tolerance: loosest }.place((1 << 47) - 1) == :at(last_time - 2)
+}
