@@ -100,3 +100,38 @@ fn Timeline.drift_correction(self, index: Int, elapsed: Int) -> Int {
   drift.mul_div(min(elapsed, interval.ticks), interval.ticks, :half_even)
     else panic("two markers are never on the same tick")
 }
+
+// Returns the shared time of each marker that was trusted.
+pub fn Timeline.marker_times(self) -> List<MarkerTime> {
+  @changes.filter_map(change => if change.kind is :marker(time) { some(time) } else { none })
+}
+
+// Returns each thing that went wrong in a recording that stopped just before the tick `end`.
+pub fn Timeline.faults(self, end: Int) -> List<Loss> {
+  var faults = List<Loss>()
+  for index, change in @changes {
+    match change.kind {
+      :loss(loss) => faults.push(loss)
+      :marker(_) => {
+        last_tick = (@changes.get(index + 1)?.tick else end) - 1
+        if @has_slipped_after(index) { faults.push(:slip) }
+        if last_tick - change.tick > @tolerance.holdover { faults.push(:marker_overdue) }
+      }
+    }
+  }
+
+  faults
+}
+
+// Returns how fast the clock ran, in parts per million, if any steady interval measured it.
+pub fn Timeline.drift(self) -> F64? {
+  var ticks = 0, shared_ticks = 0
+  for index in 0..@changes.size {
+    interval = @steady_interval_after(index) else continue
+    ticks += interval.ticks
+    shared_ticks += interval.shared_ticks
+  }
+
+  if shared_ticks == 0 { return none }
+  F64(ticks - shared_ticks) * F64(million) / F64(shared_ticks)
+}

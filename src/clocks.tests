@@ -107,3 +107,25 @@ test "the longest interval doesn't overflow" {
   loosest = Tolerance { holdover: Int.max_value(), max_drift: million }
   expect Timeline { changes, tolerance: loosest }.place((1 << 47) - 1) == :at(last_time - 2)
 }
+
+test "each fault is listed, and drift is measured over steady intervals alone" {
+  timeline = timeline_of([
+    (0, :marker(0)),
+    (1002, :marker(1000)),
+    (1500, :marker(2000)),
+    (1600, :unlock),
+    (2000, :marker(3000)),
+    (4004, :marker(5000)),
+    (4100, :marker(10)),
+  ])
+
+  expect timeline.faults(10_000) == [:slip, :unlock, :marker_overdue, :stale_marker]
+  expect timeline.drift() == 2000.0
+  expect timeline.marker_times() == [0, 1000, 2000, 3000, 5000]
+}
+
+test "a last marker is overdue only if the recording outlasts its holdover" {
+  timeline = timeline_of([(0, :marker(0))])
+  expect timeline.faults(1501) == [] and timeline.faults(1502) == [:marker_overdue]
+  expect timeline.drift() is none
+}

@@ -1,15 +1,18 @@
 // readout [OPTIONS] FILE...
 //
-// Reads the boards' blocks, checks them against the old reader, and prints the events.
+// Reads the boards' blocks, checks them against the old reader, and prints the events and a
+// health report.
 import cli
 import io
 import ./blocks { Block }
 import ./clocks { PartsPerMillion, Ticks, Tolerance }
 import ./cross_check { Disagreement, Sample }
+import ./health
 import ./output
 import ./readout { Rules }
 
 // Groups the pulses in one run's readout blocks into events, and prints them as lines of JSON.
+// A report on each board's health goes to standard error.
 data Options {
   files: Files,                      // the run's files, with each board's blocks in order
   window: Ticks = 10,                // how long after an event's first hit its last may be
@@ -34,13 +37,13 @@ fn Options.rules(self) -> Rules {
 
 // Returns whether all of the input was intact.
 fn run(options: Options) -> Bool {
-  var contents = List<List<u8>>(), all_blocks = List<Block>(), is_intact = true
+  var contents = List<List<u8>>(), all_blocks = List<Block>(), damaged_bytes = 0
   for file in options.files {
     bytes = io.reader(file.path()).read_all() catch e { fail Failure.read_failed(e) }
     decoded = blocks.decode(bytes)
     for damage in decoded.damage {
       Log.line("readout: {file}: skipped {damage.size} damaged bytes at offset {damage.at}")
-      is_intact = false
+      damaged_bytes += damage.size
     }
 
     all_blocks.append(take decoded.blocks)
@@ -48,9 +51,13 @@ fn run(options: Options) -> Bool {
   }
 
   built = readout.build(all_blocks, options.rules())
-  _ = cross_check.check(contents, built.pulses) catch e { fail Failure.readers_differ(e) }
+  sample_count = cross_check.check(contents, built.pulses) catch e {
+    fail Failure.readers_differ(e)
+  }
+
   io.with_stdout(add => output.write(built, add)) catch e { fail Failure.write_failed(e) }
-  is_intact
+  io.print_error(health.report(built, sample_count, damaged_bytes))
+  damaged_bytes == 0
 }
 
 fn describe(sample: Sample?) -> LogLine {

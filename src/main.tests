@@ -4,8 +4,18 @@ import ./old_reader { Batch, OldReader }
 import ./old_writer { Setup }
 import ./recording { joined, record }
 
+shared type FakeStderr { out: List<u8> = [] }
+
+FakeStderr is Stderr {
+  fn write(edit self, bytes: [u8]) -> Stderr.write {
+    @out.extend(bytes)
+    :done
+  }
+}
+
 with Env = FakeEnv.new(),
   Fs, Disk, FileInfo = FakeDisk.new(),
+  Stderr = FakeStderr {},
   Log = FakeLog.new(),
   Stdout, Console = FakeStdout.new()
 
@@ -53,6 +63,12 @@ test "a run gives the same lines however it's spread over files" {
   expect Stdout.out == expected_output() and Log.lines == []
 }
 
+test "the health report goes to standard error" {
+  save_run()
+  expect run_with("first second") == 0
+  expect Stderr.out.starts_with("board") and Stderr.out.contains("old reader: 5,")
+}
+
 test "a narrower window or a shorter holdover breaks up the event" {
   save_run()
   (option, reason) = each(("--window 9", "alone"), ("--holdover 29", "marker_overdue"))
@@ -75,6 +91,7 @@ test "damage is reported, and the rest is still printed" {
   Fs.files["second"] = concat(["noise", Fs.files["second"]])
   expect run_with("first second") == 1 and Stdout.out == expected_output()
   expect Log.lines == ["readout: second: skipped 5 damaged bytes at offset 0"]
+  expect Stderr.out.contains("damaged bytes: 5")
 }
 
 test "a file that's given twice makes no second event" {

@@ -1,0 +1,40 @@
+import ./blocks
+import ./clocks { Tolerance }
+import ./old_writer { Setup }
+import ./readout { Rules }
+import ./recording { joined, record }
+
+test "the report has a row for each board that sent blocks" {
+  healthy = record(Setup { board: 1, block_ticks: 21 }, [
+    (0, :marker(500)),
+    (20, :pulse(0, [1, 2])),
+    (50, :pulse(0, [3])),
+    (60, :pulse(0, [4])),
+    (101, :marker(600)),
+  ])
+
+  faulty = record(Setup { board: 2 }, [
+    (0, :marker(500)),
+    (20, :pulse(0, [5])),
+    (30, :unlock),
+    (40, :marker(400)),
+    (45, :unlock),
+    (50, :pulse(0, [6])),
+  ])
+
+  unplugged = record(Setup { board: 255 }, [])
+  rules = Rules { window: 2, tolerance: Tolerance { holdover: 1000, max_drift: 0 } }
+  built = readout.build(blocks.decode(joined(unplugged + faulty + healthy)).blocks, rules)
+
+  expect report(built, 7, 3).lines() == [
+    "board  at end       blocks  pulses  in events  alone  unsynced  rejoined  cut  markers"
+      + "  last marker  drift ppm  faults",
+    "1      in sync           5       3          1      2         0         1    0        2"
+      + "          600    10000.0  none",
+    "2      OUT OF SYNC       1       2          1      0         1         0    1        1"
+      + "          500          -  2 unlock, 1 stale_marker",
+    "255    OUT OF SYNC       1       0          0      0         0         0    0        0"
+      + "            -          -  none",
+    "events: 1, unmatched pulses: 3, samples that agree with the old reader: 7, damaged bytes: 3",
+  ]
+}
