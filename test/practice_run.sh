@@ -1,0 +1,55 @@
+#!/bin/sh
+# Reads a long practice run from the old writer, whose true events are known (see drb_simulate.c).
+set -eu
+legacy=$(dirname "$0")/../legacy
+cc -O2 -Wall -Wextra -o drb_simulate \
+  "$legacy/drb_simulate.c" "$legacy/drb_writer.c" "$legacy/drb_crc.c"
+
+./drb_simulate 16 100 > run.drb
+"$PROGRAM" run.drb > lines 2> health
+
+# Each particle is one event, with a whole pulse from each board that was in sync. The clocks drift
+# by up to 40 ticks between markers, but every pulse is within 2 ticks of its true time.
+awk '
+  function refuse(why) { print "particle " particle ": " why ": " $0; failed = 1; exit 1 }
+  /"type":"event"/ {
+    particle = events++
+    count = split($0, pulses, /[{]"board":/) - 1
+    for (i = 2; i <= count + 1; i++) {
+      # The fields are board, channel, time, tick, is_cut and the samples.
+      gsub(/"[a-z_]*":|[][{}]/, "", pulses[i])
+      sub(/,$/, "", pulses[i])
+      if (split(pulses[i], field, ",") != 5 + 8) refuse("a pulse is not whole")
+      error = field[3] - (particle * 1000 + 101)
+      if (error < -2 || error > 2) refuse("a time is wrong")
+      if (field[2] != particle % 16 || field[8] != 500 + particle % 1000) refuse("a stray pulse")
+      if ((field[1] == 1 || field[1] == 2) && particle >= 1500 && particle < 2000) {
+        refuse("a board is out of sync")
+      }
+    }
+
+    # The block that board 1 loses begins with particle 1491.
+    expected = particle < 1491 || particle >= 2000 ? 16 : particle < 1500 ? 15 : 14
+    if (count != expected) refuse("expected " expected " pulses")
+  }
+  END { if (!failed && events != 100000) { print events " events"; exit 1 } }
+' lines
+
+grep -q '^0  *in sync .* -40.0  none$' health
+grep -q '^1  *in sync .* -3.0  1 broken_stream$' health
+grep -q '^2  *in sync .* 34.0  1 unlock$' health
+
+# There are 17 pulses of 8 samples for each particle, less the 10 in the lost block.
+test "$(grep -o '"board":' lines | wc -l)" -eq 1699990
+grep -q 'agree with the old reader: 13599920,' health
+
+# The most boards that the format allows.
+./drb_simulate 256 1 > wide.drb
+"$PROGRAM" wide.drb --window 100 > lines 2> health
+grep -q '^255  *in sync' health
+grep -q '^events: 1000, unmatched pulses: 1000,' health
+
+code=0
+"$PROGRAM" wide.drb > /dev/full 2> error || code=$?
+test "$code" = 3
+grep -q 'the output is incomplete' error
