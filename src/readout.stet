@@ -2,7 +2,7 @@
 
 import ./blocks { Block, board_count }
 import ./clocks { Loss, Placement, Ticks, Timeline, Tolerance }
-import ./events { Event, Hit }
+import ./events { Event, Hit, is_coincidence, times_in_events }
 import ./pulses { Pulse }
 import ./spans
 
@@ -24,14 +24,48 @@ pub data Readout {
   unmatched: List<Unmatched>,  // in order of id
 }
 
+spec fn accounts_for_every_pulse(readout: Readout) -> Bool {
+  every id: Int {
+    times_in_events(readout.events, id) + readout.unmatched.count(each => each.pulse_id == id)
+      == if 0 <= id < readout.pulses.size { 1 } else { 0 }
+  }
+}
+
 pub fn build(take blocks: List<Block>, rules: Rules) -> Readout {
+  claim accounts_for_every_pulse(result)
+  claim every event in result.events { is_coincidence(event.hits, rules.window) }
+
   build_from_boards(sort_by_board(blocks), rules)
+}
+
+// If each board's own blocks are the same and in the same order, so is everything that's built.
+pub proof fn interleaving_changes_nothing(a: List<Block>, b: List<Block>, rules: Rules) {
+  require every board in 0..board_count { blocks_from(a, board) == blocks_from(b, board) }
+
+  claim if build(a, rules) returns first {
+    if build(b, rules) returns second { first == second }
+  }
+}
+
+spec fn blocks_from(blocks: [Block], board: Int) -> [Block] {
+  blocks.filter(block => block.board == board)
 }
 
 // Nothing after this step can tell how the blocks were interleaved.
 fn sort_by_board(take blocks: List<Block>) -> List<List<Block>> {
+  claim result.size == board_count
+  claim every board in 0..board_count { result[board] == blocks_from(old blocks, board) }
+
   var by_board = List.filled(board_count, List<Block>())
-  for block in take blocks { by_board[block.board].push(block) }
+  for at, block in take blocks {
+    invariant by_board.size == board_count
+    invariant every board in 0..board_count {
+      by_board[board] == blocks_from((old blocks)[..at], board)
+    }
+
+    by_board[block.board].push(block)
+  }
+
   by_board
 }
 
@@ -51,8 +85,17 @@ fn build_from_boards(take by_board: List<List<Block>>, rules: Rules) -> Readout 
 }
 
 fn match_pulses(take all_pulses: List<Pulse>, take boards: List<Board>, window: Ticks) -> Readout {
+  claim result.pulses == old all_pulses and result.boards == old boards
+  claim accounts_for_every_pulse(result)
+  claim every event in result.events { is_coincidence(event.hits, window) }
+
   var hits = List<Hit>(), unmatched = List<Unmatched>()
   for pulse_id, pulse in all_pulses {
+    invariant every id: Int {
+      hits.count(hit => hit.pulse_id == id) + unmatched.count(each => each.pulse_id == id)
+        == if 0 <= id < pulse_id { 1 } else { 0 }
+    }
+
     placement = boards[pulse.board].timeline.place(pulse.tick)
     match placement {
       :at(time) => hits.push(Hit { time, board: pulse.board, pulse_id })
@@ -61,7 +104,14 @@ fn match_pulses(take all_pulses: List<Pulse>, take boards: List<Board>, window: 
   }
 
   grouping = events.group(hits, window)
-  for hit in grouping.alone {
+  spec unsynced = unmatched
+  for at, hit in grouping.alone {
+    invariant every id: Int {
+      unmatched.count(each => each.pulse_id == id)
+        == unsynced.count(each => each.pulse_id == id)
+          + grouping.alone[..at].count(alone => alone.pulse_id == id)
+    }
+
     unmatched.push(Unmatched { pulse_id: hit.pulse_id, placement: :at(hit.time) })
   }
 
