@@ -1,6 +1,6 @@
 // Turns one board's ticks into shared time, and knows when it can't.
 
-import ./blocks { MarkerTime }
+import ./blocks { MarkerTime, Signal }
 import ./spans { Span }
 
 const million = 1_000_000
@@ -28,14 +28,87 @@ pub type Timeline { pub readonly changes: List<Change>, tolerance: Tolerance }
 // From one marker to the next, with no loss between them.
 data Interval { ticks: Int, shared_ticks: Int }
 
+// Whatever the tolerance, a tick gets a shared time only if a marker came at or before it, and
+// the board has had no unlock and no break in its stream since then.
+pub proof fn no_time_without_a_marker(spans: [Span], tolerance: Tolerance, tick: Int) {
+  claim if Timeline(spans, tolerance).place(tick) returns placement {
+    if placement is :at(_) {
+      any marker: Int { still_holds(spans, marker, tick) }
+    }
+  }
+}
+
+spec fn still_holds(spans: [Span], marker: Int, tick: Int) -> Bool {
+  has_marker_at(spans, marker) and marker <= tick and every loss: Int {
+    if marker < loss <= tick { not loses_sync_at(spans, loss) }
+  }
+}
+
+spec fn has_marker_at(spans: [Span], tick: Int) -> Bool {
+  any span in spans {
+    any signal in span.block.signals {
+      signal.kind is :marker(_) and span.start + signal.offset == tick
+    }
+  }
+}
+
+spec fn loses_sync_at(spans: [Span], tick: Int) -> Bool {
+  (any span in spans {
+    any signal in span.block.signals {
+      signal.kind is :unlock and span.start + signal.offset == tick
+    }
+  })
+    or any i in 1..spans.size {
+      not spans[i].is_continuation and spans[i - 1].start + spans[i - 1].block.ticks == tick
+    }
+}
+
+spec fn lists_loss(changes: [Change], tick: Int) -> Bool {
+  any change in changes { change.tick == tick and change.kind is :loss(_) }
+}
+
+spec fn lists_unlocks(changes: [Change], start: Int, signals: [Signal]) -> Bool {
+  every signal in signals {
+    if signal.kind is :unlock { lists_loss(changes, start + signal.offset) }
+  }
+}
+
+// Covers the breaks before the first `count` spans.
+spec fn lists_breaks(changes: [Change], spans: [Span], count: Int) -> Bool {
+  every i in 1..min(count, spans.size) {
+    spans[i].is_continuation or lists_loss(changes, spans[i - 1].start + spans[i - 1].block.ticks)
+  }
+}
+
 pub fn Timeline.new(spans: [Span], tolerance: Tolerance) -> Timeline {
+  claim result.tolerance == tolerance
+  claim every change in result.changes {
+    if change.kind is :marker(_) { has_marker_at(spans, change.tick) }
+  }
+
+  claim every tick: Int {
+    if loses_sync_at(spans, tick) { lists_loss(result.changes, tick) }
+  }
+
   var changes = List<Change>(), latest_time: MarkerTime? = none
   for index, span in spans {
+    invariant lists_breaks(changes, spans, index)
+    invariant every done in spans[..index] {
+      lists_unlocks(changes, done.start, done.block.signals)
+    }
+
     if index > 0 and not span.is_continuation {
       changes.push(Change { tick: spans[index - 1].end(), kind: :loss(:broken_stream) })
     }
 
-    for signal in span.block.signals {
+    for at, signal in span.block.signals {
+      invariant lists_breaks(changes, spans, index + 1)
+      invariant every done in spans[..index] {
+        lists_unlocks(changes, done.start, done.block.signals)
+      }
+
+      invariant lists_unlocks(changes, span.start, span.block.signals[..at])
+
       tick = span.start + signal.offset
       match signal.kind {
         :unlock => changes.push(Change { tick, kind: :loss(:unlock) })
@@ -56,6 +129,15 @@ pub fn Timeline.new(spans: [Span], tolerance: Tolerance) -> Timeline {
 }
 
 pub fn Timeline.place(self, tick: Int) -> Placement {
+  // A time needs a recent marker, which is the latest change, and which the next doesn't
+  // contradict.
+  claim (result is :at(_)) == any i in 0..@changes.size {
+    @changes[i].kind is :marker(_)
+      and 0 <= tick - @changes[i].tick <= @tolerance.holdover
+      and (every j in i + 1..@changes.size { @changes[j].tick > tick })
+      and not @has_slipped_after(i)
+  }
+
   index = @changes.partition_point(change => change.tick <= tick) - 1
   latest = @changes.get(index) else return :lost(:no_marker_yet)
   match latest.kind {

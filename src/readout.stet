@@ -31,8 +31,22 @@ spec fn accounts_for_every_pulse(readout: Readout) -> Bool {
   }
 }
 
+// Each hit is a real pulse, at the time that its own board's timeline gives it.
+spec fn has_only_synchronized_hits(readout: Readout) -> Bool {
+  every event in readout.events {
+    every hit in event.hits { is_synchronized(hit, readout.pulses, readout.boards) }
+  }
+}
+
+spec fn is_synchronized(hit: Hit, all_pulses: [Pulse], boards: [Board]) -> Bool {
+  pulse = all_pulses.get(hit.pulse_id) else return false
+  board = boards.get(pulse.board) else return false
+  hit.board == pulse.board and board.timeline.place(pulse.tick) == :at(hit.time)
+}
+
 pub fn build(take blocks: List<Block>, rules: Rules) -> Readout {
   claim accounts_for_every_pulse(result)
+  claim has_only_synchronized_hits(result)
   claim every event in result.events { is_coincidence(event.hits, rules.window) }
 
   build_from_boards(sort_by_board(blocks), rules)
@@ -87,10 +101,12 @@ fn build_from_boards(take by_board: List<List<Block>>, rules: Rules) -> Readout 
 fn match_pulses(take all_pulses: List<Pulse>, take boards: List<Board>, window: Ticks) -> Readout {
   claim result.pulses == old all_pulses and result.boards == old boards
   claim accounts_for_every_pulse(result)
+  claim has_only_synchronized_hits(result)
   claim every event in result.events { is_coincidence(event.hits, window) }
 
   var hits = List<Hit>(), unmatched = List<Unmatched>()
   for pulse_id, pulse in all_pulses {
+    invariant every hit in hits { is_synchronized(hit, all_pulses, boards) }
     invariant every id: Int {
       hits.count(hit => hit.pulse_id == id) + unmatched.count(each => each.pulse_id == id)
         == if 0 <= id < pulse_id { 1 } else { 0 }
