@@ -37,6 +37,9 @@ fn Options.rules(self) -> Rules {
 
 // Returns whether all of the input was intact.
 fn run(options: Options) -> Bool {
+  // Pulses are printed only after those very pulses have passed the old reader's check.
+  claim before output.write(printed, _) { cross_check.check(pulses: printed.pulses) returned _ }
+
   var contents = List<List<u8>>(), all_blocks = List<Block>(), damaged_bytes = 0
   for file in options.files {
     bytes = io.reader(file.path()).read_all() catch e { fail Failure.read_failed(e) }
