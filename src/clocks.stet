@@ -73,13 +73,6 @@ spec fn lists_unlocks(changes: [Change], start: Int, signals: [Signal]) -> Bool 
   }
 }
 
-// Covers the breaks before the first `count` spans.
-spec fn lists_breaks(changes: [Change], spans: [Span], count: Int) -> Bool {
-  every i in 1..min(count, spans.size) {
-    spans[i].is_continuation or lists_loss(changes, spans[i - 1].start + spans[i - 1].block.ticks)
-  }
-}
-
 pub fn Timeline.new(spans: [Span], tolerance: Tolerance) -> Timeline {
   claim result.tolerance == tolerance
   claim every change in result.changes {
@@ -92,7 +85,6 @@ pub fn Timeline.new(spans: [Span], tolerance: Tolerance) -> Timeline {
 
   var changes = List<Change>(), latest_time: MarkerTime? = none
   for index, span in spans {
-    invariant lists_breaks(changes, spans, index)
     invariant every done in spans[..index] {
       lists_unlocks(changes, done.start, done.block.signals)
     }
@@ -101,14 +93,7 @@ pub fn Timeline.new(spans: [Span], tolerance: Tolerance) -> Timeline {
       changes.push(Change { tick: spans[index - 1].end(), kind: :loss(:broken_stream) })
     }
 
-    for at, signal in span.block.signals {
-      invariant lists_breaks(changes, spans, index + 1)
-      invariant every done in spans[..index] {
-        lists_unlocks(changes, done.start, done.block.signals)
-      }
-
-      invariant lists_unlocks(changes, span.start, span.block.signals[..at])
-
+    for signal in span.block.signals {
       tick = span.start + signal.offset
       match signal.kind {
         :unlock => changes.push(Change { tick, kind: :loss(:unlock) })

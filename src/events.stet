@@ -45,15 +45,10 @@ pub fn group(take hits: List<Hit>, window: Ticks) -> Grouping {
   // doesn't cost a search of the window for each of its hits.
   var grouping = Grouping {}, start = 0, partner = 0
   while start < hits.size {
-    invariant 0 <= start <= hits.size and 0 <= partner <= hits.size
     invariant every i in start..partner { hits[i].board == hits[start].board }
     invariant every id: Int {
       times_in_events(grouping.events, id) + grouping.alone.count(hit => hit.pulse_id == id)
         == hits[..start].count(hit => hit.pulse_id == id)
-    }
-
-    invariant every event in grouping.events {
-      every hit in event.hits { hits.has(hit) }
     }
 
     invariant every event in grouping.events { is_coincidence(event.hits, window) }

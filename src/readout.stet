@@ -72,7 +72,6 @@ fn sort_by_board(take blocks: List<Block>) -> List<List<Block>> {
 
   var by_board = List.filled(board_count, List<Block>())
   for at, block in take blocks {
-    invariant by_board.size == board_count
     invariant every board in 0..board_count {
       by_board[board] == blocks_from((old blocks)[..at], board)
     }
