@@ -14,6 +14,9 @@ A file is a series of blocks. Blocks from different boards may be mixed in any w
 | 2 | the size of the records |
 | that size | the records |
 | 4 | the CRC-32 of all of the above, as in gzip |
+| 1 | the end mark, 0xE0 |
+
+Without the end mark, a block that had lost its last byte could take the `D` of the next block for the end of its checksum.
 
 ## A record
 Each begins with its kind (1 byte) and its offset (4 bytes), which counts ticks from the start of the block, and lies inside it.

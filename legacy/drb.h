@@ -13,6 +13,8 @@ enum {
   DRB_HEADER_SIZE = 19,
   DRB_MAX_RECORDS_SIZE = 65535,
   DRB_CRC_SIZE = 4,
+  DRB_TRAILER_SIZE = DRB_CRC_SIZE + 1,
+  DRB_END_MARK = 0xe0,
 
   /* Where the header's fields are. */
   DRB_AT_BOARD = 4,

@@ -52,13 +52,13 @@ static bool walk_records(const uint8_t *block, drb_sample *samples, size_t *coun
 
 /* Returns the size of the intact block that starts here, or 0 if none does. */
 static size_t intact_size(const uint8_t *data, size_t left) {
-  if (left < DRB_HEADER_SIZE + DRB_CRC_SIZE || memcmp(data, DRB_MAGIC, 4) != 0) return 0;
+  if (left < DRB_HEADER_SIZE + DRB_TRAILER_SIZE || memcmp(data, DRB_MAGIC, 4) != 0) return 0;
 
   size_t size = DRB_HEADER_SIZE + load(data + DRB_AT_RECORDS_SIZE, 2), count;
-  if (size + DRB_CRC_SIZE > left || load(data + DRB_AT_TICKS, 4) == 0) return 0;
-  if (!walk_records(data, NULL, &count)) return 0;
+  if (size + DRB_TRAILER_SIZE > left || load(data + DRB_AT_TICKS, 4) == 0) return 0;
+  if (data[size + DRB_CRC_SIZE] != DRB_END_MARK || !walk_records(data, NULL, &count)) return 0;
   if (drb_crc32(data, size) != load(data + size, DRB_CRC_SIZE)) return 0;
-  return size + DRB_CRC_SIZE;
+  return size + DRB_TRAILER_SIZE;
 }
 
 bool drb_next_block(const uint8_t *data, size_t size, size_t *at, drb_block *block) {

@@ -22,7 +22,7 @@ struct drb_writer {
   size_t written_size;  /* of the records in `block` */
   size_t promised_size; /* of those and the open runs */
   open_run runs[DRB_CHANNELS];
-  uint8_t block[DRB_HEADER_SIZE + DRB_MAX_RECORDS_SIZE + DRB_CRC_SIZE];
+  uint8_t block[DRB_HEADER_SIZE + DRB_MAX_RECORDS_SIZE + DRB_TRAILER_SIZE];
 };
 
 static void store(uint8_t *to, uint64_t value, int size) {
@@ -59,7 +59,8 @@ static void send_block(drb_writer *writer) {
   store(block + DRB_AT_TICKS, writer->offset, 4);
   store(block + DRB_AT_RECORDS_SIZE, writer->written_size, 2);
   store(block + size, drb_crc32(block, size), DRB_CRC_SIZE);
-  writer->sink(writer->context, block, size + DRB_CRC_SIZE);
+  block[size + DRB_CRC_SIZE] = DRB_END_MARK;
+  writer->sink(writer->context, block, size + DRB_TRAILER_SIZE);
 
   writer->setup.sequence++;
   writer->setup.clock += writer->offset;

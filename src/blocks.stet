@@ -8,6 +8,7 @@ pub const channel_count = 16
 pub const clock_period = 1 << 32
 
 const magic = "DRB1"
+const end_mark = 0xe0
 const run_kind = 1
 const marker_kind = 2
 const unlock_kind = 3
@@ -71,7 +72,8 @@ fn block_at_start(bytes: [u8]) -> (Block, Size)? {
   block = read_block(edit input) catch _ { return none }
   checked_bytes = bytes[..input.position()]
   checksum = input.le32() catch _ { return none }
-  if checksum != crc.crc32(0, checked_bytes) { return none }
+  last_byte = input.u8() catch _ { return none }
+  if last_byte != end_mark or checksum != crc.crc32(0, checked_bytes) { return none }
 
   (block, input.position())
 }

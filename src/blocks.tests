@@ -18,6 +18,7 @@ fn block_of(records: Str, ticks: u32 = 10) -> List<u8> {
   bytes = codec.from_hex(records.replace(" ", "")) else panic("the records aren't hex")
   var block = concat(["DRB1", [0; 9], ticks.le_bytes(), u16(bytes.size).le_bytes(), bytes])
   block.put_le32(crc.crc32(0, block))
+  block.push(0xe0)
   block
 }
 
@@ -95,4 +96,13 @@ test "both readers accept records at the edges of the rules" {
 test "a block covers at least one tick" {
   expect decode(block_of("", ticks: 1)).blocks.size == 1
   expect decode(block_of("", ticks: 0)).blocks.size == 0
+}
+
+test "a block that lost its last byte never borrows one from the block after it" {
+  // Among so many checksums, some end in the "D" that the next block begins with.
+  next = record(Setup { board: 1 }, [(0, :pulse(0, [1]))])[0]
+  for block in record(Setup { block_ticks: 1 }, [(2000, :unlock)]) {
+    file = block[..block.size - 1] + next
+    expect decode(file).blocks == decode(next).blocks and old_reader_finds_samples(file)
+  }
 }

@@ -1,7 +1,7 @@
 import codec
 import crc
 
-fn without_checksum(block: [u8]) -> Text { codec.hex(block[..block.size - 4]) }
+fn without_trailer(block: [u8]) -> Text { codec.hex(block[..block.size - 5]) }
 
 test "a block has the bytes that FORMAT.md gives, without its quiet samples" {
   var writer = Writer.open(Setup { board: 7, sequence: 2, clock: 0x01020304, threshold: 5 })
@@ -16,8 +16,9 @@ test "a block has the bytes that FORMAT.md gives, without its quiet samples" {
 
   header = "44524231 07 02000000 04030201 05000000 1c00"
   records = "02 00000000 a6a5a4a3a2a1  03 04000000  01 02000000 03 0200 0500 3412"
-  expect without_checksum(block) == "{header} {records}".replace(" ", "")
-  expect block.le32(block.size - 4) == crc.crc32(0, block[..block.size - 4])
+  expect without_trailer(block) == "{header} {records}".replace(" ", "")
+  expect block.le32(block.size - 5) == crc.crc32(0, block[..block.size - 5])
+  expect block.last() == 0xe0
 }
 
 test "a pulse is split where a block ends, and the clock and the sequence wrap" {
@@ -32,7 +33,7 @@ test "a pulse is split where a block ends, and the clock and the sequence wrap" 
     "44524231 00 00000000 01000000 01000000 0a00  01 00000000 00 0100 0200",
   ]
 
-  expect writer.finish().map(block => without_checksum(block))
+  expect writer.finish().map(block => without_trailer(block))
     == expected.map(block => block.replace(" ", ""))
 }
 
@@ -44,7 +45,7 @@ test "a block that fills up is sent early" {
   }
 
   [full, _] = writer.finish() else panic("expected two blocks")
-  expect 65_000 < full.size <= 19 + 65_535 + 4
+  expect 65_000 < full.size <= 19 + 65_535 + 5
 }
 
 test "a tick takes one sample for each channel, and one signal" {
