@@ -106,3 +106,10 @@ test "a block that lost its last byte never borrows one from the block after it"
     expect decode(file).blocks == decode(next).blocks and old_reader_finds_samples(file)
   }
 }
+
+test "a file that stops partway through a block keeps the blocks before it" {
+  blocks = three_blocks()
+  size = each(1..blocks[1].size)
+  expect decode(blocks[0] + blocks[1][..size])
+    == Decoded { blocks: decode(blocks[0]).blocks, damage: [Damage { at: blocks[0].size, size }] }
+}

@@ -1,3 +1,4 @@
+import crc
 import ./cross_check
 import ./old_writer { Setup }
 import ./recording { Input, joined, record }
@@ -104,4 +105,26 @@ test "faulty boards give the true events in any interleaving, and no pulse is lo
     + readout.unmatched.map(unmatched => unmatched.pulse_id)
   expect ids.sorted() == List.filled_by(arrived, id => id)
   expect cross_check.check([file], readout.pulses) == 2 * arrived
+}
+
+test "the readers agree on a block with any byte changed and its checksum mended" {
+  recorded = record(Setup { block_ticks: 8 }, [
+    (0, :marker(0)),
+    (1, :pulse(1, [1])),
+    (3, :marker(3)),
+    (4, :pulse(1, [1, 2, 3, 4, 5])),
+    (6, :unlock),
+    (9, :marker(9)),
+  ])
+
+  checked_size = recorded[0].size - 5
+  for at in 0..checked_size {
+    for byte in [0, 1, 2, 3, 4, 7, 8, 15, 16, 255] {
+      var block = copy recorded[0][..checked_size]
+      block[at] = u8(byte)
+      block.put_le32(crc.crc32(0, block))
+      file = concat([block, [0xe0], recorded[1]])
+      expect cross_check.check([file], read_out(file).pulses) >= 1
+    }
+  }
 }
