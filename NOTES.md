@@ -12,3 +12,13 @@
 5. An event holds only hits that happened together on separate boards, and two such hits are never both left unmatched.
 6. A pulse comes out whole wherever the blocks were cut, and is never joined across missing data.
 7. Damage is always reported, and costs only the blocks that it touches.
+
+## Other rules
+- The earliest free hit opens a window. If another board has a hit in it, everything in it is one event. Otherwise just that hit is `alone`. A window never stretches, so a hit just past an event's can be `alone`.
+- Only a pulse's first sample decides its time and whether it's in sync. A cut pulse can be in an event. A marker counts from its own tick.
+- Between two markers, drift is spread evenly. Where no next marker can be used, the previous interval's rate is used, for at most that interval's length. With neither, the clock is taken to be exact, so its times may be off by its drift.
+- A slip puts in doubt all of the interval before the marker that shows it. That marker starts a new synchronization.
+- A marker must be later than every one that its board has had. So a repeated block or file makes no second event, and a run in which the timing unit restarted has to be read in two parts.
+- A block can't continue from one file into the next, but a pulse can.
+- A break's length is unknown, so `tick` goes on by the least amount that fits the board's clock.
+- Lost synchronization and missing blocks show in the health report, and don't change the exit code. A board that has no intact block has no row there.
