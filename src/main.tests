@@ -1,8 +1,10 @@
 // These tests run the real main, with the real C code, on a fake disk.
 import system { FakeDisk, FakeEnv, FakeLog, FakeStdout }
+import ./clocks { Loss }
 import ./old_reader { Batch, OldReader }
 import ./old_writer { Setup }
-import ./recording { joined, record }
+import ./random_runs
+import ./recording { interleaved, joined, record }
 
 shared type FakeStderr { out: List<u8> = [] }
 
@@ -122,4 +124,32 @@ test "a missing file or a bad option prints no events" {
 test "an empty file has no events" {
   Fs.files["empty"] = []
   expect run_with("empty") == 0 and Stdout.out == ""
+}
+
+// Runs the command on a random run, compares it with the model, and returns the lines.
+fn check_random_run(seed: u64, picks: [u8]) -> List<Text> {
+  histories = random_runs.random_histories(seed)
+  Fs.files["run"] = interleaved(histories.map(history => history.arriving_blocks()), picks)
+  Stdout.out.clear()
+
+  exit_code = run_with("run {random_runs.options()}")
+  lines = Stdout.out.utf8_lossy().lines().map(line => Text(line))
+  expect lines == random_runs.expected_lines(histories)
+  expect exit_code == if histories.any(history => history.has_damage()) { 1 } else { 0 }
+  lines
+}
+
+test "drifting, faulty boards give the model's lines in any interleaving" (
+  seed: u64,
+  picks: List<u8>,
+) {
+  _ = check_random_run(seed, picks)
+}
+
+test "the random runs reach every kind of line" {
+  printed = List.filled_by(60, seed => check_random_run(u64(seed), []).join("\n")).join("\n")
+  for loss in Loss.all { expect printed.count(loss.name) >= 10 }
+  for part in [`"event"`, "alone", `"channel":1`, `"is_cut":true`] {
+    expect printed.count(part) >= 10
+  }
 }

@@ -1,7 +1,7 @@
 import crc
 import ./cross_check
 import ./old_writer { Setup }
-import ./recording { Input, joined, record }
+import ./recording { Input, interleaved, joined, record }
 
 const rules = Rules { window: 2, tolerance: Tolerance { holdover: 1000, max_drift: 0 } }
 
@@ -74,17 +74,6 @@ fn true_events(slots: [Slot]) -> List<List<(Int, u8)>> {
   }
 
   expected
-}
-
-// Each pick names the board whose block comes next. What's left follows, last board first.
-fn interleaved(take boards: List<List<List<u8>>>, picks: [u8]) -> List<u8> {
-  var file = List<u8>()
-  for pick in picks {
-    edit waiting = boards[Int(pick) % boards.size]
-    if not waiting.is_empty() { file.append(waiting.remove(0)) }
-  }
-
-  file + joined(boards.reversed().flat_map(waiting => waiting))
 }
 
 test "faulty boards give the true events in any interleaving, and no pulse is lost" (

@@ -36,3 +36,14 @@ pub fn record(setup: Setup, inputs: [(Int, Input)]) -> List<List<u8>> {
 }
 
 pub fn joined(blocks: [List<u8>]) -> List<u8> { blocks.flat_map(block => block) }
+
+// Each pick names the board whose block comes next. What's left follows, last board first.
+pub fn interleaved(take boards: List<List<List<u8>>>, picks: [u8]) -> List<u8> {
+  var file = List<u8>()
+  for pick in picks {
+    edit waiting = boards[Int(pick) % boards.size]
+    if not waiting.is_empty() { file.append(waiting.remove(0)) }
+  }
+
+  file + joined(boards.reversed().flat_map(waiting => waiting))
+}

@@ -1,0 +1,230 @@
+// Makes random runs of drifting, faulty boards, and works out what the command should print.
+//
+// The model follows README.md and NOTES.md tick by tick. It never looks at a block's bytes, and
+// shares no code with the command.
+
+import random { Rng }
+import ./old_writer { MarkerTime, Setup }
+import ./recording { Input, record }
+
+const marker_period = 50
+const window = 3
+const holdover = 120
+const max_drift_percent = 10
+
+pub fn options() -> Text {
+  "--window {window} --holdover {holdover} --max-drift {max_drift_percent * 10_000}"
+}
+
+type Signal = nothing | marker(MarkerTime) | unlock
+
+// What a board saw on one tick of its own clock. A level of 0 is quiet.
+data Tick { levels: [u16; 2] = [0, 0], signal: Signal = :nothing }
+
+type Fate = arrives | dropped | damaged
+
+// `fates` has an item for each block.
+pub type History { setup: Setup, ticks: List<Tick>, fates: List<Fate> }
+
+pub fn random_histories(seed: u64) -> List<History> {
+  var rng = random.new(seed)
+
+  // One particle crosses the boards in each marker period, this long after the marker.
+  delays = List.filled_by(1 + rng.below(8), _ => rng.below(marker_period))
+  List.filled_by(3, board => random_history(edit rng, u8(board), delays))
+}
+
+fn random_history(edit rng: Rng, board: u8, delays: [Int]) -> History {
+  ticks_per_period = marker_period - 6 + rng.below(13)
+  var ticks = List.filled(rng.below(5), Tick {})
+  for period, delay in delays {
+    slip = if rng.below(8) == 0 { rng.below(60) - 20 } else { 0 }
+    ticks.append(random_period(edit rng, period, ticks_per_period + slip, delay))
+  }
+
+  // The clock and the sequence number often wrap.
+  setup = Setup {
+    board,
+    sequence: u32.wrap(-rng.below(40)),
+    clock: u32.wrap(-rng.below(400)),
+    block_ticks: u32(2 + rng.below(20)),
+  }
+
+  var fates = List.filled(ticks.size.ceil_div(setup.block_ticks), Fate.arrives)
+  for _ in 0..rng.below(3) {
+    fates[rng.below(fates.size)] = if rng.below(2) == 0 { :dropped } else { :damaged }
+  }
+
+  History { setup, ticks, fates }
+}
+
+fn random_period(edit rng: Rng, period: Int, size: Int, delay: Int) -> List<Tick> {
+  var ticks = List.filled(size, Tick {})
+  ticks[0].signal = match rng.below(10) {
+    0 | 1 => :nothing
+    2 => :marker(MarkerTime(rng.below(period + 1) * marker_period))  // This is often stale.
+    else => :marker(MarkerTime(period * marker_period))
+  }
+
+  if rng.below(6) == 0 { ticks[rng.below(size)].signal = :unlock }
+
+  // The particle, and some noise.
+  for start in [delay * size / marker_period, rng.below(size)] {
+    channel = rng.below(2)
+    for at in start..min(start + rng.below(9), size) {
+      ticks[at].levels[channel] = u16(1 + rng.below(999))
+    }
+  }
+
+  ticks
+}
+
+// Returns the blocks that reach the shift crew, as the old C writer wrote them.
+pub fn History.arriving_blocks(self) -> List<List<u8>> {
+  var inputs = List<(Int, Input)>()
+  for channel in 0..2 {
+    inputs.push((0, :pulse(old_writer.Channel(channel), @ticks.map(tick => tick.levels[channel]))))
+  }
+
+  for at, tick in @ticks {
+    match tick.signal {
+      :marker(time) => inputs.push((at, :marker(time)))
+      :unlock => inputs.push((at, :unlock))
+      :nothing => {}
+    }
+  }
+
+  var arriving = record(@setup, inputs)
+  for index, fate in reverse @fates {
+    if fate is :damaged { arriving[index][9] ^= 1 }
+    if fate is :dropped { _ = arriving.remove(index) }
+  }
+
+  arriving
+}
+
+pub fn History.has_damage(self) -> Bool { @fates.has(:damaged) }
+
+fn History.has_arrived(self, at: Int) -> Bool {
+  0 <= at < @ticks.size and @fates[at / @setup.block_ticks] is :arrives
+}
+
+fn History.is_loud(self, at: Int, channel: Int) -> Bool {
+  @has_arrived(at) and @ticks[at].levels[channel] > 0
+}
+
+type Verdict = time(Int) | reason(Text)
+
+// Returns each tick that starts or ends synchronization, with its marker's time or the reason.
+fn History.turning_points(self) -> List<(Int, Verdict)> {
+  var points = List<(Int, Verdict)>(), latest = -1
+  for at, tick in @ticks {
+    if not @has_arrived(at) {
+      if @has_arrived(at - 1) { points.push((at, :reason("broken_stream"))) }
+      continue
+    }
+
+    match tick.signal {
+      :marker(time) => {
+        points.push((at, if time > latest { :time(time) } else { :reason("stale_marker") }))
+        latest = max(latest, time)
+      }
+      :unlock => points.push((at, :reason("unlock")))
+      :nothing => {}
+    }
+  }
+
+  points
+}
+
+// Returns the board's ticks and the shared ticks from one point to another, if both are markers.
+fn lengths(from: (Int, Verdict)?, to: (Int, Verdict)?) -> (Int, Int)? {
+  (some((first, :time(early))), some((second, :time(late)))) = (from, to) else return none
+  (second - first, late - early)
+}
+
+fn is_steady(own: Int, shared_ticks: Int) -> Bool {
+  100 * (own - shared_ticks).abs() <= 100 + max_drift_percent * shared_ticks
+}
+
+fn History.verdict(self, at: Int) -> Verdict {
+  points = @turning_points()
+  past = points.filter(point => point.0 <= at)
+  future = points.filter(point => point.0 > at)
+  (marker_tick, latest) = past.last() else return :reason("no_marker_yet")
+  :time(marker_time) = latest else return latest
+  elapsed = at - marker_tick
+  if elapsed > holdover { return :reason("marker_overdue") }
+
+  ahead = lengths(past.last(), future.first())
+  if ahead is some((own, shared_ticks)) and not is_steady(own, shared_ticks) {
+    return :reason("slip")
+  }
+
+  var time = marker_time + elapsed
+  if (ahead else lengths(past.get(past.size - 2), past.last())) is some((own, shared_ticks))
+      and is_steady(own, shared_ticks) {
+    time += (shared_ticks - own).mul_div(min(elapsed, own), own, :half_even) else panic("no ticks")
+  }
+
+  :time(time)
+}
+
+data Pulse { board: u8, verdict: Verdict, json: Text }
+
+// Returns each stretch of loud ticks that arrived.
+fn History.pulses(self) -> List<Pulse> {
+  var found = List<Pulse>(), first_tick: Int? = none
+  for start in 0..@ticks.size {
+    if first_tick is none and @has_arrived(start) {
+      first_tick = u32.wrap(start + @setup.clock) - start
+    }
+
+    for channel in 0..2 {
+      if not @is_loud(start, channel) or @is_loud(start - 1, channel) { continue }
+      var end = start
+      while @is_loud(end, channel) { end += 1 }
+
+      verdict = @verdict(start)
+      time = if verdict is :time(known) { "\"time\":{known}," } else { "" }
+      tick = start + (first_tick else panic("a loud tick has arrived"))
+      is_cut = not @has_arrived(start - 1) or not @has_arrived(end)
+      samples = @ticks[start..end].map(each => "{each.levels[channel]}").join(",")
+      json = "\{\"board\":{@setup.board},\"channel\":{channel},{time}\"tick\":{tick},"
+        + "\"is_cut\":{is_cut},\"samples\":[{samples}]}"
+      found.push(Pulse { board: @setup.board, verdict, json })
+    }
+  }
+
+  found
+}
+
+fn Pulse.time(self) -> Int {
+  if @verdict is :time(time) { time } else { panic("it has no time") }
+}
+
+pub fn expected_lines(histories: [History]) -> List<Text> {
+  var lines = List<Text>(), left = histories.flat_map(history => history.pulses())
+  var alone = List<Pulse>()
+  loop {
+    free = left
+      .filter(pulse => pulse.verdict is :time(_) and not alone.has(pulse))
+      .sorted_by(pulse => pulse.time())
+    first = free.first() else break
+    time = first.time()
+    together = free.filter(pulse => pulse.time() <= time + window)
+    if together.all(pulse => pulse.board == first.board) {
+      alone.push(first)
+      continue
+    }
+
+    pulses = together.map(pulse => pulse.json).join(",")
+    lines.push("\{\"type\":\"event\",\"time\":{time},\"pulses\":[{pulses}]}")
+    left.retain(pulse => not together.has(pulse))
+  }
+
+  lines + left.map(pulse => {
+    reason = if pulse.verdict is :reason(why) { why } else { "alone" }
+    "\{\"type\":\"unmatched\",\"reason\":\"{reason}\",\"pulse\":{pulse.json}}"
+  })
+}
