@@ -3,6 +3,7 @@
 ## Open questions
 - **Is this the boards' real format?** SPEC.md gives none, so legacy/FORMAT.md defines one.
 - **Are the defaults right for this laboratory?** They assume a marker every 1,000,000 ticks, clocks that are good to 100 parts per million, and hits that belong together within 10 ticks.
+- **Is `slip` right for a hit whose time would be later than its board's next marker?** That can happen just before an unlock, a break or a stale marker, where drift can't be measured. Such a time is known to be wrong, so the hit is left unmatched. Earlier hits of that stretch keep their times, which may be nearly as wrong.
 
 ## Rules that must always hold
 1. Every decoded pulse is in exactly one event, or once in the unmatched list.
@@ -12,6 +13,7 @@
 5. An event holds only hits that happened together on separate boards, and two such hits are never both left unmatched.
 6. A pulse comes out whole wherever the blocks were cut, and is never joined across missing data.
 7. Damage is always reported, and costs only the blocks that it touches.
+8. A board's times never go back.
 
 ## Other rules
 - The earliest free hit opens a window. If another board has a hit in it, everything in it is one event. Otherwise just that hit is `alone`. A window never stretches, so a hit just past an event's can be `alone`.

@@ -22,8 +22,11 @@ pub type Placement = at(Int) | lost(Loss)
 pub data Change { tick: Int, kind: ChangeKind }
 pub type ChangeKind = marker(MarkerTime) | loss(Loss)
 
-pub type Timeline { pub readonly changes: List<Change>, tolerance: Tolerance }
-  where every i in 1..changes.size { changes[i - 1].tick <= changes[i].tick }
+pub type Timeline {
+  pub readonly changes: List<Change>,
+  pub readonly marker_times: List<MarkerTime>,  // the shared time of each marker that was trusted
+  tolerance: Tolerance,
+} where every i in 1..changes.size { changes[i - 1].tick <= changes[i].tick }
 
 // From one marker to the next, with no loss between them.
 data Interval { ticks: Int, shared_ticks: Int }
@@ -83,7 +86,7 @@ pub fn Timeline.new(spans: [Span], tolerance: Tolerance) -> Timeline {
     if loses_sync_at(spans, tick) { lists_loss(result.changes, tick) }
   }
 
-  var changes = List<Change>(), latest_time: MarkerTime? = none
+  var changes = List<Change>(), marker_times = List<MarkerTime>()
   for index, span in spans {
     invariant every done in spans[..index] {
       lists_unlocks(changes, done.start, done.block.signals)
@@ -99,28 +102,29 @@ pub fn Timeline.new(spans: [Span], tolerance: Tolerance) -> Timeline {
         :unlock => changes.push(Change { tick, kind: :loss(:unlock) })
 
         // Trusting this would put two different moments at the same shared time.
-        :marker(time) if latest_time is some(latest) and time <= latest =>
+        :marker(time) if marker_times.last() is some(latest) and time <= latest =>
           changes.push(Change { tick, kind: :loss(:stale_marker) })
 
         :marker(time) => {
           changes.push(Change { tick, kind: :marker(time) })
-          latest_time = time
+          marker_times.push(time)
         }
       }
     }
   }
 
-  Timeline { changes, tolerance }
+  Timeline { changes, marker_times, tolerance }
 }
 
 pub fn Timeline.place(self, tick: Int) -> Placement {
   // A time needs a recent marker, which is the latest change, and which the next doesn't
   // contradict.
   claim (result is :at(_)) == any i in 0..@changes.size {
-    @changes[i].kind is :marker(_)
+    @changes[i].kind is :marker(time)
       and 0 <= tick - @changes[i].tick <= @tolerance.holdover
       and (every j in i + 1..@changes.size { @changes[j].tick > tick })
       and not @has_slipped_after(i)
+      and not @passes_next_marker(time, @estimate(i, time, tick - @changes[i].tick))
   }
 
   index = @changes.partition_point(change => change.tick <= tick) - 1
@@ -133,9 +137,22 @@ pub fn Timeline.place(self, tick: Int) -> Placement {
 
       // Nothing says when the clock slipped, so the whole interval is in doubt.
       if @has_slipped_after(index) { return :lost(:slip) }
-      :at(time + elapsed + @drift_correction(index, elapsed))
+
+      estimate = @estimate(index, time, elapsed)
+      if @passes_next_marker(time, estimate) { :lost(:slip) } else { :at(estimate) }
     }
   }
+}
+
+fn Timeline.estimate(self, index: Int, time: MarkerTime, elapsed: Int) -> Int {
+  time + elapsed + @drift_correction(index, elapsed)
+}
+
+// No interval is measured across a loss, but the marker after the loss still came after every tick
+// before it. A time that's later than that marker's is wrong, and could make a false event.
+fn Timeline.passes_next_marker(self, time: MarkerTime, estimate: Int) -> Bool {
+  next = @marker_times.get(@marker_times.partition_point(each => each <= time)) else return false
+  estimate > next
 }
 
 // Returns none unless the change at `index` and the next are both markers.
@@ -168,11 +185,6 @@ fn Timeline.drift_correction(self, index: Int, elapsed: Int) -> Int {
     else panic("two markers are never on the same tick")
 }
 
-// Returns the shared time of each marker that was trusted.
-pub fn Timeline.marker_times(self) -> List<MarkerTime> {
-  @changes.filter_map(change => if change.kind is :marker(time) { some(time) } else { none })
-}
-
 // Returns each thing that went wrong in a recording that stopped just before the tick `end`.
 pub fn Timeline.faults(self, end: Int) -> List<Loss> {
   var faults = List<Loss>()
@@ -181,7 +193,8 @@ pub fn Timeline.faults(self, end: Int) -> List<Loss> {
       :loss(loss) => faults.push(loss)
       :marker(_) => {
         last_tick = (@changes.get(index + 1)?.tick else end) - 1
-        if @has_slipped_after(index) { faults.push(:slip) }
+        last_trusted = change.tick + min(last_tick - change.tick, @tolerance.holdover)
+        if @place(last_trusted) is :lost(:slip) { faults.push(:slip) }
         if last_tick - change.tick > @tolerance.holdover { faults.push(:marker_overdue) }
       }
     }

@@ -95,7 +95,15 @@ test "a marker that repeats or goes back isn't trusted" {
 
   stale = Placement.lost(:stale_marker)
   expect [9, 10, 20, 30, 40].map(tick => timeline.place(tick))
-    == [:at(509), stale, stale, stale, :at(501)]
+    == [:lost(:slip), stale, stale, stale, :at(501)]
+  expect timeline.place(1) == :at(501)
+}
+
+test "a time before a loss is never later than the marker after it" {
+  timeline = timeline_of([(0, :marker(0)), (1005, :unlock), (1010, :marker(1000))])
+  expect [1000, 1001, 1004, 1005, 1010].map(tick => timeline.place(tick))
+    == [:at(1000), :lost(:slip), :lost(:slip), :lost(:unlock), :at(1000)]
+  expect timeline.faults(1011) == [:slip, :unlock]
 }
 
 test "the longest interval doesn't overflow" {
@@ -105,7 +113,8 @@ test "the longest interval doesn't overflow" {
     Change { tick: 1 << 47, kind: :marker(last_time) },
   ]
   loosest = Tolerance { holdover: Int.max_value(), max_drift: million }
-  expect Timeline { changes, tolerance: loosest }.place((1 << 47) - 1) == :at(last_time - 2)
+  timeline = Timeline { changes, marker_times: [0, last_time], tolerance: loosest }
+  expect timeline.place((1 << 47) - 1) == :at(last_time - 2)
 }
 
 test "each fault is listed, and drift is measured over steady intervals alone" {
@@ -121,11 +130,29 @@ test "each fault is listed, and drift is measured over steady intervals alone" {
 
   expect timeline.faults(10_000) == [:slip, :unlock, :marker_overdue, :stale_marker]
   expect timeline.drift() == 2000.0
-  expect timeline.marker_times() == [0, 1000, 2000, 3000, 5000]
+  expect timeline.marker_times == [0, 1000, 2000, 3000, 5000]
 }
 
 test "a last marker is overdue only if the recording outlasts its holdover" {
   timeline = timeline_of([(0, :marker(0))])
   expect timeline.faults(1501) == [] and timeline.faults(1502) == [:marker_overdue]
   expect timeline.drift() is none
+}
+
+type Offset = u32 where it < 60
+type SmallTime = Int where 0 <= it <= 60
+
+test "a board's times never go back" (given: List<(Offset, SmallTime?)>, drift: PartsPerMillion) {
+  var signals = given
+    .map(((offset, time)) => {
+      (u32(offset), if time is some(known) { SignalKind.marker(known) } else { SignalKind.unlock })
+    })
+    .sorted_by(signal => signal.0)
+
+  signals.dedup_by(signal => signal.0)
+  timeline = Timeline([span(0, 100, signals)], Tolerance { holdover: 40, max_drift: drift })
+  times = List
+    .filled_by(100, tick => timeline.place(tick))
+    .filter_map(placement => if placement is :at(time) { some(time) } else { none })
+  expect times.is_sorted()
 }

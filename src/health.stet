@@ -76,8 +76,8 @@ fn Column.cell(self, number: Int, board: Board, tally: Tally) -> Text {
     :unsynced => "{tally.unsynced}"
     :rejoined => "{tally.rejoined}"
     :cut => "{tally.cut}"
-    :markers => "{timeline.marker_times().size}"
-    :latest => if timeline.marker_times().last() is some(time) { "{time}" } else { "-" }
+    :markers => "{timeline.marker_times.size}"
+    :latest => if timeline.marker_times.last() is some(time) { "{time}" } else { "-" }
     :drift => timeline.drift()?.to_fixed(1) else "-"
     :faults => summarize(timeline.faults(board.end))
   }

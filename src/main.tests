@@ -88,6 +88,21 @@ test "the allowed drift decides what's a slip" {
   expect run_with("fast --max-drift {limit}") == 0 and Stdout.out.contains(reason)
 }
 
+test "a hit from before a marker makes no event with one from after it" {
+  // Board 1's clock is 100 parts per million fast, so its hit came 10 ticks before the marker.
+  fast = record(Setup { board: 1, block_ticks: 100_000 }, [
+    (0, :marker(0)),
+    (1_000_090, :pulse(0, [1])),
+    (1_000_095, :unlock),
+    (1_000_100, :marker(1_000_000)),
+  ])
+
+  exact = record(Setup { board: 2 }, [(0, :marker(1_000_000)), (90, :pulse(0, [2]))])
+  Fs.files["run"] = joined(fast + exact)
+  expect run_with("run") == 0 and not Stdout.out.contains("event")
+  expect Stdout.out.contains(`"slip","pulse":{"board":1`) and Stderr.out.contains("1 slip")
+}
+
 test "damage is reported, and the rest is still printed" {
   save_run()
   Fs.files["second"] = concat(["noise", Fs.files["second"]])

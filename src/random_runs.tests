@@ -167,6 +167,7 @@ fn History.verdict(self, at: Int) -> Verdict {
     time += (shared_ticks - own).mul_div(min(elapsed, own), own, :half_even) else panic("no ticks")
   }
 
+  if future.any(point => point.1 is :time(later) and later < time) { return :reason("slip") }
   :time(time)
 }
 
