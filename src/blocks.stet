@@ -38,9 +38,53 @@ pub data Decoded { blocks: List<Block> = [], damage: List<Damage> = [] }
 
 type BrokenRule {}
 
+// The format's rules about where a block's records lie, which the later steps rely on.
+pub spec fn is_well_formed(block: Block) -> Bool {
+  block.ticks > 0 and runs_fit(block.runs, block.ticks) and signals_fit(block.signals, block.ticks)
+}
+
+pub spec fn runs_fit(runs: [Run], ticks: Int) -> Bool {
+  every j, run in runs {
+    run.samples.size > 0 and run.offset + run.samples.size <= ticks and every i in 0..j {
+      if runs[i].channel == run.channel { runs[i].offset + runs[i].samples.size <= run.offset }
+    }
+  }
+}
+
+pub spec fn signals_fit(signals: [Signal], ticks: Int) -> Bool {
+  every j, signal in signals {
+    signal.offset < ticks and every i in 0..j { signals[i].offset < signal.offset }
+  }
+}
+
+// How many bytes a block takes in a file: a header, the records, a checksum and an end mark.
+spec fn stored_size(block: Block) -> Int { 19 + stored_size_of_records(block) + 5 }
+
+spec fn stored_size_of_records(block: Block) -> Int {
+  block.runs.sum(run => 8 + 2 * run.samples.size)
+    + block.signals.sum(signal => if signal.kind is :unlock { 5 } else { 11 })
+}
+
 pub fn decode(file: [u8]) -> Decoded {
+  claim every block in result.blocks { is_well_formed(block) }
+
+  // No byte is dropped in silence: those that aren't reported add up to the blocks' contents.
+  claim result.blocks.sum(block => stored_size(block)) + result.damage.sum(damage => damage.size)
+    == file.size
+
+  // Damage never hides the start of an intact block.
+  claim every damage in result.damage {
+    damage.at + damage.size <= file.size
+      and every at in damage.at..damage.at + damage.size { block_at_start(file[at..]) is none }
+  }
+
   var decoded = Decoded {}, at = 0
   while at < file.size {
+    invariant at <= file.size
+    invariant decoded.blocks.sum(block => stored_size(block))
+        + decoded.damage.sum(damage => damage.size)
+      == at
+
     match take block_at_start(file[at..]) {
       some((block, size)) => {
         decoded.blocks.push(block)
@@ -66,6 +110,10 @@ fn Decoded.add_damaged_byte(edit self, at: Size) {
 
 // Returns the intact block that `bytes` starts with, and its size.
 fn block_at_start(bytes: [u8]) -> (Block, Size)? {
+  claim if result is some((block, size)) {
+    is_well_formed(block) and size == stored_size(block) and size <= bytes.size
+  }
+
   if not bytes.starts_with(magic) { return none }
 
   var input = cursor.new(bytes)
@@ -79,6 +127,11 @@ fn block_at_start(bytes: [u8]) -> (Block, Size)? {
 }
 
 fn read_block(edit input: Cursor) -> Block {
+  claim if succeeds {
+    is_well_formed(result)
+      and input.position() == (old input).position() + 19 + stored_size_of_records(result)
+  }
+
   _ = input.bytes(magic.size)
   var block = Block {
     board: input.u8(),
@@ -95,8 +148,17 @@ fn read_block(edit input: Cursor) -> Block {
 }
 
 fn Block.read_records(edit self, records: [u8]) {
+  proved require @runs.is_empty() and @signals.is_empty()
+  claim @ticks == old @ticks
+  claim if succeeds { runs_fit(@runs, @ticks) and signals_fit(@signals, @ticks) }
+  claim if succeeds { stored_size_of_records(self) == records.size }
+
   var input = cursor.new(records), channel_ends = [0; channel_count]
   while not input.is_at_end() {
+    invariant runs_fit(@runs, @ticks) and signals_fit(@signals, @ticks)
+    invariant every run in @runs { run.offset + run.samples.size <= channel_ends[run.channel] }
+    invariant stored_size_of_records(self) == input.position()
+
     kind = input.u8()
     offset = input.le32()
     match kind {
