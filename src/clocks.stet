@@ -1,7 +1,9 @@
 // Turns one board's ticks into shared time, and knows when it can't.
 
+part clock_rules
+
 import ./blocks { MarkerTime, Signal }
-import ./spans { Span }
+import ./spans { Span, is_orderly }
 
 const million = 1_000_000
 
@@ -26,7 +28,9 @@ pub type Timeline {
   pub readonly changes: List<Change>,
   pub readonly marker_times: List<MarkerTime>,  // the shared time of each marker that was trusted
   tolerance: Tolerance,
-} where every i in 1..changes.size { changes[i - 1].tick <= changes[i].tick }
+}
+  claim are_in_order(@changes)
+  claim lists_marker_times(@marker_times, @changes)
 
 // From one marker to the next, with no loss between them.
 data Interval { ticks: Int, shared_ticks: Int }
@@ -34,6 +38,7 @@ data Interval { ticks: Int, shared_ticks: Int }
 // Whatever the tolerance, a tick gets a shared time only if a marker came at or before it, and
 // the board has had no unlock and no break in its stream since then.
 pub proof fn no_time_without_a_marker(spans: [Span], tolerance: Tolerance, tick: Int) {
+  require is_orderly(spans)
   claim if Timeline(spans, tolerance).place(tick) returns placement {
     if placement is :at(_) {
       any marker: Int { still_holds(spans, marker, tick) }
@@ -77,6 +82,7 @@ spec fn lists_unlocks(changes: [Change], start: Int, signals: [Signal]) -> Bool 
 }
 
 pub fn Timeline.new(spans: [Span], tolerance: Tolerance) -> Timeline {
+  proved require is_orderly(spans)
   claim result.tolerance == tolerance
   claim every change in result.changes {
     if change.kind is :marker(_) { has_marker_at(spans, change.tick) }
@@ -88,6 +94,11 @@ pub fn Timeline.new(spans: [Span], tolerance: Tolerance) -> Timeline {
 
   var changes = List<Change>(), marker_times = List<MarkerTime>()
   for index, span in spans {
+    invariant are_in_order(changes) and lists_marker_times(marker_times, changes)
+    invariant every change in changes {
+      index > 0 and change.tick < spans[index - 1].start + spans[index - 1].block.ticks
+    }
+
     invariant every done in spans[..index] {
       lists_unlocks(changes, done.start, done.block.signals)
     }
@@ -96,7 +107,13 @@ pub fn Timeline.new(spans: [Span], tolerance: Tolerance) -> Timeline {
       changes.push(Change { tick: spans[index - 1].end(), kind: :loss(:broken_stream) })
     }
 
-    for signal in span.block.signals {
+    for at, signal in span.block.signals {
+      invariant are_in_order(changes) and lists_marker_times(marker_times, changes)
+      invariant every change in changes {
+        (change.tick < span.start or (change.tick == span.start and change.kind is :loss(_)))
+          or (at > 0 and change.tick <= span.start + span.block.signals[at - 1].offset)
+      }
+
       tick = span.start + signal.offset
       match signal.kind {
         :unlock => changes.push(Change { tick, kind: :loss(:unlock) })
@@ -117,14 +134,25 @@ pub fn Timeline.new(spans: [Span], tolerance: Tolerance) -> Timeline {
 }
 
 pub fn Timeline.place(self, tick: Int) -> Placement {
-  // A time needs a recent marker, which is the latest change, and which the next doesn't
-  // contradict.
-  claim (result is :at(_)) == any i in 0..@changes.size {
-    @changes[i].kind is :marker(time)
-      and 0 <= tick - @changes[i].tick <= @tolerance.holdover
-      and (every j in i + 1..@changes.size { @changes[j].tick > tick })
-      and not @has_slipped_after(i)
-      and not @passes_next_marker(time, @estimate(i, time, tick - @changes[i].tick))
+  // A time needs a recent marker, which is the latest change, and which no later one contradicts.
+  claim if result is :at(time) {
+    any i in 0..@changes.size {
+      @is_in_sync(i, tick)
+        and @is_estimate(i, tick - @changes[i].tick, time - @time_of(i))
+        and not @has_later_marker_before(i, time)
+    }
+  }
+
+  // Nothing else costs a tick its time.
+  claim if result is :lost(loss) {
+    every i in 0..@changes.size {
+      if @is_in_sync(i, tick) {
+        loss is :slip and any time: Int {
+          @is_estimate(i, tick - @changes[i].tick, time - @time_of(i))
+            and @has_later_marker_before(i, time)
+        }
+      }
+    }
   }
 
   index = @changes.partition_point(change => change.tick <= tick) - 1
@@ -145,12 +173,17 @@ pub fn Timeline.place(self, tick: Int) -> Placement {
 }
 
 fn Timeline.estimate(self, index: Int, time: MarkerTime, elapsed: Int) -> Int {
+  proved require 0 <= index < @changes.size and elapsed >= 0
+  claim @is_estimate(index, elapsed, result - time)
+
   time + elapsed + @drift_correction(index, elapsed)
 }
 
 // No interval is measured across a loss, but the marker after the loss still came after every tick
 // before it. A time that's later than that marker's is wrong, and could make a false event.
 fn Timeline.passes_next_marker(self, time: MarkerTime, estimate: Int) -> Bool {
+  claim result == any change in @changes { change.kind is :marker(next) and time < next < estimate }
+
   next = @marker_times.get(@marker_times.partition_point(each => each <= time)) else return false
   estimate > next
 }
@@ -169,6 +202,8 @@ fn Interval.is_slip(self, max_drift: PartsPerMillion) -> Bool {
 }
 
 fn Timeline.has_slipped_after(self, index: Int) -> Bool {
+  claim result == (@has_interval(index) and not @is_steady(index))
+
   @interval_after(index) is some(interval) and interval.is_slip(@tolerance.max_drift)
 }
 

@@ -1,6 +1,6 @@
 // Takes the blocks of all boards, in any interleaving, to events and unmatched pulses.
 
-import ./blocks { Block, board_count }
+import ./blocks { Block, board_count, is_well_formed }
 import ./clocks { Loss, Placement, Ticks, Timeline, Tolerance }
 import ./events { Event, Hit, is_coincidence, times_in_events }
 import ./pulses { Pulse }
@@ -45,6 +45,7 @@ spec fn is_synchronized(hit: Hit, all_pulses: [Pulse], boards: [Board]) -> Bool 
 }
 
 pub fn build(take blocks: List<Block>, rules: Rules) -> Readout {
+  proved require every block in blocks { is_well_formed(block) }
   claim accounts_for_every_pulse(result)
   claim has_only_synchronized_hits(result)
   claim every event in result.events { is_coincidence(event.hits, rules.window) }
@@ -54,6 +55,7 @@ pub fn build(take blocks: List<Block>, rules: Rules) -> Readout {
 
 // If each board's own blocks are the same and in the same order, so is everything that's built.
 pub proof fn interleaving_changes_nothing(a: List<Block>, b: List<Block>, rules: Rules) {
+  require every block in a + b { is_well_formed(block) }
   require every board in 0..board_count { blocks_from(a, board) == blocks_from(b, board) }
 
   claim if build(a, rules) returns first {
@@ -83,6 +85,10 @@ fn sort_by_board(take blocks: List<Block>) -> List<List<Block>> {
 }
 
 fn build_from_boards(take by_board: List<List<Block>>, rules: Rules) -> Readout {
+  proved require every blocks in by_board {
+    every block in blocks { is_well_formed(block) }
+  }
+
   var all_pulses = List<Pulse>(), boards = List<Board>()
   for board_blocks in take by_board {
     board_spans = spans.lay_out(board_blocks)

@@ -1,0 +1,159 @@
+// What a timeline promises. Only proofs use this.
+
+part of clocks
+
+// Ticks never go back, nothing follows a marker on its own tick, and markers' times rise.
+spec fn are_in_order(changes: [Change]) -> Bool {
+  every j, later in changes {
+    every i in 0..j {
+      changes[i].tick <= later.tick
+        and if changes[i].kind is :marker(time) {
+          changes[i].tick < later.tick and if later.kind is :marker(next) { time < next }
+        }
+    }
+  }
+}
+
+spec fn lists_marker_times(times: [MarkerTime], changes: [Change]) -> Bool {
+  (every j in 0..times.size {
+    every i in 0..j { times[i] < times[j] }
+  })
+    and (every change in changes {
+      if change.kind is :marker(time) { times.has(time) }
+    })
+    and every time in times {
+      any change in changes { change.kind == :marker(time) }
+    }
+}
+
+// Whether a clock that counted `ticks` in `shared_ticks` kept to its drift, but for `slack` ticks.
+pub spec fn is_within_drift(ticks: Int, shared_ticks: Int, max_drift: Int, slack: Int) -> Bool {
+  ((shared_ticks - ticks).abs() - slack) * 1_000_000 <= shared_ticks * max_drift
+}
+
+// Whether `elapsed` ticks come to `shared_elapsed`, to the nearest tick, if the clock counted
+// `ticks` in `shared_ticks`. Past that many, it's taken to be exact.
+pub spec fn is_at_rate(ticks: Int, shared_ticks: Int, elapsed: Int, shared_elapsed: Int) -> Bool {
+  measured = min(elapsed, ticks)
+  2 * ((shared_elapsed - (elapsed - measured)) * ticks - measured * shared_ticks).abs() <= ticks
+}
+
+spec fn Timeline.is_marker(self, i: Int) -> Bool {
+  0 <= i < @changes.size and @changes[i].kind is :marker(_)
+}
+
+spec fn Timeline.time_of(self, i: Int) -> Int {
+  if 0 <= i < @changes.size and @changes[i].kind is :marker(time) { time } else { 0 }
+}
+
+spec fn Timeline.tick_of(self, i: Int) -> Int {
+  if 0 <= i < @changes.size { @changes[i].tick } else { 0 }
+}
+
+spec fn Timeline.has_interval(self, i: Int) -> Bool { @is_marker(i) and @is_marker(i + 1) }
+spec fn Timeline.ticks_after(self, i: Int) -> Int { @tick_of(i + 1) - @tick_of(i) }
+spec fn Timeline.shared_ticks_after(self, i: Int) -> Int { @time_of(i + 1) - @time_of(i) }
+
+spec fn Timeline.is_steady(self, i: Int) -> Bool {
+  @has_interval(i)
+    and is_within_drift(@ticks_after(i), @shared_ticks_after(i), @tolerance.max_drift, 1)
+}
+
+spec fn Timeline.is_in_sync(self, i: Int, tick: Int) -> Bool {
+  @is_marker(i)
+    and 0 <= tick - @tick_of(i) <= @tolerance.holdover
+    and (i + 1 == @changes.size or tick < @tick_of(i + 1))
+    and (@is_steady(i) or not @has_interval(i))
+}
+
+spec fn Timeline.is_estimate(self, i: Int, elapsed: Int, shared_elapsed: Int) -> Bool {
+  measured = if @is_steady(i) { i } else { i - 1 }
+  if not @is_steady(measured) { return shared_elapsed == elapsed }
+  is_at_rate(@ticks_after(measured), @shared_ticks_after(measured), elapsed, shared_elapsed)
+}
+
+spec fn Timeline.has_later_marker_before(self, i: Int, time: Int) -> Bool {
+  any j in i + 1..@changes.size { @is_marker(j) and @time_of(j) < time }
+}
+
+// A board's times never go back, whatever happened between the two ticks.
+pub proof fn times_keep_their_order(timeline: Timeline, early: Int, late: Int) {
+  require early <= late
+
+  claim if timeline.place(early) returns :at(first) {
+    if timeline.place(late) returns :at(second) { first <= second }
+  }
+
+  prove every i in 0..timeline.changes.size {
+    every first: Int {
+      every second: Int {
+        (tick, time) = (timeline.tick_of(i), timeline.time_of(i))
+        if early < late
+            and timeline.is_estimate(i, early - tick, first - time)
+            and timeline.is_estimate(i, late - tick, second - time) {
+          first <= second
+        }
+      }
+    }
+  } by {
+    spec measured = if timeline.is_steady(i) { i } else { i - 1 }
+    spec (tick, time) = (timeline.tick_of(i), timeline.time_of(i))
+    rate_keeps_order(
+      timeline.ticks_after(measured),
+      timeline.shared_ticks_after(measured),
+      (early - tick, first - time),
+      (late - tick, second - time),
+    )
+  }
+}
+
+proof fn rate_keeps_order(ticks: Int, shared_ticks: Int, early: (Int, Int), late: (Int, Int)) {
+  claim if ticks > 0
+      and shared_ticks > 0
+      and early.0 < late.0
+      and is_at_rate(ticks, shared_ticks, early.0, early.1)
+      and is_at_rate(ticks, shared_ticks, late.0, late.1) {
+    early.1 <= late.1
+  }
+}
+
+// Correcting for drift never moves a time by more than the allowed drift and two ticks, or to
+// before its marker.
+proof fn estimate_is_bounded(timeline: Timeline, i: Int, elapsed: Int, shared_elapsed: Int) {
+  about timeline.is_estimate(i, elapsed, shared_elapsed)
+
+  require elapsed >= 0 and timeline.is_estimate(i, elapsed, shared_elapsed)
+
+  claim shared_elapsed >= 0
+  claim is_within_drift(elapsed, shared_elapsed, timeline.tolerance.max_drift, 2)
+
+  measured = if timeline.is_steady(i) { i } else { i - 1 }
+  if timeline.is_steady(measured) {
+    (ticks, shared_ticks) = (timeline.ticks_after(measured), timeline.shared_ticks_after(measured))
+    part = min(elapsed, ticks)
+    shared_part = shared_elapsed - (elapsed - part)
+    part_is_within_drift(ticks, shared_ticks, part, shared_part, timeline.tolerance.max_drift)
+  }
+}
+
+// Part of a steady interval is steady too, but for one more tick that rounding may add.
+proof fn part_is_within_drift(
+  ticks: Int,
+  shared_ticks: Int,
+  part: Int,
+  shared_part: Int,
+  drift: Int,
+) {
+  require ticks > 0, shared_ticks > 0, 0 <= part <= ticks, 0 <= drift <= 1_000_000
+  require is_within_drift(ticks, shared_ticks, drift, 1)
+  require 2 * (shared_part * ticks - part * shared_ticks).abs() <= ticks
+
+  claim shared_part >= 0 and is_within_drift(part, shared_part, drift, 2)
+
+  (error, part_error) = ((shared_ticks - ticks).abs(), (shared_part - part).abs())
+  prove 2 * part_error * ticks <= 2 * part * error + ticks
+  prove part * error * 1_000_000 <= part * 1_000_000 + part * shared_ticks * drift
+  prove 2 * part * shared_ticks * drift <= 2 * shared_part * ticks * drift + ticks * drift
+  prove ticks * drift <= ticks * 1_000_000
+  prove (part_error - 2) * 1_000_000 * ticks <= shared_part * drift * ticks
+}
