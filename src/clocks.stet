@@ -1,8 +1,8 @@
 // Turns one board's ticks into shared time, and knows when it can't.
 
-part clock_rules
+part clock_rules, sync_rules
 
-import ./blocks { MarkerTime, Signal }
+import ./blocks { MarkerTime, Signal, SignalKind }
 import ./spans { Span, is_orderly }
 
 const million = 1_000_000
@@ -35,62 +35,9 @@ pub type Timeline {
 // From one marker to the next, with no loss between them.
 data Interval { ticks: Int, shared_ticks: Int }
 
-// Whatever the tolerance, a tick gets a shared time only if a marker came at or before it, and
-// the board has had no unlock and no break in its stream since then.
-pub proof fn no_time_without_a_marker(spans: [Span], tolerance: Tolerance, tick: Int) {
-  require is_orderly(spans)
-  claim if Timeline(spans, tolerance).place(tick) returns placement {
-    if placement is :at(_) {
-      any marker: Int { still_holds(spans, marker, tick) }
-    }
-  }
-}
-
-spec fn still_holds(spans: [Span], marker: Int, tick: Int) -> Bool {
-  has_marker_at(spans, marker) and marker <= tick and every loss: Int {
-    if marker < loss <= tick { not loses_sync_at(spans, loss) }
-  }
-}
-
-spec fn has_marker_at(spans: [Span], tick: Int) -> Bool {
-  any span in spans {
-    any signal in span.block.signals {
-      signal.kind is :marker(_) and span.start + signal.offset == tick
-    }
-  }
-}
-
-spec fn loses_sync_at(spans: [Span], tick: Int) -> Bool {
-  (any span in spans {
-    any signal in span.block.signals {
-      signal.kind is :unlock and span.start + signal.offset == tick
-    }
-  })
-    or any i in 1..spans.size {
-      not spans[i].is_continuation and spans[i - 1].start + spans[i - 1].block.ticks == tick
-    }
-}
-
-spec fn lists_loss(changes: [Change], tick: Int) -> Bool {
-  any change in changes { change.tick == tick and change.kind is :loss(_) }
-}
-
-spec fn lists_unlocks(changes: [Change], start: Int, signals: [Signal]) -> Bool {
-  every signal in signals {
-    if signal.kind is :unlock { lists_loss(changes, start + signal.offset) }
-  }
-}
-
 pub fn Timeline.new(spans: [Span], tolerance: Tolerance) -> Timeline {
   proved require is_orderly(spans)
-  claim result.tolerance == tolerance
-  claim every change in result.changes {
-    if change.kind is :marker(_) { has_marker_at(spans, change.tick) }
-  }
-
-  claim every tick: Int {
-    if loses_sync_at(spans, tick) { lists_loss(result.changes, tick) }
-  }
+  claim result.is_built_from(spans, tolerance)
 
   var changes = List<Change>(), marker_times = List<MarkerTime>()
   for index, span in spans {
@@ -99,9 +46,12 @@ pub fn Timeline.new(spans: [Span], tolerance: Tolerance) -> Timeline {
       index > 0 and change.tick < spans[index - 1].start + spans[index - 1].block.ticks
     }
 
+    invariant every change in changes { shows(spans, change) }
     invariant every done in spans[..index] {
-      lists_unlocks(changes, done.start, done.block.signals)
+      lists_signals(changes, marker_times, spans, done.start, done.block.signals)
     }
+
+    invariant every i in 1..index { lists_break_before(changes, spans, i) }
 
     if index > 0 and not span.is_continuation {
       changes.push(Change { tick: spans[index - 1].end(), kind: :loss(:broken_stream) })
@@ -114,7 +64,19 @@ pub fn Timeline.new(spans: [Span], tolerance: Tolerance) -> Timeline {
           or (at > 0 and change.tick <= span.start + span.block.signals[at - 1].offset)
       }
 
+      invariant every change in changes { shows(spans, change) }
+      invariant every done in spans[..index] {
+        lists_signals(changes, marker_times, spans, done.start, done.block.signals)
+      }
+
+      invariant lists_signals(changes, marker_times, spans, span.start, span.block.signals[..at])
+      invariant every i in 1..index + 1 { lists_break_before(changes, spans, i) }
+
       tick = span.start + signal.offset
+      prove if signal.kind is :marker(time) {
+        is_fresh(spans, tick, time) == not (marker_times.last() is some(latest) and time <= latest)
+      }
+
       match signal.kind {
         :unlock => changes.push(Change { tick, kind: :loss(:unlock) })
 

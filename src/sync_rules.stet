@@ -1,0 +1,259 @@
+// When a board is in sync, in terms of what its blocks hold. Only proofs use this.
+
+part of clocks
+
+spec fn has_marker_at(spans: [Span], tick: Int, time: Int) -> Bool {
+  any span in spans {
+    any signal in span.block.signals {
+      span.start + signal.offset == tick and signal.kind is :marker(found) and found == time
+    }
+  }
+}
+
+// Whether `time` is later than that of every marker before `tick`.
+spec fn is_fresh(spans: [Span], tick: Int, time: Int) -> Bool {
+  every span in spans {
+    every signal in span.block.signals {
+      if span.start + signal.offset < tick and signal.kind is :marker(earlier) { earlier < time }
+    }
+  }
+}
+
+spec fn meaning(spans: [Span], tick: Int, kind: SignalKind) -> ChangeKind {
+  :marker(time) = kind else return :loss(:unlock)
+  if is_fresh(spans, tick, time) { :marker(time) } else { :loss(:stale_marker) }
+}
+
+spec fn breaks_at(spans: [Span], tick: Int) -> Bool {
+  any i in 1..spans.size {
+    not spans[i].is_continuation and spans[i - 1].start + spans[i - 1].block.ticks == tick
+  }
+}
+
+// Whether a board's blocks show this marker, unlock, stale marker or break.
+spec fn shows(spans: [Span], change: Change) -> Bool {
+  opaque
+  (change.kind is :loss(:broken_stream) and breaks_at(spans, change.tick)) or any span in spans {
+    any signal in span.block.signals {
+      span.start + signal.offset == change.tick
+        and change.kind == meaning(spans, change.tick, signal.kind)
+    }
+  }
+}
+
+// The timeline has every change that the blocks show, and no other.
+pub spec fn Timeline.is_built_from(self, spans: [Span], tolerance: Tolerance) -> Bool {
+  @tolerance == tolerance
+    and (every change in @changes { shows(spans, change) })
+    and every change: Change {
+      if shows(spans, change) { @changes.has(change) }
+    }
+}
+
+spec fn lists_signals(
+  changes: [Change],
+  marker_times: [MarkerTime],
+  spans: [Span],
+  start: Int,
+  signals: [Signal],
+) -> Bool {
+  every signal in signals {
+    tick = start + signal.offset
+    (any change in changes {
+      change.tick == tick and change.kind == meaning(spans, tick, signal.kind)
+    })
+      and if signal.kind is :marker(time) { marker_times.last() is some(latest) and time <= latest }
+  }
+}
+
+spec fn lists_break_before(changes: [Change], spans: [Span], i: Int) -> Bool {
+  if 0 < i < spans.size and not spans[i].is_continuation {
+    any change in changes {
+      change.tick == spans[i - 1].start + spans[i - 1].block.ticks
+        and change.kind is :loss(:broken_stream)
+    }
+  }
+}
+
+// The harm that must never happen, in the plainest terms: whatever the tolerance, a tick gets a
+// shared time only if a marker came at or before it, with no unlock and no break since.
+pub spec fn has_marker_since_any_loss(spans: [Span], tick: Int) -> Bool {
+  any marker: Change {
+    marker.kind is :marker(time)
+      and has_marker_at(spans, marker.tick, time)
+      and marker.tick <= tick
+      and every loss: Int {
+        if marker.tick < loss <= tick { not unlocks_at(spans, loss) and not breaks_at(spans, loss) }
+      }
+  }
+}
+
+spec fn unlocks_at(spans: [Span], tick: Int) -> Bool {
+  any span in spans {
+    any signal in span.block.signals {
+      signal.kind is :unlock and span.start + signal.offset == tick
+    }
+  }
+}
+
+// The whole rule: when a tick gets a shared time, and which.
+pub spec fn is_right_placement(
+  spans: [Span],
+  tolerance: Tolerance,
+  tick: Int,
+  placement: Placement,
+) -> Bool {
+  match placement {
+    :at(time) => any marker: Change {
+      keeps_in_sync(spans, tolerance, marker, tick)
+        and is_plausible(tolerance, marker, tick, time)
+        and every next: Change {
+          if is_next_marker(spans, marker, next) { is_on_line(marker, next, tick, time) }
+        }
+    }
+
+    :lost(loss) => every marker: Change {
+      if keeps_in_sync(spans, tolerance, marker, tick) {
+        loss is :slip and may_pass_a_marker(spans, tolerance, marker, tick)
+      }
+    }
+  }
+}
+
+spec fn Change.time(self) -> Int {
+  if @kind is :marker(time) { time } else { 0 }
+}
+
+spec fn shows_marker(spans: [Span], change: Change) -> Bool {
+  change.kind is :marker(_) and shows(spans, change)
+}
+
+// The marker is recent, nothing has happened since, and the next one finds no slip.
+spec fn keeps_in_sync(spans: [Span], tolerance: Tolerance, marker: Change, tick: Int) -> Bool {
+  shows_marker(spans, marker)
+    and 0 <= tick - marker.tick <= tolerance.holdover
+    and (every other: Change {
+      if marker.tick < other.tick <= tick { not shows(spans, other) }
+    })
+    and every next: Change {
+      if is_next_marker(spans, marker, next) {
+        is_within_drift(
+          next.tick - marker.tick,
+          next.time() - marker.time(),
+          tolerance.max_drift,
+          1,
+        )
+      }
+    }
+}
+
+// `next` follows `marker` with no loss between them.
+spec fn is_next_marker(spans: [Span], marker: Change, next: Change) -> Bool {
+  shows_marker(spans, next) and marker.tick < next.tick and every other: Change {
+    if marker.tick < other.tick <= next.tick and shows(spans, other) { other == next }
+  }
+}
+
+spec fn is_plausible(tolerance: Tolerance, marker: Change, tick: Int, time: Int) -> Bool {
+  marker.time() <= time
+    and is_within_drift(tick - marker.tick, time - marker.time(), tolerance.max_drift, 2)
+}
+
+// The time is within half a tick of the straight line between two markers.
+spec fn is_on_line(from: Change, to: Change, tick: Int, time: Int) -> Bool {
+  is_at_rate(to.tick - from.tick, to.time() - from.time(), tick - from.tick, time - from.time())
+}
+
+// A loss came before the next marker, and the clock could put the tick later than a marker to come.
+spec fn may_pass_a_marker(spans: [Span], tolerance: Tolerance, marker: Change, tick: Int) -> Bool {
+  (every next: Change { not is_next_marker(spans, marker, next) }) and any later: Change {
+    shows_marker(spans, later) and tick < later.tick and any time: Int {
+      later.time() < time and is_plausible(tolerance, marker, tick, time)
+    }
+  }
+}
+
+pub proof fn placement_is_right(
+  timeline: Timeline,
+  spans: [Span],
+  tolerance: Tolerance,
+  tick: Int,
+) {
+  require timeline.is_built_from(spans, tolerance)
+
+  claim if timeline.place(tick) returns placement {
+    is_right_placement(spans, tolerance, tick, placement)
+  }
+
+  prove every i in 0..timeline.changes.size {
+    timeline.is_in_sync(i, tick) == keeps_in_sync(spans, tolerance, timeline.changes[i], tick)
+  } by {
+    same_sync(timeline, spans, tolerance, i, tick)
+  }
+
+  prove every i in 0..timeline.changes.size {
+    if timeline.is_marker(i) { has_same_next(timeline, spans, i) }
+  } by {
+    same_next(timeline, spans, tolerance, i)
+  }
+
+  prove every i in 0..timeline.changes.size {
+    every time: Int {
+      if timeline.is_in_sync(i, tick)
+          and timeline.has_interval(i)
+          and timeline.is_estimate(i, tick - timeline.tick_of(i), time - timeline.time_of(i)) {
+        time <= timeline.time_of(i + 1)
+      }
+    }
+  } by {
+    spec (ticks, shared_ticks) = (timeline.ticks_after(i), timeline.shared_ticks_after(i))
+    spec elapsed = (tick - timeline.tick_of(i), time - timeline.time_of(i))
+    rate_keeps_order(ticks, shared_ticks, elapsed, (ticks, shared_ticks))
+  }
+}
+
+pub proof fn no_time_without_a_marker(
+  timeline: Timeline,
+  spans: [Span],
+  tolerance: Tolerance,
+  tick: Int,
+) {
+  require timeline.is_built_from(spans, tolerance)
+
+  claim if timeline.place(tick) returns :at(_) { has_marker_since_any_loss(spans, tick) }
+
+  prove every loss: Int {
+    if unlocks_at(spans, loss) { shows(spans, Change { tick: loss, kind: :loss(:unlock) }) }
+  }
+
+  prove every loss: Int {
+    if breaks_at(spans, loss) {
+      shows(spans, Change { tick: loss, kind: :loss(:broken_stream) })
+    }
+  }
+
+  prove every change in timeline.changes {
+    if change.kind is :marker(time) { has_marker_at(spans, change.tick, time) }
+  }
+}
+
+spec fn has_same_next(timeline: Timeline, spans: [Span], i: Int) -> Bool {
+  0 <= i < timeline.changes.size and every next: Change {
+    is_next_marker(spans, timeline.changes[i], next)
+      == (timeline.has_interval(i) and next == timeline.changes[i + 1])
+  }
+}
+
+proof fn same_next(timeline: Timeline, spans: [Span], tolerance: Tolerance, i: Int) {
+  require timeline.is_built_from(spans, tolerance)
+
+  claim if timeline.is_marker(i) { has_same_next(timeline, spans, i) }
+}
+
+proof fn same_sync(timeline: Timeline, spans: [Span], tolerance: Tolerance, i: Int, tick: Int) {
+  require timeline.is_built_from(spans, tolerance), 0 <= i < timeline.changes.size
+
+  claim timeline.is_in_sync(i, tick) == keeps_in_sync(spans, tolerance, timeline.changes[i], tick)
+
+  same_next(timeline, spans, tolerance, i)
+}
