@@ -32,6 +32,7 @@ pub fn group(take hits: List<Hit>, window: Ticks) -> Grouping {
     every hit in event.hits { (old hits).has(hit) }
   }
 
+  claim every hit in result.alone { (old hits).has(hit) }
   claim every event in result.events { is_coincidence(event.hits, window) }
 
   // Two hits that could have made an event are never both left alone.

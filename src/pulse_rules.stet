@@ -2,8 +2,14 @@
 
 part of pulses
 
+pub spec fn are_rejoined_from(pulses: [Pulse], spans: [Span]) -> Bool {
+  has_each_sample_once(pulses, spans)
+    and are_whole(pulses, spans)
+    and every pulse in pulses { respects_breaks(pulse, spans) }
+}
+
 // One reading of one of a board's channels.
-pub spec data Sample { channel: Channel, tick: Int, value: u16 }
+spec data Sample { channel: Channel, tick: Int, value: u16 }
 
 // Whether a channel's samples from the tick `start` on include this one.
 spec fn includes(channel: Channel, start: Int, samples: [u16], sample: Sample) -> Bool {
@@ -25,7 +31,7 @@ spec fn times_decoded(spans: [Span], sample: Sample) -> Int {
 }
 
 // No sample is lost, repeated, moved or made up.
-pub spec fn has_each_sample_once(pulses: [Pulse], spans: [Span]) -> Bool {
+spec fn has_each_sample_once(pulses: [Pulse], spans: [Span]) -> Bool {
   every sample: Sample { times_held(pulses, sample) == times_decoded(spans, sample) }
 }
 
@@ -45,7 +51,7 @@ spec fn closes_at(spans: [Span], tick: Int) -> Bool {
 }
 
 // Two pulses on a channel never overlap, and have a quiet tick or a break between them.
-pub spec fn are_whole(pulses: [Pulse], spans: [Span]) -> Bool {
+spec fn are_whole(pulses: [Pulse], spans: [Span]) -> Bool {
   every j in 0..pulses.size {
     every i in 0..j { are_apart(pulses[i], pulses[j], spans) }
   }
@@ -60,7 +66,7 @@ spec fn is_clear_of(pulse: Pulse, tick: Int, spans: [Span]) -> Bool {
 }
 
 // The pulse has samples, never crosses a break, and is marked as cut just if it touches one.
-pub spec fn respects_breaks(pulse: Pulse, spans: [Span]) -> Bool {
+spec fn respects_breaks(pulse: Pulse, spans: [Span]) -> Bool {
   pulse.samples.size > 0
     and is_unbroken(spans, pulse.tick, end_of(pulse))
     and pulse.is_cut == (opens_at(spans, pulse.tick) or closes_at(spans, end_of(pulse)))

@@ -21,9 +21,7 @@ pub fn Pulse.end(self) -> Int { @tick + @samples.size }
 // Returns the pulses in order of tick, and then of channel.
 pub fn rejoin(spans: [Span]) -> List<Pulse> {
   proved require is_orderly(spans)
-  claim has_each_sample_once(result, spans)
-  claim are_whole(result, spans)
-  claim every pulse in result { respects_breaks(pulse, spans) }
+  claim are_rejoined_from(result, spans)
   claim every pulse in result {
     any span in spans { span.block.board == pulse.board }
   }

@@ -1,10 +1,12 @@
 // Takes the blocks of all boards, in any interleaving, to events and unmatched pulses.
 
+part readout_rules
+
 import ./blocks { Block, board_count, is_well_formed }
 import ./clocks { Loss, Placement, Ticks, Timeline, Tolerance }
 import ./events { Event, Hit, is_coincidence, times_in_events }
-import ./pulses { Pulse }
-import ./spans
+import ./pulses { Pulse, are_rejoined_from }
+import ./spans { Span, is_layout_of }
 
 pub data Rules { window: Ticks, tolerance: Tolerance }
 
@@ -24,31 +26,16 @@ pub data Readout {
   unmatched: List<Unmatched>,  // in order of id
 }
 
-spec fn accounts_for_every_pulse(readout: Readout) -> Bool {
-  every id: Int {
-    times_in_events(readout.events, id) + readout.unmatched.count(each => each.pulse_id == id)
-      == if 0 <= id < readout.pulses.size { 1 } else { 0 }
-  }
-}
-
-// Each hit is a real pulse, at the time that its own board's timeline gives it.
-spec fn has_only_synchronized_hits(readout: Readout) -> Bool {
-  every event in readout.events {
-    every hit in event.hits { is_synchronized(hit, readout.pulses, readout.boards) }
-  }
-}
-
-spec fn is_synchronized(hit: Hit, all_pulses: [Pulse], boards: [Board]) -> Bool {
-  pulse = all_pulses.get(hit.pulse_id) else return false
-  board = boards.get(pulse.board) else return false
-  hit.board == pulse.board and board.timeline.place(pulse.tick) == :at(hit.time)
-}
-
 pub fn build(take blocks: List<Block>, rules: Rules) -> Readout {
   proved require every block in blocks { is_well_formed(block) }
   claim accounts_for_every_pulse(result)
   claim has_only_synchronized_hits(result)
   claim every event in result.events { is_coincidence(event.hits, rules.window) }
+  claim misses_no_coincidence(result, rules.window)
+  claim keeps_times_in_order(result)
+  claim every number in 0..board_count {
+    follows_from(result, number, blocks_from(old blocks, number), rules.tolerance)
+  }
 
   build_from_boards(sort_by_board(blocks), rules)
 }
@@ -85,14 +72,41 @@ fn sort_by_board(take blocks: List<Block>) -> List<List<Block>> {
 }
 
 fn build_from_boards(take by_board: List<List<Block>>, rules: Rules) -> Readout {
-  proved require every blocks in by_board {
-    every block in blocks { is_well_formed(block) }
+  proved require by_board.size == board_count
+  proved require every number, blocks in by_board {
+    every block in blocks { block.board == number and is_well_formed(block) }
+  }
+
+  claim accounts_for_every_pulse(result)
+  claim has_only_synchronized_hits(result)
+  claim every event in result.events { is_coincidence(event.hits, rules.window) }
+  claim misses_no_coincidence(result, rules.window)
+  claim keeps_times_in_order(result)
+  claim every number in 0..board_count {
+    follows_from(result, number, (old by_board)[number], rules.tolerance)
   }
 
   var all_pulses = List<Pulse>(), boards = List<Board>()
-  for board_blocks in take by_board {
+  spec var layouts = List<List<Span>>()
+  for number, board_blocks in take by_board {
+    invariant boards.size == number and layouts.size == number
+    invariant every pulse in all_pulses { pulse.board < number }
+    invariant every done in 0..number {
+      is_layout_of(layouts[done], (old by_board)[done])
+        and boards[done].timeline.is_built_from(layouts[done], rules.tolerance)
+        and are_rejoined_from(pulses_from(all_pulses, done), layouts[done])
+    }
+
     board_spans = spans.lay_out(board_blocks)
-    all_pulses.append(pulses.rejoin(board_spans))
+    board_pulses = pulses.rejoin(board_spans)
+    spec layouts = layouts + [board_spans]
+    spec before = all_pulses
+    prove every other in 0..number + 1 {
+      pulses_from(before + board_pulses, other)
+        == if other == number { board_pulses } else { pulses_from(before, other) }
+    }
+
+    all_pulses.append(board_pulses)
     boards.push(Board {
       block_count: board_spans.size,
       end: board_spans.last()?.end() else 0,
@@ -100,7 +114,15 @@ fn build_from_boards(take by_board: List<List<Block>>, rules: Rules) -> Readout 
     })
   }
 
-  match_pulses(all_pulses, boards, rules.window)
+  readout = match_pulses(all_pulses, boards, rules.window)
+  proof own_placements_keep_order(readout)
+  prove every number in 0..board_count {
+    follows_from(readout, number, (old by_board)[number], rules.tolerance)
+  } by {
+    board_follows(readout, number, (old by_board)[number], layouts[number], rules.tolerance)
+  }
+
+  readout
 }
 
 fn match_pulses(take all_pulses: List<Pulse>, take boards: List<Board>, window: Ticks) -> Readout {
@@ -108,10 +130,17 @@ fn match_pulses(take all_pulses: List<Pulse>, take boards: List<Board>, window: 
   claim accounts_for_every_pulse(result)
   claim has_only_synchronized_hits(result)
   claim every event in result.events { is_coincidence(event.hits, window) }
+  claim misses_no_coincidence(result, window)
+  claim reports_own_placements(result)
 
   var hits = List<Hit>(), unmatched = List<Unmatched>()
   for pulse_id, pulse in all_pulses {
     invariant every hit in hits { is_synchronized(hit, all_pulses, boards) }
+    invariant every each in unmatched {
+      each.placement is :lost(_)
+        and is_own_placement(each.pulse_id, each.placement, all_pulses, boards)
+    }
+
     invariant every id: Int {
       hits.count(hit => hit.pulse_id == id) + unmatched.count(each => each.pulse_id == id)
         == if 0 <= id < pulse_id { 1 } else { 0 }
@@ -127,6 +156,13 @@ fn match_pulses(take all_pulses: List<Pulse>, take boards: List<Board>, window: 
   grouping = events.group(hits, window)
   spec unsynced = unmatched
   for at, hit in grouping.alone {
+    invariant every each in unmatched {
+      is_own_placement(each.pulse_id, each.placement, all_pulses, boards)
+        and if each.placement is :at(time) {
+          any alone in grouping.alone { alone.pulse_id == each.pulse_id and alone.time == time }
+        }
+    }
+
     invariant every id: Int {
       unmatched.count(each => each.pulse_id == id)
         == unsynced.count(each => each.pulse_id == id)
