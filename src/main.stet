@@ -38,10 +38,30 @@ fn Options.rules(self) -> Rules {
 // Returns whether all of the input was intact.
 fn run(options: Options) -> Bool {
   // Pulses are printed only after those very pulses have passed the old reader's check.
-  claim before output.write(printed, _) { cross_check.check(pulses: printed.pulses) returned _ }
+  claim before output.print(printed) { cross_check.check(pulses: printed.pulses) returned _ }
+  claim never uses Stdout except [output.print]
+
+  // Each pulse is printed once.
+  claim if succeeds {
+    any readout.build(_, _) returned built {
+      readout.accounts_for_every_pulse(built)
+        and io.printed() is some(out)
+        and output.is_listing_of(out, built)
+    }
+  }
+
+  // Both readers get the same files, and every block that's decoded from them is used, in order.
+  claim before cross_check.check(files, pulses) {
+    files.size == options.files.size and any readout.build(given, _) returned built {
+      pulses == built.pulses and given == files.flat_map(file => blocks.decode(file).blocks)
+    }
+  }
 
   var contents = List<List<u8>>(), all_blocks = List<Block>(), damaged_bytes = 0
-  for file in options.files {
+  for index, file in options.files {
+    invariant contents.size == index
+    invariant all_blocks == contents.flat_map(bytes => blocks.decode(bytes).blocks)
+
     bytes = io.reader(file.path()).read_all() catch e { fail Failure.read_failed(e) }
     decoded = blocks.decode(bytes)
     for damage in decoded.damage {
@@ -58,7 +78,7 @@ fn run(options: Options) -> Bool {
     fail Failure.readers_differ(e)
   }
 
-  io.with_stdout(add => output.write(built, add)) catch e { fail Failure.write_failed(e) }
+  output.print(built) catch e { fail Failure.write_failed(e) }
   io.print_error(health.report(built, sample_count, damaged_bytes))
   damaged_bytes == 0
 }

@@ -1,8 +1,12 @@
 // Writes the events and the unmatched list as JSON, one to a line.
 
+part output_rules
+
+import io
 import json { Json }
+import ./events { Event }
 import ./pulses { Pulse }
-import ./readout { Readout }
+import ./readout { Readout, Unmatched }
 
 type Line = event(EventLine) | unmatched(UnmatchedLine)
 Line is Json { tag = :member("type") }
@@ -24,21 +28,79 @@ fn entry(pulse: Pulse, time: Int?) -> PulseEntry {
   PulseEntry { board, channel, time, tick, is_cut, samples }
 }
 
-fn Line.text(self) -> Text { json.encode(self) + "\n" }
+fn event_line(all_pulses: [Pulse], event: Event) -> Line {
+  claim shows_event(result, all_pulses, event)
 
-pub fn write<E>(readout: Readout, add: fn([u8]) fails E) {
-  for event in readout.events {
-    pulses = event.hits.map(hit => entry(readout.pulses[hit.pulse_id], hit.time))
-    add(Line.event(EventLine { time: event.hits[0].time, pulses }).text())
+  pulses = event.hits.map(hit => entry(all_pulses[hit.pulse_id], hit.time))
+  :event(EventLine { time: event.hits[0].time, pulses })
+}
+
+fn unmatched_line(all_pulses: [Pulse], unmatched: Unmatched) -> Line {
+  claim shows_unmatched(result, all_pulses, unmatched)
+
+  pulse = all_pulses[unmatched.pulse_id]
+  :unmatched(match unmatched.placement {
+    :at(time) => UnmatchedLine { reason: "alone", pulse: entry(pulse, time) }
+    :lost(loss) => UnmatchedLine { reason: loss.name, pulse: entry(pulse, none) }
+  })
+}
+
+fn Line.text(self) -> Text {
+  claim is_text_of(result, self)
+
+  json.encode(self) + "\n"
+}
+
+fn event_text(all_pulses: [Pulse], event: Event) -> Text {
+  claim is_event_text(result, all_pulses, event)
+
+  event_line(all_pulses, event).text()
+}
+
+fn unmatched_text(all_pulses: [Pulse], unmatched: Unmatched) -> Text {
+  claim is_unmatched_text(result, all_pulses, unmatched)
+
+  unmatched_line(all_pulses, unmatched).text()
+}
+
+pub fn print(readout: Readout) fails io.Error {
+  claim if succeeds { io.printed() is some(out) and is_listing_of(out, readout) }
+
+  print_events(readout.pulses, readout.events)
+  print_unmatched(readout.pulses, readout.unmatched)
+  spec texts = Texts {
+    events: readout.events.map(event => event_text(readout.pulses, event)),
+    unmatched: readout.unmatched.map(each => unmatched_text(readout.pulses, each)),
   }
 
-  for unmatched in readout.unmatched {
-    pulse = readout.pulses[unmatched.pulse_id]
-    line = match unmatched.placement {
-      :at(time) => UnmatchedLine { reason: "alone", pulse: entry(pulse, time) }
-      :lost(loss) => UnmatchedLine { reason: loss.name, pulse: entry(pulse, none) }
-    }
+  prove are_texts_of(texts, readout)
+  prove texts.events.flat_map(text => text.bytes)
+    == readout.events.flat_map(event => event_text(readout.pulses, event).bytes)
+  prove texts.unmatched.flat_map(text => text.bytes)
+    == readout.unmatched.flat_map(each => unmatched_text(readout.pulses, each).bytes)
+  prove io.printed() == texts.joined()
+}
 
-    add(Line.unmatched(line).text())
+fn print_events(all_pulses: [Pulse], events: [Event]) fails io.Error {
+  claim if succeeds {
+    io.printed() == events.flat_map(event => event_text(all_pulses, event).bytes)
   }
+
+  claim if succeeds {
+    every event in events { event_text(all_pulses, event) returns _ }
+  }
+
+  io.with_stdout(add => for event in events { add(event_text(all_pulses, event)) })
+}
+
+fn print_unmatched(all_pulses: [Pulse], unmatched: [Unmatched]) fails io.Error {
+  claim if succeeds {
+    io.printed() == unmatched.flat_map(each => unmatched_text(all_pulses, each).bytes)
+  }
+
+  claim if succeeds {
+    every each in unmatched { unmatched_text(all_pulses, each) returns _ }
+  }
+
+  io.with_stdout(add => for each in unmatched { add(unmatched_text(all_pulses, each)) })
 }

@@ -2,7 +2,7 @@
 
 part of readout
 
-spec fn accounts_for_every_pulse(readout: Readout) -> Bool {
+pub spec fn accounts_for_every_pulse(readout: Readout) -> Bool {
   every id: Int {
     times_in_events(readout.events, id) + readout.unmatched.count(each => each.pulse_id == id)
       == if 0 <= id < readout.pulses.size { 1 } else { 0 }
