@@ -72,6 +72,8 @@ pub fn decode(file: [u8]) -> Decoded {
   claim result.blocks.sum(block => stored_size(block)) + result.damage.sum(damage => damage.size)
     == file.size
 
+  claim every damage in result.damage { damage.size > 0 }
+
   // Damage never hides the start of an intact block.
   claim every damage in result.damage {
     damage.at + damage.size <= file.size

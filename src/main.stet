@@ -57,14 +57,28 @@ fn run(options: Options) -> Bool {
     }
   }
 
+  // A run with any damage never passes for an intact one.
+  claim if succeeds {
+    result == every blocks.decode(_) returned decoded { decoded.damage.is_empty() }
+  }
+
   var contents = List<List<u8>>(), all_blocks = List<Block>(), damaged_bytes = 0
   for index, file in options.files {
     invariant contents.size == index
+    invariant damaged_bytes >= 0
+      and (damaged_bytes == 0) == every blocks.decode(_) returned done { done.damage.is_empty() }
     invariant all_blocks == contents.flat_map(bytes => blocks.decode(bytes).blocks)
 
     bytes = io.reader(file.path()).read_all() catch e { fail Failure.read_failed(e) }
     decoded = blocks.decode(bytes)
-    for damage in decoded.damage {
+    spec damaged_before = damaged_bytes
+    for at, damage in decoded.damage {
+      invariant if at == 0 {
+        damaged_bytes == damaged_before
+      } else {
+        damaged_bytes > damaged_before
+      }
+
       Log.line("readout: {file}: skipped {damage.size} damaged bytes at offset {damage.at}")
       damaged_bytes += damage.size
     }

@@ -111,6 +111,14 @@ test "damage is reported, and the rest is still printed" {
   expect Stderr.out.contains("damaged bytes: 5")
 }
 
+test "damage in any file is counted, even if the last is intact" {
+  save_run()
+  Fs.files["noise"] = concat(["noise"])
+  Fs.files["first"] = concat(["ab", Fs.files["first"], "c"])
+  expect run_with("noise first second") == 1 and Stdout.out == expected_output()
+  expect Log.lines.size == 3 and Stderr.out.contains("damaged bytes: 8")
+}
+
 test "a file that's given twice makes no second event" {
   save_run()
   expect run_with("first second first second") == 0
