@@ -154,22 +154,28 @@ fn check_random_run(seed: u64, picks: [u8]) -> List<Text> {
   histories = random_runs.random_histories(seed)
   Fs.files["run"] = interleaved(histories.map(history => history.arriving_blocks()), picks)
   Stdout.out.clear()
+  Stderr.out.clear()
 
   exit_code = run_with("run {random_runs.options()}")
   lines = Stdout.out.utf8_lossy().lines().map(line => Text(line))
   expect lines == random_runs.expected_lines(histories)
   expect exit_code == if histories.any(history => history.has_damage()) { 1 } else { 0 }
+
+  report = Stderr.out.utf8_lossy().lines().map(line => line.words().list().join(" "))
+  expect report[1..report.size - 1] == histories.filter_map(history => history.health_row(lines))
   lines
 }
 
-test "drifting, faulty boards give the model's lines in any interleaving" (
+test "drifting, faulty boards give the model's lines and health in any interleaving" (
   seed: u64,
   picks: List<u8>,
 ) {
+  set_time_limit(120s)
   _ = check_random_run(seed, picks)
 }
 
 test "the random runs reach every kind of line" {
+  set_time_limit(120s)
   printed = List.filled_by(60, seed => check_random_run(u64(seed), []).join("\n")).join("\n")
   for loss in Loss.all { expect printed.count(loss.name) >= 10 }
   for part in [`"event"`, "alone", `"channel":1`, `"is_cut":true`] {

@@ -147,8 +147,7 @@ fn is_steady(own: Int, shared_ticks: Int) -> Bool {
   100 * (own - shared_ticks).abs() <= 100 + max_drift_percent * shared_ticks
 }
 
-fn History.verdict(self, at: Int) -> Verdict {
-  points = @turning_points()
+fn verdict_at(points: [(Int, Verdict)], at: Int) -> Verdict {
   past = points.filter(point => point.0 <= at)
   future = points.filter(point => point.0 > at)
   (marker_tick, latest) = past.last() else return :reason("no_marker_yet")
@@ -171,7 +170,7 @@ fn History.verdict(self, at: Int) -> Verdict {
   :time(time)
 }
 
-data Pulse { board: u8, verdict: Verdict, json: Text }
+data Pulse { board: u8, verdict: Verdict, is_split: Bool, is_cut: Bool, json: Text }
 
 // Returns each stretch of loud ticks that arrived.
 fn History.pulses(self) -> List<Pulse> {
@@ -186,14 +185,15 @@ fn History.pulses(self) -> List<Pulse> {
       var end = start
       while @is_loud(end, channel) { end += 1 }
 
-      verdict = @verdict(start)
+      verdict = verdict_at(@turning_points(), start)
       time = if verdict is :time(known) { "\"time\":{known}," } else { "" }
       tick = start + (first_tick else panic("a loud tick has arrived"))
       is_cut = not @has_arrived(start - 1) or not @has_arrived(end)
       samples = @ticks[start..end].map(each => "{each.levels[channel]}").join(",")
       json = "\{\"board\":{@setup.board},\"channel\":{channel},{time}\"tick\":{tick},"
         + "\"is_cut\":{is_cut},\"samples\":[{samples}]}"
-      found.push(Pulse { board: @setup.board, verdict, json })
+      is_split = start / @setup.block_ticks != (end - 1) / @setup.block_ticks
+      found.push(Pulse { board: @setup.board, verdict, is_split, is_cut, json })
     }
   }
 
@@ -228,4 +228,61 @@ pub fn expected_lines(histories: [History]) -> List<Text> {
     reason = if pulse.verdict is :reason(why) { why } else { "alone" }
     "\{\"type\":\"unmatched\",\"reason\":\"{reason}\",\"pulse\":{pulse.json}}"
   })
+}
+
+// Returns the board's row of the health report, with one space between cells, if it has a row.
+pub fn History.health_row(self, lines: [Text]) -> Text? {
+  last_block = try @fates.find_last_where(fate => fate is :arrives)
+  end = min((last_block + 1) * @setup.block_ticks, @ticks.size)
+  state = if verdict_at(@turning_points(), end - 1) is :time(_) { "in sync" } else { "OUT OF SYNC" }
+
+  pulses = @pulses()
+  own = "\"board\":{@setup.board},"
+  times = @turning_points().filter_map(point => if point.1 is :time(t) { some(t) } else { none })
+  counts = [
+    @fates.count(fate => fate is :arrives),
+    pulses.size,
+    lines.filter(line => line.contains("event")).sum(line => line.count(own)),
+    lines.count(line => line.contains("alone") and line.contains(own)),
+    pulses.count(pulse => pulse.verdict is :reason(_)),
+    pulses.count(pulse => pulse.is_split),
+    pulses.count(pulse => pulse.is_cut),
+    times.size,
+  ]
+    .map(count => "{count}")
+    .join(" ")
+
+  last_marker = if times.last() is some(time) { "{time}" } else { "-" }
+  "{@setup.board} {state} {counts} {last_marker} {@drift()} {@faults(end)}"
+}
+
+fn History.drift(self) -> Text {
+  points = @turning_points()
+  steady = List
+    .filled_by(points.size, i => lengths(points.get(i), points.get(i + 1)))
+    .filter_map(interval => interval)
+    .filter(((own, shared_ticks)) => is_steady(own, shared_ticks))
+  if steady.is_empty() { return "-" }
+
+  (own, shared_ticks) = (steady.sum(each => each.0), steady.sum(each => each.1))
+  (F64(own - shared_ticks) * 1e6 / F64(shared_ticks)).to_fixed(1)
+}
+
+// A fault is counted on each tick where it begins, or happens again.
+fn History.faults(self, end: Int) -> Text {
+  points = @turning_points()
+  verdicts = List.filled_by(end, at => verdict_at(points, at))
+  var faults = List<Verdict>()
+  for at, verdict in verdicts {
+    if verdicts.get(at - 1) != verdict or points.any(point => point.0 == at) {
+      faults.push(verdict)
+    }
+  }
+
+  found = ["broken_stream", "unlock", "stale_marker", "slip", "marker_overdue"].filter_map(name => {
+    count = faults.count(fault => fault == :reason(name))
+    if count > 0 { some("{count} {name}") } else { none }
+  })
+
+  if found.is_empty() { "none" } else { found.join(", ") }
 }
