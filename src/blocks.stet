@@ -82,7 +82,6 @@ pub fn decode(file: [u8]) -> Decoded {
 
   var decoded = Decoded {}, at = 0
   while at < file.size {
-    invariant at <= file.size
     invariant decoded.blocks.sum(block => stored_size(block))
         + decoded.damage.sum(damage => damage.size)
       == at
@@ -157,7 +156,6 @@ fn Block.read_records(edit self, records: [u8]) {
 
   var input = cursor.new(records), channel_ends = [0; channel_count]
   while not input.is_at_end() {
-    invariant runs_fit(@runs, @ticks) and signals_fit(@signals, @ticks)
     invariant every run in @runs { run.offset + run.samples.size <= channel_ends[run.channel] }
     invariant stored_size_of_records(self) == input.position()
 

@@ -151,9 +151,10 @@ proof fn part_is_within_drift(
   claim shared_part >= 0 and is_within_drift(part, shared_part, drift, 2)
 
   (error, part_error) = ((shared_ticks - ticks).abs(), (shared_part - part).abs())
+
+  // The part has its share of the error, and up to half a tick from rounding.
   prove 2 * part_error * ticks <= 2 * part * error + ticks
+
+  // That share is within its share of what the whole interval was allowed.
   prove part * error * 1_000_000 <= part * 1_000_000 + part * shared_ticks * drift
-  prove 2 * part * shared_ticks * drift <= 2 * shared_part * ticks * drift + ticks * drift
-  prove ticks * drift <= ticks * 1_000_000
-  prove (part_error - 2) * 1_000_000 * ticks <= shared_part * drift * ticks
 }

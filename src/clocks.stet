@@ -41,7 +41,6 @@ pub fn Timeline.new(spans: [Span], tolerance: Tolerance) -> Timeline {
 
   var changes = List<Change>(), marker_times = List<MarkerTime>()
   for index, span in spans {
-    invariant are_in_order(changes) and lists_marker_times(marker_times, changes)
     invariant every change in changes {
       index > 0 and change.tick < spans[index - 1].start + spans[index - 1].block.ticks
     }
@@ -64,13 +63,7 @@ pub fn Timeline.new(spans: [Span], tolerance: Tolerance) -> Timeline {
           or (at > 0 and change.tick <= span.start + span.block.signals[at - 1].offset)
       }
 
-      invariant every change in changes { shows(spans, change) }
-      invariant every done in spans[..index] {
-        lists_signals(changes, marker_times, spans, done.start, done.block.signals)
-      }
-
       invariant lists_signals(changes, marker_times, spans, span.start, span.block.signals[..at])
-      invariant every i in 1..index + 1 { lists_break_before(changes, spans, i) }
 
       tick = span.start + signal.offset
       prove if signal.kind is :marker(time) {

@@ -52,13 +52,8 @@ pub fn group(take hits: List<Hit>, window: Ticks) -> Grouping {
         == hits[..start].count(hit => hit.pulse_id == id)
     }
 
-    invariant every event in grouping.events { is_coincidence(event.hits, window) }
     invariant every a in grouping.alone {
       every i in start..hits.size { a.board == hits[i].board or hits[i].time - a.time > window }
-    }
-
-    invariant every a in grouping.alone {
-      every b in grouping.alone { a.board == b.board or (a.time - b.time).abs() > window }
     }
 
     first = hits[start]

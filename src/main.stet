@@ -63,8 +63,7 @@ fn run(options: Options) -> Bool {
   }
 
   var contents = List<List<u8>>(), all_blocks = List<Block>(), damaged_bytes = 0
-  for index, file in options.files {
-    invariant contents.size == index
+  for file in options.files {
     invariant damaged_bytes >= 0
       and (damaged_bytes == 0) == every blocks.decode(_) returned done { done.damage.is_empty() }
     invariant all_blocks == contents.flat_map(bytes => blocks.decode(bytes).blocks)

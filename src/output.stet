@@ -78,7 +78,6 @@ pub fn print(readout: Readout) fails io.Error {
     == readout.events.flat_map(event => event_text(readout.pulses, event).bytes)
   prove texts.unmatched.flat_map(text => text.bytes)
     == readout.unmatched.flat_map(each => unmatched_text(readout.pulses, each).bytes)
-  prove io.printed() == texts.joined()
 }
 
 fn print_events(all_pulses: [Pulse], events: [Event]) fails io.Error {

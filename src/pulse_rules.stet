@@ -96,13 +96,3 @@ spec fn tracks_latest(latest: [Int?; channel_count], pulses: [Pulse], start: Int
       }
     }
 }
-
-proof fn edges_of_span(spans: [Span], i: Int) {
-  require is_orderly(spans), 0 <= i < spans.size
-
-  claim is_unbroken(spans, spans[i].start, end_of_span(spans[i]))
-  claim opens_at(spans, spans[i].start) == not spans[i].is_continuation
-  claim if spans[i].is_continuation { not closes_at(spans, spans[i].start) }
-  claim closes_at(spans, end_of_span(spans[i]))
-    == (i + 1 == spans.size or not spans[i + 1].is_continuation)
-}

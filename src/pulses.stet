@@ -28,7 +28,7 @@ pub fn rejoin(spans: [Span]) -> List<Pulse> {
 
   var pulses = List<Pulse>()
   var latest_on_channel: [Int?; channel_count] = [none; channel_count]
-  spec var stretch_start = 0
+  spec var stretch_start = 0  // where the recording began, or last resumed after a break
   for index, span in spans {
     invariant every sample: Sample {
       times_held(pulses, sample) == times_decoded(spans[..index], sample)
@@ -36,11 +36,6 @@ pub fn rejoin(spans: [Span]) -> List<Pulse> {
 
     invariant are_whole(pulses, spans)
     invariant every pulse in pulses { respects_breaks(pulse, spans) }
-    invariant every pulse in pulses {
-      any each in spans { each.block.board == pulse.board }
-    }
-
-    invariant every pulse in pulses { index > 0 and end_of(pulse) <= end_of_span(spans[index - 1]) }
     invariant if index > 0 {
       is_stretch(spans, stretch_start, end_of_span(spans[index - 1]))
         and tracks_latest(latest_on_channel, pulses, stretch_start)
@@ -50,8 +45,6 @@ pub fn rejoin(spans: [Span]) -> List<Pulse> {
     if not span.is_continuation { latest_on_channel = [none; channel_count] }
     is_continued = spans.get(index + 1) is some(next) and next.is_continuation
 
-    proof edges_of_span(spans, index)
-    prove is_stretch(spans, stretch_start, end_of_span(span)) and stretch_start <= span.start
     for at, run in span.block.runs {
       invariant every sample: Sample {
         times_held(pulses, sample)

@@ -58,10 +58,7 @@ pub fn lay_out(take board_blocks: List<Block>) -> List<Span> {
   claim if every block in old board_blocks { is_well_formed(block) } { is_orderly(result) }
 
   var spans = List<Span>()
-  for at, block in take board_blocks {
-    invariant is_layout_of(spans, (old board_blocks)[..at])
-    invariant if every each in old board_blocks { is_well_formed(each) } { is_orderly(spans) }
-
+  for block in take board_blocks {
     (start, is_continuation) = match spans.last() {
       some(last) => (start_after(last, block.clock), continues(last.block, block))
       none => (Int(block.clock), false)

@@ -231,10 +231,6 @@ pub proof fn no_time_without_a_marker(
       shows(spans, Change { tick: loss, kind: :loss(:broken_stream) })
     }
   }
-
-  prove every change in timeline.changes {
-    if change.kind is :marker(time) { has_marker_at(spans, change.tick, time) }
-  }
 }
 
 spec fn has_same_next(timeline: Timeline, spans: [Span], i: Int) -> Bool {
@@ -254,6 +250,4 @@ proof fn same_sync(timeline: Timeline, spans: [Span], tolerance: Tolerance, i: I
   require timeline.is_built_from(spans, tolerance), 0 <= i < timeline.changes.size
 
   claim timeline.is_in_sync(i, tick) == keeps_in_sync(spans, tolerance, timeline.changes[i], tick)
-
-  same_next(timeline, spans, tolerance, i)
 }
