@@ -38,3 +38,12 @@ test "the report has a row for each board that sent blocks" {
     "events: 1, unmatched pulses: 3, samples that agree with the old reader: 7, damaged bytes: 3",
   ]
 }
+
+test "a board is in sync at the end only if its very last tick is within the holdover" {
+  (last_tick, state, faults) =
+    each((30, "in sync", "none"), (31, "OUT OF SYNC", "1 marker_overdue"))
+  recorded = record(Setup { block_ticks: 7 }, [(0, :marker(0)), (last_tick, :pulse(0, [1]))])
+  rules = Rules { window: 2, tolerance: Tolerance { holdover: 30, max_drift: 0 } }
+  text = report(readout.build(blocks.decode(joined(recorded)).blocks, rules), 1, 0)
+  expect text.lines()[1].contains(state) and text.lines()[1].ends_with(faults)
+}
