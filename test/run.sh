@@ -27,3 +27,7 @@ expect_text err 'no such file or folder'
 
 expect_exit 0 "$PROGRAM" --help
 expect_text out usage
+
+# The health report is output too.
+: > empty
+expect_exit 3 sh -c '"$PROGRAM" empty 2> /dev/full'
