@@ -92,7 +92,10 @@ fn run(options: Options) -> Bool {
   }
 
   output.print(built) catch e { fail Failure.write_failed(e) }
-  io.print_error(health.report(built, sample_count, damaged_bytes))
+  if Stderr.write(health.report(built, sample_count, damaged_bytes) + "\n") is :failed(reason) {
+    fail Failure.write_failed(io.Error { path: "standard error", reason })
+  }
+
   damaged_bytes == 0
 }
 
