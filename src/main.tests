@@ -103,6 +103,25 @@ test "a hit from before a marker makes no event with one from after it" {
   expect Stdout.out.contains(`"slip","pulse":{"board":1`) and Stderr.out.contains("1 slip")
 }
 
+test "a board that's back in sync is still corrected for its drift" {
+  // Board 1's clock is 40 parts per million fast.
+  fast = record(Setup { board: 1, block_ticks: 100_000 }, [
+    (0, :marker(0)),
+    (1_000_040, :marker(1_000_000)),
+    (1_500_000, :unlock),
+    (2_000_080, :marker(2_000_000)),
+    (2_500_100, :pulse(0, [1])),
+  ])
+
+  exact = record(Setup { board: 2, block_ticks: 100_000 }, [
+    (0, :marker(2_000_000)),
+    (500_000, :pulse(0, [2])),
+  ])
+
+  Fs.files["run"] = joined(fast + exact)
+  expect run_with("run") == 0 and Stdout.out.starts_with(`{"type":"event","time":2500000,`)
+}
+
 test "damage is reported, and the rest is still printed" {
   save_run()
   Fs.files["second"] = concat(["noise", Fs.files["second"]])
