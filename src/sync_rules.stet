@@ -107,6 +107,7 @@ pub spec fn is_right_placement(
     :at(time) => any marker: Change {
       keeps_in_sync(spans, tolerance, marker, tick)
         and is_plausible(tolerance, marker, tick, time)
+        and uses_a_measured_rate(spans, tolerance, tick - marker.tick, time - marker.time())
         and every next: Change {
           if is_next_marker(spans, marker, next) { is_on_line(marker, next, tick, time) }
         }
@@ -136,13 +137,33 @@ spec fn keeps_in_sync(spans: [Span], tolerance: Tolerance, marker: Change, tick:
       if marker.tick < other.tick <= tick { not shows(spans, other) }
     })
     and every next: Change {
-      if is_next_marker(spans, marker, next) {
-        is_within_drift(
-          next.tick - marker.tick,
-          next.time() - marker.time(),
-          tolerance.max_drift,
-          1,
-        )
+      if is_next_marker(spans, marker, next) { agree(tolerance, marker, next) }
+    }
+}
+
+// Whether two markers' times fit the ticks between them.
+spec fn agree(tolerance: Tolerance, from: Change, to: Change) -> Bool {
+  is_within_drift(to.tick - from.tick, to.time() - from.time(), tolerance.max_drift, 1)
+}
+
+spec fn measures_rate(spans: [Span], tolerance: Tolerance, from: Change, to: Change) -> Bool {
+  shows_marker(spans, from) and is_next_marker(spans, from, to) and agree(tolerance, from, to)
+}
+
+// If the clock's rate was measured anywhere in the run, no time goes uncorrected.
+spec fn uses_a_measured_rate(
+  spans: [Span],
+  tolerance: Tolerance,
+  elapsed: Int,
+  shared_elapsed: Int,
+) -> Bool {
+  (every from: Change {
+    every to: Change { not measures_rate(spans, tolerance, from, to) }
+  })
+    or any from: Change {
+      any to: Change {
+        measures_rate(spans, tolerance, from, to)
+          and is_at_rate(to.tick - from.tick, to.time() - from.time(), elapsed, shared_elapsed)
       }
     }
 }
