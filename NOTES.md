@@ -18,7 +18,7 @@
 ## Other rules
 - The earliest free hit opens a window. If another board has a hit in it, everything in it is one event. Otherwise just that hit is `alone`. A window never stretches, so a hit just past an event's can be `alone`.
 - Only a pulse's first sample decides its time and whether it's in sync. A cut pulse can be in an event. A marker counts from its own tick.
-- Between two markers, drift is spread evenly. Where no next marker can be used, the previous interval's rate is used, for at most that interval's length. With neither, the clock is taken to be exact, so its times may be off by its drift.
+- Between two markers, drift is spread evenly. Where no next marker can be used, the board's last measured rate is used, or else its first, for at most the length of the interval that measured it. If its rate was never measured, the clock is taken to be exact, so its times may be off by its drift.
 - A slip puts in doubt all of the interval before the marker that shows it. That marker starts a new synchronization.
 - A marker must be later than every one that its board has had. So a repeated block or file makes no second event, and a run in which the timing unit restarted has to be read in two parts.
 - A block can't continue from one file into the next, but a pulse can.

@@ -26,6 +26,19 @@ spec fn lists_marker_times(times: [MarkerTime], changes: [Change]) -> Bool {
     }
 }
 
+spec fn lists_steady_starts(starts: [Int], changes: [Change], tolerance: Tolerance) -> Bool {
+  (every j in 0..starts.size {
+    every i in 0..j { starts[i] < starts[j] }
+  }) and every i: Int { starts.has(i) == starts_steady(changes, tolerance, i) }
+}
+
+spec fn starts_steady(changes: [Change], tolerance: Tolerance, i: Int) -> Bool {
+  0 <= i < changes.size - 1
+    and changes[i].kind is :marker(_)
+    and changes[i + 1].kind is :marker(_)
+    and agree(tolerance, changes[i], changes[i + 1])
+}
+
 // Whether a clock that counted `ticks` in `shared_ticks` kept to its drift, but for `slack` ticks.
 pub spec fn is_within_drift(ticks: Int, shared_ticks: Int, max_drift: Int, slack: Int) -> Bool {
   ((shared_ticks - ticks).abs() - slack) * 1_000_000 <= shared_ticks * max_drift
@@ -54,10 +67,7 @@ spec fn Timeline.has_interval(self, i: Int) -> Bool { @is_marker(i) and @is_mark
 spec fn Timeline.ticks_after(self, i: Int) -> Int { @tick_of(i + 1) - @tick_of(i) }
 spec fn Timeline.shared_ticks_after(self, i: Int) -> Int { @time_of(i + 1) - @time_of(i) }
 
-spec fn Timeline.is_steady(self, i: Int) -> Bool {
-  @has_interval(i)
-    and is_within_drift(@ticks_after(i), @shared_ticks_after(i), @tolerance.max_drift, 1)
-}
+spec fn Timeline.is_steady(self, i: Int) -> Bool { starts_steady(@changes, @tolerance, i) }
 
 spec fn Timeline.is_in_sync(self, i: Int, tick: Int) -> Bool {
   @is_marker(i)
@@ -67,9 +77,27 @@ spec fn Timeline.is_in_sync(self, i: Int, tick: Int) -> Bool {
 }
 
 spec fn Timeline.is_estimate(self, i: Int, elapsed: Int, shared_elapsed: Int) -> Bool {
-  measured = if @is_steady(i) { i } else { i - 1 }
+  measured = @measured_for(i)
   if not @is_steady(measured) { return shared_elapsed == elapsed }
   is_at_rate(@ticks_after(measured), @shared_ticks_after(measured), elapsed, shared_elapsed)
+}
+
+// The last steady interval that starts at or before `i`, or else the first of all.
+spec fn Timeline.measured_for(self, i: Int) -> Int {
+  opaque
+
+  claim if @is_steady(i) { result == i }
+  claim every j: Int {
+    if @is_steady(j) { @is_steady(result) }
+  }
+
+  claim every j: Int {
+    if @is_steady(j) {
+      if j <= i { j <= result <= i } else { result <= j }
+    }
+  }
+
+  @steady_starts.get(@steady_starts.find_last_where(start => start <= i) else 0) else i
 }
 
 spec fn Timeline.has_later_marker_before(self, i: Int, time: Int) -> Bool {
@@ -96,7 +124,7 @@ pub proof fn times_keep_their_order(timeline: Timeline, early: Int, late: Int) {
       }
     }
   } by {
-    spec measured = if timeline.is_steady(i) { i } else { i - 1 }
+    spec measured = timeline.measured_for(i)
     spec (tick, time) = (timeline.tick_of(i), timeline.time_of(i))
     rate_keeps_order(
       timeline.ticks_after(measured),
@@ -127,7 +155,7 @@ proof fn estimate_is_bounded(timeline: Timeline, i: Int, elapsed: Int, shared_el
   claim shared_elapsed >= 0
   claim is_within_drift(elapsed, shared_elapsed, timeline.tolerance.max_drift, 2)
 
-  measured = if timeline.is_steady(i) { i } else { i - 1 }
+  measured = timeline.measured_for(i)
   if timeline.is_steady(measured) {
     (ticks, shared_ticks) = (timeline.ticks_after(measured), timeline.shared_ticks_after(measured))
     part = min(elapsed, ticks)

@@ -27,10 +27,12 @@ pub type ChangeKind = marker(MarkerTime) | loss(Loss)
 pub type Timeline {
   pub readonly changes: List<Change>,
   pub readonly marker_times: List<MarkerTime>,  // the shared time of each marker that was trusted
+  steady_starts: List<Int>,  // the index in `changes` at which each steady interval starts
   tolerance: Tolerance,
 }
   claim are_in_order(@changes)
   claim lists_marker_times(@marker_times, @changes)
+  claim lists_steady_starts(@steady_starts, @changes, @tolerance)
 
 // From one marker to the next, with no loss between them.
 data Interval { ticks: Int, shared_ticks: Int }
@@ -85,7 +87,25 @@ pub fn Timeline.new(spans: [Span], tolerance: Tolerance) -> Timeline {
     }
   }
 
-  Timeline { changes, marker_times, tolerance }
+  Timeline { steady_starts: steady_starts(changes, tolerance), changes, marker_times, tolerance }
+}
+
+fn steady_starts(changes: [Change], tolerance: Tolerance) -> List<Int> {
+  claim lists_steady_starts(result, changes, tolerance)
+
+  var starts = List<Int>()
+  for index in 0..changes.size {
+    invariant every i: Int {
+      starts.has(i) == (i < index and starts_steady(changes, tolerance, i))
+    }
+
+    if interval_after(changes, index) is some(interval)
+        and not interval.is_slip(tolerance.max_drift) {
+      starts.push(index)
+    }
+  }
+
+  starts
 }
 
 pub fn Timeline.place(self, tick: Int) -> Placement {
@@ -144,9 +164,9 @@ fn Timeline.passes_next_marker(self, time: MarkerTime, estimate: Int) -> Bool {
 }
 
 // Returns none unless the change at `index` and the next are both markers.
-fn Timeline.interval_after(self, index: Int) -> Interval? {
-  first = try @changes.get(index)
-  second = try @changes.get(index + 1)
+fn interval_after(changes: [Change], index: Int) -> Interval? {
+  first = try changes.get(index)
+  second = try changes.get(index + 1)
   (:marker(from), :marker(to)) = (first.kind, second.kind) else return none
   Interval { ticks: second.tick - first.tick, shared_ticks: to - from }
 }
@@ -159,17 +179,20 @@ fn Interval.is_slip(self, max_drift: PartsPerMillion) -> Bool {
 fn Timeline.has_slipped_after(self, index: Int) -> Bool {
   claim result == (@has_interval(index) and not @is_steady(index))
 
-  @interval_after(index) is some(interval) and interval.is_slip(@tolerance.max_drift)
+  interval_after(@changes, index) is some(interval) and interval.is_slip(@tolerance.max_drift)
 }
 
-fn Timeline.steady_interval_after(self, index: Int) -> Interval? {
-  if @has_slipped_after(index) { none } else { @interval_after(index) }
+fn Timeline.steady_interval(self, start: Int) -> Interval {
+  interval_after(@changes, start) else panic("a steady interval starts there")
 }
 
-// Spreads an interval's drift evenly over it. With no next marker, the interval before stands in,
-// but for no more than its own length, since a short one says little about the clock's rate.
+// Spreads an interval's drift evenly over it. With no next marker, the last steady interval before
+// stands in, or else the first after, but for no more than its own length, since a short one says
+// little about the clock's rate.
 fn Timeline.drift_correction(self, index: Int, elapsed: Int) -> Int {
-  interval = @steady_interval_after(index) else @steady_interval_after(index - 1) else return 0
+  count_so_far = @steady_starts.partition_point(start => start <= index)
+  nearest = @steady_starts[..count_so_far].last() else @steady_starts.first() else return 0
+  interval = @steady_interval(nearest)
   drift = interval.shared_ticks - interval.ticks
   drift.mul_div(min(elapsed, interval.ticks), interval.ticks, :half_even)
     else panic("two markers are never on the same tick")
@@ -196,8 +219,8 @@ pub fn Timeline.faults(self, end: Int) -> List<Loss> {
 // Returns how fast the clock ran, in parts per million, if any steady interval measured it.
 pub fn Timeline.drift(self) -> F64? {
   var ticks = 0, shared_ticks = 0
-  for index in 0..@changes.size {
-    interval = @steady_interval_after(index) else continue
+  for start in @steady_starts {
+    interval = @steady_interval(start)
     ticks += interval.ticks
     shared_ticks += interval.shared_ticks
   }

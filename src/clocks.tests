@@ -113,7 +113,13 @@ test "the longest interval doesn't overflow" {
     Change { tick: 1 << 47, kind: :marker(last_time) },
   ]
   loosest = Tolerance { holdover: Int.max_value(), max_drift: million }
-  timeline = Timeline { changes, marker_times: [0, last_time], tolerance: loosest }
+  timeline = Timeline {
+    changes,
+    marker_times: [0, last_time],
+    steady_starts: [0],
+    tolerance: loosest,
+  }
+
   expect timeline.place((1 << 47) - 1) == :at(last_time - 2)
 }
 

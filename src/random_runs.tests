@@ -147,6 +147,13 @@ fn is_steady(own: Int, shared_ticks: Int) -> Bool {
   100 * (own - shared_ticks).abs() <= 100 + max_drift_percent * shared_ticks
 }
 
+fn steady_lengths(points: [(Int, Verdict)]) -> List<(Int, Int)> {
+  List
+    .filled_by(points.size, i => lengths(points.get(i), points.get(i + 1)))
+    .filter_map(interval => interval)
+    .filter(((own, shared_ticks)) => is_steady(own, shared_ticks))
+}
+
 fn verdict_at(points: [(Int, Verdict)], at: Int) -> Verdict {
   past = points.filter(point => point.0 <= at)
   future = points.filter(point => point.0 > at)
@@ -161,8 +168,8 @@ fn verdict_at(points: [(Int, Verdict)], at: Int) -> Verdict {
   }
 
   var time = marker_time + elapsed
-  if (ahead else lengths(past.get(past.size - 2), past.last())) is some((own, shared_ticks))
-      and is_steady(own, shared_ticks) {
+  measured = ahead else steady_lengths(past).last() else steady_lengths(future).first()
+  if measured is some((own, shared_ticks)) {
     time += (shared_ticks - own).mul_div(min(elapsed, own), own, :half_even) else panic("no ticks")
   }
 
@@ -257,11 +264,7 @@ pub fn History.health_row(self, lines: [Text]) -> Text? {
 }
 
 fn History.drift(self) -> Text {
-  points = @turning_points()
-  steady = List
-    .filled_by(points.size, i => lengths(points.get(i), points.get(i + 1)))
-    .filter_map(interval => interval)
-    .filter(((own, shared_ticks)) => is_steady(own, shared_ticks))
+  steady = steady_lengths(@turning_points())
   if steady.is_empty() { return "-" }
 
   (own, shared_ticks) = (steady.sum(each => each.0), steady.sum(each => each.1))

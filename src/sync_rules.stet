@@ -157,6 +157,7 @@ spec fn uses_a_measured_rate(
   elapsed: Int,
   shared_elapsed: Int,
 ) -> Bool {
+  opaque
   (every from: Change {
     every to: Change { not measures_rate(spans, tolerance, from, to) }
   })
@@ -220,6 +221,21 @@ pub proof fn placement_is_right(
 
   prove every i in 0..timeline.changes.size {
     every time: Int {
+      (elapsed, shared_elapsed) = (tick - timeline.tick_of(i), time - timeline.time_of(i))
+      if timeline.is_in_sync(i, tick) and timeline.is_estimate(i, elapsed, shared_elapsed) {
+        is_plausible(tolerance, timeline.changes[i], tick, time)
+          and uses_a_measured_rate(spans, tolerance, elapsed, shared_elapsed)
+      }
+    }
+  } by {
+    spec (elapsed, shared_elapsed) = (tick - timeline.tick_of(i), time - timeline.time_of(i))
+    if timeline.is_estimate(i, elapsed, shared_elapsed) {
+      estimate_uses_a_measured_rate(timeline, spans, tolerance, i, elapsed, shared_elapsed)
+    }
+  }
+
+  prove every i in 0..timeline.changes.size {
+    every time: Int {
       if timeline.is_in_sync(i, tick)
           and timeline.has_interval(i)
           and timeline.is_estimate(i, tick - timeline.tick_of(i), time - timeline.time_of(i)) {
@@ -230,6 +246,37 @@ pub proof fn placement_is_right(
     spec (ticks, shared_ticks) = (timeline.ticks_after(i), timeline.shared_ticks_after(i))
     spec elapsed = (tick - timeline.tick_of(i), time - timeline.time_of(i))
     rate_keeps_order(ticks, shared_ticks, elapsed, (ticks, shared_ticks))
+  }
+}
+
+proof fn estimate_uses_a_measured_rate(
+  timeline: Timeline,
+  spans: [Span],
+  tolerance: Tolerance,
+  i: Int,
+  elapsed: Int,
+  shared_elapsed: Int,
+) {
+  require timeline.is_built_from(spans, tolerance), timeline.is_estimate(i, elapsed, shared_elapsed)
+
+  claim uses_a_measured_rate(spans, tolerance, elapsed, shared_elapsed)
+
+  measured = timeline.measured_for(i)
+  if timeline.is_steady(measured) {
+    same_next(timeline, spans, tolerance, measured)
+    prove measures_rate(
+      spans,
+      tolerance,
+      timeline.changes[measured],
+      timeline.changes[measured + 1],
+    )
+  } else {
+    prove every j in 0..timeline.changes.size {
+      every to: Change { not measures_rate(spans, tolerance, timeline.changes[j], to) }
+    } by {
+      same_next(timeline, spans, tolerance, j)
+      prove not timeline.is_steady(j)
+    }
   }
 }
 
