@@ -122,6 +122,21 @@ test "a board that's back in sync is still corrected for its drift" {
   expect run_with("run") == 0 and Stdout.out.starts_with(`{"type":"event","time":2500000,`)
 }
 
+test "a marker that the next one goes back on makes no event" {
+  // Board 1's second marker should read 100, so its hit came long before board 2's.
+  misled = record(Setup { board: 1 }, [
+    (0, :marker(0)),
+    (100, :marker(500)),
+    (120, :pulse(0, [1])),
+    (200, :marker(200)),
+  ])
+
+  exact = record(Setup { board: 2 }, [(0, :marker(500)), (20, :pulse(0, [2]))])
+  Fs.files["run"] = joined(misled + exact)
+  expect run_with("run") == 0 and not Stdout.out.contains("event")
+  expect Stdout.out.contains(`"slip","pulse":{"board":1`)
+}
+
 test "damage is reported, and the rest is still printed" {
   save_run()
   Fs.files["second"] = concat(["noise", Fs.files["second"]])
