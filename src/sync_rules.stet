@@ -137,8 +137,16 @@ spec fn keeps_in_sync(spans: [Span], tolerance: Tolerance, marker: Change, tick:
       if marker.tick < other.tick <= tick { not shows(spans, other) }
     })
     and every next: Change {
-      if is_next_marker(spans, marker, next) { agree(tolerance, marker, next) }
+      if is_next(spans, marker, next) { not contradicts(tolerance, marker, next) }
     }
+}
+
+// Nothing says which of two markers is wrong if they disagree, as a stale one always does.
+spec fn contradicts(tolerance: Tolerance, marker: Change, next: Change) -> Bool {
+  match next.kind {
+    :marker(_) => not agree(tolerance, marker, next)
+    :loss(loss) => loss is :stale_marker
+  }
 }
 
 // Whether two markers' times fit the ticks between them.
@@ -171,7 +179,11 @@ spec fn uses_a_measured_rate(
 
 // `next` follows `marker` with no loss between them.
 spec fn is_next_marker(spans: [Span], marker: Change, next: Change) -> Bool {
-  shows_marker(spans, next) and marker.tick < next.tick and every other: Change {
+  next.kind is :marker(_) and is_next(spans, marker, next)
+}
+
+spec fn is_next(spans: [Span], marker: Change, next: Change) -> Bool {
+  shows(spans, next) and marker.tick < next.tick and every other: Change {
     if marker.tick < other.tick <= next.tick and shows(spans, other) { other == next }
   }
 }

@@ -20,10 +20,23 @@ const loss_delay = 800_000
 
 type Drift = Int where -100 <= it <= 100
 type Loss = nothing | unlock | lost_block
+type HalfPeriods = Int where 0 <= it <= 20
 
 // What happens to a board from one marker to the next.
-data Period { loss: Loss }
+data Period { misread_marker: HalfPeriods?, loss: Loss }
 type Periods = List<Period> where 1 <= it.size <= 8
+
+// How much later than the truth a period's marker reads.
+fn marker_error(periods: [Period], index: Int) -> Int {
+  reading = periods[index].misread_marker else return 0
+  reading * marker_period / 2 - index * marker_period
+}
+
+// How far the next marker is from where the clock should put it, if the two can be compared.
+fn mismatch(periods: [Period], index: Int) -> Int? {
+  if index + 1 == periods.size or periods[index].loss is not :nothing { return none }
+  marker_error(periods, index + 1) - marker_error(periods, index)
+}
 
 // Returns what the command makes of each hit, and the hit's true time.
 fn placements(periods: [Period], drift: Drift) -> List<(Placement, Int)> {
@@ -34,7 +47,10 @@ fn placements(periods: [Period], drift: Drift) -> List<(Placement, Int)> {
     for delay in 0..marker_period by block_ticks {
       time = start + delay
       tick = lead + time + time * drift / 1_000_000
-      if delay == 0 { inputs.push((tick, :marker(time))) }
+      if delay == 0 {
+        inputs.push((tick, :marker(time + marker_error(periods, index))))
+      }
+
       if hit_delays.has(delay) {
         inputs.push((tick, :pulse(0, [1])))
         true_times.push(time)
@@ -59,16 +75,25 @@ fn placements(periods: [Period], drift: Drift) -> List<(Placement, Int)> {
   unmatched.map(each => (each.placement, true_times[each.pulse_id]))
 }
 
-test "a hit gets its true time, unless a fault comes near it" (periods: Periods, drift: Drift) {
-  // Without one healthy period between two markers, the clock's rate may be unknown.
-  is_measured = periods[..periods.size - 1].any(period => period.loss is :nothing)
+test "no hit gets a wrong time, if the markers can show it" (periods: Periods, drift: Drift) {
+  // Without one healthy period between two markers, the clock's rate is unknown.
+  is_measured = List.filled_by(periods.size, index => mismatch(periods, index)).has(0)
   max_error = if is_measured { 1 } else { drift.abs() }
 
   for (placement, true_time) in placements(periods, drift) {
-    period = periods[true_time / marker_period]
-    match placement {
-      :at(time) => expect (time - true_time).abs() <= max_error
-      :lost(_) => expect period.loss is not :nothing and true_time % marker_period > loss_delay
-    }
+    :at(time) = placement else continue
+    index = true_time / marker_period
+    is_exposed = mismatch(periods, index) is some(ticks) and ticks != 0
+    hidden_error = if is_exposed { 0 } else { marker_error(periods, index) }
+    expect (time - hidden_error - true_time).abs() <= max_error
+  }
+}
+
+test "a hit gets a time, unless a fault explains why not" (periods: Periods, drift: Drift) {
+  for (placement, true_time) in placements(periods, drift) {
+    index = true_time / marker_period
+    follows_loss = periods[index].loss is not :nothing and true_time % marker_period > loss_delay
+    errors = List.filled_by(periods.size, i => marker_error(periods, i)).first_items(index + 2)
+    expect placement is :at(_) or follows_loss or errors.any(error => error != 0)
   }
 }
