@@ -3,7 +3,7 @@
 ## Open questions
 - **Is this the boards' real format?** SPEC.md gives none, so legacy/FORMAT.md defines one.
 - **Are the defaults right for this laboratory?** They assume a marker every 1,000,000 ticks, clocks that are good to 100 parts per million, and hits that belong together within 10 ticks.
-- **Is `slip` right for a hit whose time would be later than its board's next marker?** That can happen just before an unlock, a break or a stale marker, where drift can't be measured. Such a time is known to be wrong, so the hit is left unmatched. Earlier hits of that stretch keep their times, which may be nearly as wrong.
+- **Is `slip` right for a hit whose time would be later than its board's next marker?** That can happen just before an unlock or a break, where drift can't be measured. Such a time is known to be wrong, so the hit is left unmatched. Earlier hits of that stretch keep their times, which may be nearly as wrong.
 
 ## Rules that must always hold
 1. Every decoded pulse is in exactly one event, or once in the unmatched list.
@@ -19,7 +19,7 @@
 - The earliest free hit opens a window. If another board has a hit in it, everything in it is one event. Otherwise just that hit is `alone`. A window never stretches, so a hit just past an event's can be `alone`.
 - Only a pulse's first sample decides its time and whether it's in sync. A cut pulse can be in an event. A marker counts from its own tick.
 - Between two markers, drift is spread evenly. Where no next marker can be used, the board's last measured rate is used, or else its first, for at most the length of the interval that measured it. If its rate was never measured, the clock is taken to be exact, so its times may be off by its drift.
-- A slip puts in doubt all of the interval before the marker that shows it. That marker starts a new synchronization.
+- A slip puts in doubt all of the interval before the marker that shows it. That marker starts a new synchronization, unless it's stale. A stale marker always shows a slip, since nothing says which of the two markers is wrong.
 - A marker must be later than every one that its board has had. So a repeated block or file makes no second event, and a run in which the timing unit restarted has to be read in two parts.
 - A block can't continue from one file into the next, but a pulse can.
 - A break's length is unknown, so `tick` goes on by the least amount that fits the board's clock.

@@ -2,14 +2,13 @@
 
 part of clocks
 
-// Ticks never go back, nothing follows a marker on its own tick, and markers' times rise.
+// Ticks never go back, only a break is followed on its own tick, and markers' times rise.
 spec fn are_in_order(changes: [Change]) -> Bool {
   every j, later in changes {
     every i in 0..j {
       changes[i].tick <= later.tick
-        and if changes[i].kind is :marker(time) {
-          changes[i].tick < later.tick and if later.kind is :marker(next) { time < next }
-        }
+        and (changes[i].tick < later.tick or changes[i].kind is :loss(:broken_stream))
+        and if changes[i].kind is :marker(time) and later.kind is :marker(next) { time < next }
     }
   }
 }
@@ -69,11 +68,16 @@ spec fn Timeline.shared_ticks_after(self, i: Int) -> Int { @time_of(i + 1) - @ti
 
 spec fn Timeline.is_steady(self, i: Int) -> Bool { starts_steady(@changes, @tolerance, i) }
 
+spec fn Timeline.is_contradicted(self, i: Int) -> Bool {
+  (@has_interval(i) and not @is_steady(i))
+    or (0 <= i + 1 < @changes.size and @changes[i + 1].kind is :loss(:stale_marker))
+}
+
 spec fn Timeline.is_in_sync(self, i: Int, tick: Int) -> Bool {
   @is_marker(i)
     and 0 <= tick - @tick_of(i) <= @tolerance.holdover
     and (i + 1 == @changes.size or tick < @tick_of(i + 1))
-    and (@is_steady(i) or not @has_interval(i))
+    and not @is_contradicted(i)
 }
 
 spec fn Timeline.is_estimate(self, i: Int, elapsed: Int, shared_elapsed: Int) -> Bool {

@@ -61,7 +61,8 @@ pub fn Timeline.new(spans: [Span], tolerance: Tolerance) -> Timeline {
     for at, signal in span.block.signals {
       invariant are_in_order(changes) and lists_marker_times(marker_times, changes)
       invariant every change in changes {
-        (change.tick < span.start or (change.tick == span.start and change.kind is :loss(_)))
+        (change.tick < span.start
+            or (change.tick == span.start and change.kind is :loss(:broken_stream)))
           or (at > 0 and change.tick <= span.start + span.block.signals[at - 1].offset)
       }
 
@@ -177,8 +178,9 @@ fn Interval.is_slip(self, max_drift: PartsPerMillion) -> Bool {
 }
 
 fn Timeline.has_slipped_after(self, index: Int) -> Bool {
-  claim result == (@has_interval(index) and not @is_steady(index))
+  claim result == @is_contradicted(index)
 
+  if @changes.get(index + 1)?.kind is some(:loss(:stale_marker)) { return true }
   interval_after(@changes, index) is some(interval) and interval.is_slip(@tolerance.max_drift)
 }
 

@@ -96,7 +96,7 @@ test "a marker that repeats or goes back isn't trusted" {
   stale = Placement.lost(:stale_marker)
   expect [9, 10, 20, 30, 40].map(tick => timeline.place(tick))
     == [:lost(:slip), stale, stale, stale, :at(501)]
-  expect timeline.place(1) == :at(501)
+  expect timeline.place(1) == :lost(:slip)
 }
 
 test "a time before a loss is never later than the marker after it" {
@@ -134,7 +134,7 @@ test "each fault is listed, and drift is measured over steady intervals alone" {
     (4100, :marker(10)),
   ])
 
-  expect timeline.faults(10_000) == [:slip, :unlock, :marker_overdue, :stale_marker]
+  expect timeline.faults(10_000) == [:slip, :unlock, :marker_overdue, :slip, :stale_marker]
   expect timeline.drift() == 2000.0
   expect timeline.marker_times == [0, 1000, 2000, 3000, 5000]
 }

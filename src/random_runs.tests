@@ -162,6 +162,8 @@ fn verdict_at(points: [(Int, Verdict)], at: Int) -> Verdict {
   elapsed = at - marker_tick
   if elapsed > holdover { return :reason("marker_overdue") }
 
+  if future.first()?.1 == :reason("stale_marker") { return :reason("slip") }
+
   ahead = lengths(past.last(), future.first())
   if ahead is some((own, shared_ticks)) and not is_steady(own, shared_ticks) {
     return :reason("slip")

@@ -315,8 +315,10 @@ pub proof fn no_time_without_a_marker(
 
 spec fn has_same_next(timeline: Timeline, spans: [Span], i: Int) -> Bool {
   0 <= i < timeline.changes.size and every next: Change {
-    is_next_marker(spans, timeline.changes[i], next)
-      == (timeline.has_interval(i) and next == timeline.changes[i + 1])
+    if next.kind is not :loss(:broken_stream) {
+      is_next(spans, timeline.changes[i], next)
+        == (i + 1 < timeline.changes.size and next == timeline.changes[i + 1])
+    }
   }
 }
 
@@ -330,4 +332,6 @@ proof fn same_sync(timeline: Timeline, spans: [Span], tolerance: Tolerance, i: I
   require timeline.is_built_from(spans, tolerance), 0 <= i < timeline.changes.size
 
   claim timeline.is_in_sync(i, tick) == keeps_in_sync(spans, tolerance, timeline.changes[i], tick)
+
+  same_next(timeline, spans, tolerance, i)
 }

@@ -26,16 +26,24 @@ type HalfPeriods = Int where 0 <= it <= 20
 data Period { misread_marker: HalfPeriods?, loss: Loss }
 type Periods = List<Period> where 1 <= it.size <= 8
 
-// How much later than the truth a period's marker reads.
+fn marker_reading(periods: [Period], index: Int) -> Int {
+  (periods[index].misread_marker else (2 * index)) * marker_period / 2
+}
+
 fn marker_error(periods: [Period], index: Int) -> Int {
-  reading = periods[index].misread_marker else return 0
-  reading * marker_period / 2 - index * marker_period
+  marker_reading(periods, index) - index * marker_period
 }
 
 // How far the next marker is from where the clock should put it, if the two can be compared.
 fn mismatch(periods: [Period], index: Int) -> Int? {
   if index + 1 == periods.size or periods[index].loss is not :nothing { return none }
   marker_error(periods, index + 1) - marker_error(periods, index)
+}
+
+// Whether a period is healthy, and begins with a marker that can't be taken for a repeat.
+fn shows_rate(periods: [Period], index: Int) -> Bool {
+  mismatch(periods, index) == 0
+    and every i in 0..index { marker_reading(periods, i) < marker_reading(periods, index) }
 }
 
 // Returns what the command makes of each hit, and the hit's true time.
@@ -47,9 +55,7 @@ fn placements(periods: [Period], drift: Drift) -> List<(Placement, Int)> {
     for delay in 0..marker_period by block_ticks {
       time = start + delay
       tick = lead + time + time * drift / 1_000_000
-      if delay == 0 {
-        inputs.push((tick, :marker(time + marker_error(periods, index))))
-      }
+      if delay == 0 { inputs.push((tick, :marker(marker_reading(periods, index)))) }
 
       if hit_delays.has(delay) {
         inputs.push((tick, :pulse(0, [1])))
@@ -76,8 +82,7 @@ fn placements(periods: [Period], drift: Drift) -> List<(Placement, Int)> {
 }
 
 test "no hit gets a wrong time, if the markers can show it" (periods: Periods, drift: Drift) {
-  // Without one healthy period between two markers, the clock's rate is unknown.
-  is_measured = List.filled_by(periods.size, index => mismatch(periods, index)).has(0)
+  is_measured = any index in 0..periods.size { shows_rate(periods, index) }
   max_error = if is_measured { 1 } else { drift.abs() }
 
   for (placement, true_time) in placements(periods, drift) {
