@@ -137,6 +137,18 @@ test "a marker that the next one goes back on makes no event" {
   expect Stdout.out.contains(`"slip","pulse":{"board":1`)
 }
 
+test "a missing block doesn't hide a slip" {
+  // Board 1's clock gains 50 ticks soon after its first marker, so its hit came at 20.
+  var slipped =
+    record(Setup { board: 1 }, [(0, :marker(0)), (70, :pulse(0, [1])), (250, :marker(200))])
+
+  if each(false, true) { _ = slipped.remove(1) }
+  exact = record(Setup { board: 2 }, [(0, :marker(0)), (70, :pulse(0, [2]))])
+  Fs.files["run"] = joined(slipped + exact)
+  expect run_with("run") == 0 and not Stdout.out.contains("event")
+  expect Stdout.out.contains(`"slip","pulse":{"board":1`) and Stderr.out.contains("1 slip")
+}
+
 test "damage is reported, and the rest is still printed" {
   save_run()
   Fs.files["second"] = concat(["noise", Fs.files["second"]])
