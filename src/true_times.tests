@@ -16,14 +16,20 @@ const rules = Rules { window: 10, tolerance: Tolerance { holdover: 1_100_000, ma
 
 // How long after a period's marker each thing happens.
 const hit_delays = [100_000, 400_000, 700_000, 900_000]
+const slip_delay = 200_000
 const loss_delay = 800_000
 
 type Drift = Int where -100 <= it <= 100
-type Loss = nothing | unlock | lost_block
+type Loss = nothing | unlock | lost_block | repeated_block
 type HalfPeriods = Int where 0 <= it <= 20
 
+table Slip | ticks: Int {
+  gains    | 300
+  loses    | -300
+}
+
 // What happens to a board from one marker to the next.
-data Period { misread_marker: HalfPeriods?, loss: Loss }
+data Period { misread_marker: HalfPeriods?, slip: Slip?, loss: Loss }
 type Periods = List<Period> where 1 <= it.size <= 8
 
 fn marker_reading(periods: [Period], index: Int) -> Int {
@@ -34,10 +40,16 @@ fn marker_error(periods: [Period], index: Int) -> Int {
   marker_reading(periods, index) - index * marker_period
 }
 
+// How far out a time is, apart from drift, if it's counted from its period's marker.
+fn clock_error(periods: [Period], index: Int, delay: Int) -> Int {
+  slipped = if delay > slip_delay { periods[index].slip?.ticks else 0 } else { 0 }
+  marker_error(periods, index) + slipped
+}
+
 // How far the next marker is from where the clock should put it, if the two can be compared.
 fn mismatch(periods: [Period], index: Int) -> Int? {
-  if index + 1 == periods.size or periods[index].loss is not :nothing { return none }
-  marker_error(periods, index + 1) - marker_error(periods, index)
+  if index + 1 == periods.size or periods[index].loss is :unlock | :repeated_block { return none }
+  marker_error(periods, index + 1) - clock_error(periods, index, marker_period)
 }
 
 // Whether a period is healthy, and begins with a marker that can't be taken for a repeat.
@@ -62,6 +74,7 @@ fn placements(periods: [Period], drift: Drift) -> List<(Placement, Int)> {
         true_times.push(time)
       }
 
+      if delay == slip_delay and period.slip is some(slip) { lead += slip.ticks }
       if delay == loss_delay and period.loss is :unlock {
         inputs.push((tick, :unlock))
         lead += 777
@@ -71,9 +84,9 @@ fn placements(periods: [Period], drift: Drift) -> List<(Placement, Int)> {
 
   var arriving = record(Setup { clock: 0xfff00000, block_ticks }, inputs)
   for index, period in reverse periods {
-    if period.loss is :lost_block {
-      _ = arriving.remove(index * blocks_per_period + loss_delay / block_ticks)
-    }
+    at = index * blocks_per_period + loss_delay / block_ticks
+    if period.loss is :lost_block { _ = arriving.remove(at) }
+    if period.loss is :repeated_block { arriving.insert(at, arriving[at]) }
   }
 
   unmatched = readout.build(blocks.decode(joined(arriving)).blocks, rules).unmatched
@@ -89,7 +102,12 @@ test "no hit gets a wrong time, if the markers can show it" (periods: Periods, d
     :at(time) = placement else continue
     index = true_time / marker_period
     is_exposed = mismatch(periods, index) is some(ticks) and ticks != 0
-    hidden_error = if is_exposed { 0 } else { marker_error(periods, index) }
+    hidden_error = if is_exposed {
+      0
+    } else {
+      clock_error(periods, index, true_time % marker_period)
+    }
+
     expect (time - hidden_error - true_time).abs() <= max_error
   }
 }
@@ -99,6 +117,7 @@ test "a hit gets a time, unless a fault explains why not" (periods: Periods, dri
     index = true_time / marker_period
     follows_loss = periods[index].loss is not :nothing and true_time % marker_period > loss_delay
     errors = List.filled_by(periods.size, i => marker_error(periods, i)).first_items(index + 2)
-    expect placement is :at(_) or follows_loss or errors.any(error => error != 0)
+    has_slip = periods[index].slip is not none
+    expect placement is :at(_) or follows_loss or has_slip or errors.any(error => error != 0)
   }
 }
