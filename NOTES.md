@@ -3,7 +3,7 @@
 ## Open questions
 - **Is this the boards' real format?** SPEC.md gives none, so legacy/FORMAT.md defines one.
 - **Are the defaults right for this laboratory?** They assume a marker every 1,000,000 ticks, clocks that are good to 100 parts per million, and hits that belong together within 10 ticks.
-- **Is `slip` right for a hit whose time would be later than its board's next marker?** That can happen just before an unlock or a break, where drift can't be measured. Such a time is known to be wrong, so the hit is left unmatched. Earlier hits of that stretch keep their times, which may be nearly as wrong.
+- **Is `slip` right for a hit whose time would be later than its board's next marker?** That can happen just before an unlock or a jump, where drift can't be measured. Such a time is known to be wrong, so the hit is left unmatched. Earlier hits of that stretch keep their times, which may be nearly as wrong.
 
 ## Rules that must always hold
 1. Every decoded pulse is in exactly one event, or once in the unmatched list.
@@ -22,5 +22,6 @@
 - A slip puts in doubt all of the interval before the marker that shows it. That marker starts a new synchronization, unless it's stale. A stale marker always shows a slip, since nothing says which of the two markers is wrong.
 - A marker must be later than every one that its board has had. So a repeated block or file makes no second event, and a run in which the timing unit restarted has to be read in two parts.
 - A block can't continue from one file into the next, but a pulse can.
+- A break is a *gap* if the sequence number skips ahead by less than half its range, and otherwise a *jump*. The markers on either side of a gap are still compared with the clock, so a gap longer than one turn of the clock shows as a slip. None are compared across an unlock or a jump.
 - A break's length is unknown, so `tick` goes on by the least amount that fits the board's clock.
 - Lost synchronization and missing blocks show in the health report, and don't change the exit code. A board that has no intact block has no row there.

@@ -78,6 +78,7 @@ spec fn Timeline.is_in_sync(self, i: Int, tick: Int) -> Bool {
     and 0 <= tick - @tick_of(i) <= @tolerance.holdover
     and (i + 1 == @changes.size or tick < @tick_of(i + 1))
     and not @is_contradicted(i)
+    and every gap in @gaps { gap <= @tick_of(i) or tick < gap }
 }
 
 spec fn Timeline.is_estimate(self, i: Int, elapsed: Int, shared_elapsed: Int) -> Bool {

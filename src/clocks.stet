@@ -24,17 +24,21 @@ pub type Placement = at(Int) | lost(Loss)
 pub data Change { tick: Int, kind: ChangeKind }
 pub type ChangeKind = marker(MarkerTime) | loss(Loss)
 
+// A gap, where blocks are missing, ends synchronization too. It isn't among the changes because the
+// clock runs on through it, so the markers on either side can still be compared.
 pub type Timeline {
   pub readonly changes: List<Change>,
+  gaps: List<Int>,  // the first tick of each gap
   pub readonly marker_times: List<MarkerTime>,  // the shared time of each marker that was trusted
   steady_starts: List<Int>,  // the index in `changes` at which each steady interval starts
   tolerance: Tolerance,
 }
   claim are_in_order(@changes)
+  claim @gaps.is_sorted()
   claim lists_marker_times(@marker_times, @changes)
   claim lists_steady_starts(@steady_starts, @changes, @tolerance)
 
-// From one marker to the next, with no loss between them.
+// From one marker to the next, with no other change between them.
 data Interval { ticks: Int, shared_ticks: Int }
 
 pub fn Timeline.new(spans: [Span], tolerance: Tolerance) -> Timeline {
@@ -54,7 +58,7 @@ pub fn Timeline.new(spans: [Span], tolerance: Tolerance) -> Timeline {
 
     invariant every i in 1..index { lists_break_before(changes, spans, i) }
 
-    if index > 0 and not span.is_continuation {
+    if index > 0 and not span.is_continuation and not span.follows_gap {
       changes.push(Change { tick: spans[index - 1].end(), kind: :loss(:broken_stream) })
     }
 
@@ -88,10 +92,29 @@ pub fn Timeline.new(spans: [Span], tolerance: Tolerance) -> Timeline {
     }
   }
 
-  Timeline { steady_starts: steady_starts(changes, tolerance), changes, marker_times, tolerance }
+  steady_starts = find_steady_starts(changes, tolerance)
+  Timeline { changes, gaps: find_gaps(spans), marker_times, steady_starts, tolerance }
 }
 
-fn steady_starts(changes: [Change], tolerance: Tolerance) -> List<Int> {
+fn find_gaps(spans: [Span]) -> List<Int> {
+  proved require is_orderly(spans)
+  claim result.is_sorted()
+  claim every tick: Int { result.has(tick) == has_gap_at(spans, tick) }
+
+  var gaps = List<Int>()
+  for index in 1..spans.size {
+    invariant every gap in gaps { has_gap_at(spans, gap) and gap <= spans[index - 1].start }
+    invariant every i in 1..index {
+      if spans[i].follows_gap { gaps.has(spans[i - 1].start + spans[i - 1].block.ticks) }
+    }
+
+    if spans[index].follows_gap { gaps.push(spans[index - 1].end()) }
+  }
+
+  gaps
+}
+
+fn find_steady_starts(changes: [Change], tolerance: Tolerance) -> List<Int> {
   claim lists_steady_starts(result, changes, tolerance)
 
   var starts = List<Int>()
@@ -132,6 +155,8 @@ pub fn Timeline.place(self, tick: Int) -> Placement {
   }
 
   index = @changes.partition_point(change => change.tick <= tick) - 1
+  if @first_gap_after(index) is some(gap) and gap <= tick { return :lost(:broken_stream) }
+
   latest = @changes.get(index) else return :lost(:no_marker_yet)
   match latest.kind {
     :loss(loss) => :lost(loss)
@@ -148,6 +173,12 @@ pub fn Timeline.place(self, tick: Int) -> Placement {
   }
 }
 
+// Returns the first gap after the change at `index`, or the first of all if `index` is -1.
+fn Timeline.first_gap_after(self, index: Int) -> Int? {
+  change = @changes.get(index) else return @gaps.first()
+  @gaps.get(@gaps.partition_point(gap => gap <= change.tick))
+}
+
 fn Timeline.estimate(self, index: Int, time: MarkerTime, elapsed: Int) -> Int {
   proved require 0 <= index < @changes.size and elapsed >= 0
   claim @is_estimate(index, elapsed, result - time)
@@ -155,8 +186,9 @@ fn Timeline.estimate(self, index: Int, time: MarkerTime, elapsed: Int) -> Int {
   time + elapsed + @drift_correction(index, elapsed)
 }
 
-// No interval is measured across a loss, but the marker after the loss still came after every tick
-// before it. A time that's later than that marker's is wrong, and could make a false event.
+// No interval is measured across an unlock or a jump, but the marker after one still came after
+// every tick before it. A time that's later than that marker's is wrong, and could make a false
+// event.
 fn Timeline.passes_next_marker(self, time: MarkerTime, estimate: Int) -> Bool {
   claim result == any change in @changes { change.kind is :marker(next) and time < next < estimate }
 
@@ -202,12 +234,13 @@ fn Timeline.drift_correction(self, index: Int, elapsed: Int) -> Int {
 
 // Returns each thing that went wrong in a recording that stopped just before the tick `end`.
 pub fn Timeline.faults(self, end: Int) -> List<Loss> {
-  var faults = List<Loss>()
+  var faults = List.filled(@gaps.size, Loss.broken_stream)
   for index, change in @changes {
     match change.kind {
       :loss(loss) => faults.push(loss)
       :marker(_) => {
-        last_tick = (@changes.get(index + 1)?.tick else end) - 1
+        next_change = @changes.get(index + 1)?.tick else end
+        last_tick = min(next_change, @first_gap_after(index) else end) - 1
         last_trusted = change.tick + min(last_tick - change.tick, @tolerance.holdover)
         if @place(last_trusted) is :lost(:slip) { faults.push(:slip) }
         if last_tick - change.tick > @tolerance.holdover { faults.push(:marker_overdue) }

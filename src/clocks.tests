@@ -115,6 +115,7 @@ test "the longest interval doesn't overflow" {
   loosest = Tolerance { holdover: Int.max_value(), max_drift: million }
   timeline = Timeline {
     changes,
+    gaps: [],
     marker_times: [0, last_time],
     steady_starts: [0],
     tolerance: loosest,

@@ -147,7 +147,13 @@ fn is_steady(own: Int, shared_ticks: Int) -> Bool {
   100 * (own - shared_ticks).abs() <= 100 + max_drift_percent * shared_ticks
 }
 
-fn steady_lengths(points: [(Int, Verdict)]) -> List<(Int, Int)> {
+// Every break in these runs is a missing block, which the clock runs on through.
+fn without_breaks(points: [(Int, Verdict)]) -> List<(Int, Verdict)> {
+  points.filter(point => point.1 != :reason("broken_stream"))
+}
+
+fn steady_lengths(all_points: [(Int, Verdict)]) -> List<(Int, Int)> {
+  points = without_breaks(all_points)
   List
     .filled_by(points.size, i => lengths(points.get(i), points.get(i + 1)))
     .filter_map(interval => interval)
@@ -156,7 +162,7 @@ fn steady_lengths(points: [(Int, Verdict)]) -> List<(Int, Int)> {
 
 fn verdict_at(points: [(Int, Verdict)], at: Int) -> Verdict {
   past = points.filter(point => point.0 <= at)
-  future = points.filter(point => point.0 > at)
+  future = without_breaks(points).filter(point => point.0 > at)
   (marker_tick, latest) = past.last() else return :reason("no_marker_yet")
   :time(marker_time) = latest else return latest
   elapsed = at - marker_tick

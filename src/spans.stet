@@ -6,6 +6,7 @@ import ./blocks { Block, clock_period, is_well_formed }
 pub data Span {
   start: Int,
   is_continuation: Bool,  // whether it comes straight after the span before, with nothing missing
+  follows_gap: Bool = false,  // whether blocks are missing just before it
   block: Block,
 } where 0 <= start <= Int.max_value() - block.ticks
 
@@ -21,6 +22,7 @@ pub spec fn is_layout_of(spans: [Span], blocks: [Block]) -> Bool {
       } else {
         0 <= span.start - (spans[i - 1].start + blocks[i - 1].ticks) < clock_period
           and span.is_continuation == not is_break(blocks[i - 1], blocks[i])
+          and span.follows_gap == is_gap(blocks[i - 1], blocks[i])
       }
   }
 }
@@ -29,6 +31,11 @@ pub spec fn is_layout_of(spans: [Span], blocks: [Block]) -> Bool {
 pub spec fn is_break(previous: Block, next: Block) -> Bool {
   next.sequence != (previous.sequence + 1) % (1 << 32)
     or next.clock != (previous.clock + previous.ticks) % (1 << 32)
+}
+
+// A gap is a break at which the sequence number skips ahead, by less than half of its range.
+spec fn is_gap(previous: Block, next: Block) -> Bool {
+  1 < (Int(next.sequence) - previous.sequence).floor_mod(1 << 32) < 1 << 31
 }
 
 // What the later steps rely on: no two spans share a tick, and a continuation leaves no gap.
@@ -48,6 +55,11 @@ fn continues(previous: Block, next: Block) -> Bool {
   next.sequence == previous.sequence +% 1 and next.clock == previous.clock +% previous.ticks
 }
 
+// The sequence goes back, and not ahead, where a block is repeated or a board has restarted.
+fn skips_blocks(previous: Block, next: Block) -> Bool {
+  1 < next.sequence -% previous.sequence < 1 << 31
+}
+
 // Nothing says how long a break was, so it's taken to be the shortest that fits the clock.
 fn start_after(previous: Span, clock: u32) -> Int {
   previous.end() + (clock - previous.end()).floor_mod(clock_period)
@@ -64,7 +76,8 @@ pub fn lay_out(take board_blocks: List<Block>) -> List<Span> {
       none => (Int(block.clock), false)
     }
 
-    spans.push(Span { start, is_continuation, block })
+    follows_gap = spans.last() is some(last) and skips_blocks(last.block, block)
+    spans.push(Span { start, is_continuation, follows_gap, block })
   }
 
   spans

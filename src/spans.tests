@@ -18,3 +18,11 @@ test "a clock that jumps is a break, and ticks never go back" {
   expect laid_out([(0, 50, 10), (1, 61, 10)]) == [(50, false), (61, false)]
   expect laid_out([(0, 50, 10), (1, 0, 10)]) == [(50, false), (0x1_00000000, false)]
 }
+
+test "a break is a gap only if the sequence skips ahead, even across its wrap" {
+  first = Block { board: 0, sequence: 0xffffffff, clock: 0, ticks: 10 }
+  (step, is_expected) =
+    each((-1, false), (0, false), (1, false), (2, true), ((1 << 31) - 1, true), (1 << 31, false))
+  second = Block { ..first, sequence: u32.wrap(step - 1), clock: 50 }
+  expect lay_out([first, second])[1].follows_gap == is_expected
+}

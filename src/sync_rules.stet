@@ -30,10 +30,25 @@ spec fn breaks_at(spans: [Span], tick: Int) -> Bool {
   }
 }
 
-// Whether a board's blocks show this marker, unlock, stale marker or break.
+spec fn has_gap_at(spans: [Span], tick: Int) -> Bool {
+  any i in 1..spans.size {
+    spans[i].follows_gap and spans[i - 1].start + spans[i - 1].block.ticks == tick
+  }
+}
+
+// A jump is any break that isn't a gap.
+spec fn jumps_at(spans: [Span], tick: Int) -> Bool {
+  any i in 1..spans.size {
+    follows_jump(spans[i]) and spans[i - 1].start + spans[i - 1].block.ticks == tick
+  }
+}
+
+spec fn follows_jump(span: Span) -> Bool { not span.is_continuation and not span.follows_gap }
+
+// Whether a board's blocks show this marker, unlock, stale marker or jump.
 spec fn shows(spans: [Span], change: Change) -> Bool {
   opaque
-  (change.kind is :loss(:broken_stream) and breaks_at(spans, change.tick)) or any span in spans {
+  (change.kind is :loss(:broken_stream) and jumps_at(spans, change.tick)) or any span in spans {
     any signal in span.block.signals {
       span.start + signal.offset == change.tick
         and change.kind == meaning(spans, change.tick, signal.kind)
@@ -41,9 +56,10 @@ spec fn shows(spans: [Span], change: Change) -> Bool {
   }
 }
 
-// The timeline has every change that the blocks show, and no other.
+// The timeline has every change and gap that the blocks show, and no other.
 pub spec fn Timeline.is_built_from(self, spans: [Span], tolerance: Tolerance) -> Bool {
   @tolerance == tolerance
+    and (every tick: Int { @gaps.has(tick) == has_gap_at(spans, tick) })
     and (every change in @changes { shows(spans, change) })
     and every change: Change {
       if shows(spans, change) { @changes.has(change) }
@@ -67,7 +83,7 @@ spec fn lists_signals(
 }
 
 spec fn lists_break_before(changes: [Change], spans: [Span], i: Int) -> Bool {
-  if 0 < i < spans.size and not spans[i].is_continuation {
+  if 0 < i < spans.size and follows_jump(spans[i]) {
     any change in changes {
       change.tick == spans[i - 1].start + spans[i - 1].block.ticks
         and change.kind is :loss(:broken_stream)
@@ -133,6 +149,9 @@ spec fn shows_marker(spans: [Span], change: Change) -> Bool {
 spec fn keeps_in_sync(spans: [Span], tolerance: Tolerance, marker: Change, tick: Int) -> Bool {
   shows_marker(spans, marker)
     and 0 <= tick - marker.tick <= tolerance.holdover
+    and (every gap: Int {
+      if marker.tick < gap <= tick { not has_gap_at(spans, gap) }
+    })
     and (every other: Change {
       if marker.tick < other.tick <= tick { not shows(spans, other) }
     })
@@ -177,7 +196,7 @@ spec fn uses_a_measured_rate(
     }
 }
 
-// `next` follows `marker` with no loss between them.
+// `next` follows `marker` with no loss between them but gaps.
 spec fn is_next_marker(spans: [Span], marker: Change, next: Change) -> Bool {
   next.kind is :marker(_) and is_next(spans, marker, next)
 }
@@ -307,7 +326,7 @@ pub proof fn no_time_without_a_marker(
   }
 
   prove every loss: Int {
-    if breaks_at(spans, loss) {
+    if jumps_at(spans, loss) {
       shows(spans, Change { tick: loss, kind: :loss(:broken_stream) })
     }
   }
