@@ -99,6 +99,18 @@ test "a marker that repeats or goes back isn't trusted" {
   expect timeline.place(1) == :lost(:slip)
 }
 
+test "a marker far in the future doesn't make the later ones stale" {
+  timeline = timeline_of([
+    (0, :marker(0)),
+    (1000, :marker(1 << 40)),
+    (2000, :marker(2000)),
+    (3000, :marker(3000)),
+  ])
+
+  expect timeline.place(2000) == :at(2000) and timeline.marker_times == [0, 2000, 3000]
+  expect timeline.faults(3500) == [:slip, :stale_marker]
+}
+
 test "a time before a loss is never later than the marker after it" {
   timeline = timeline_of([(0, :marker(0)), (1005, :unlock), (1010, :marker(1000))])
   expect [1000, 1001, 1004, 1005, 1010].map(tick => timeline.place(tick))
