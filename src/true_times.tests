@@ -58,6 +58,10 @@ fn shows_rate(periods: [Period], index: Int) -> Bool {
     and every i in 0..index { marker_reading(periods, i) < marker_reading(periods, index) }
 }
 
+fn follows_loss(periods: [Period], time: Int) -> Bool {
+  periods[time / marker_period].loss is not :nothing and time % marker_period > loss_delay
+}
+
 // Returns what the command makes of each hit, and the hit's true time.
 fn placements(periods: [Period], drift: Drift) -> List<(Placement, Int)> {
   // Everything happens near the middle of a block.
@@ -115,9 +119,33 @@ test "no hit gets a wrong time, if the markers can show it" (periods: Periods, d
 test "a hit gets a time, unless a fault explains why not" (periods: Periods, drift: Drift) {
   for (placement, true_time) in placements(periods, drift) {
     index = true_time / marker_period
-    follows_loss = periods[index].loss is not :nothing and true_time % marker_period > loss_delay
     errors = List.filled_by(periods.size, i => marker_error(periods, i)).first_items(index + 2)
     has_slip = periods[index].slip is not none
-    expect placement is :at(_) or follows_loss or has_slip or errors.any(error => error != 0)
+    expect placement is :at(_)
+      or follows_loss(periods, true_time)
+      or has_slip
+      or errors.any(error => error != 0)
+  }
+}
+
+type EarlyPeriod = Int where 0 <= it <= 5
+
+test "one misread marker costs only the periods on either side of it" (
+  misread: EarlyPeriod,
+  reading: HalfPeriods,
+  loses_block: [Bool; 8],
+  drift: Drift,
+) {
+  var periods = loses_block.map(loses => {
+    Period { misread_marker: none, slip: none, loss: if loses { :lost_block } else { :nothing } }
+  })
+
+  periods[misread].misread_marker = reading
+  for (placement, true_time) in placements(periods, drift) {
+    index = true_time / marker_period
+    match placement {
+      :at(time) => expect (time - true_time).abs() <= 1
+      :lost(_) => expect misread - 1 <= index <= misread or follows_loss(periods, true_time)
+    }
   }
 }
