@@ -20,7 +20,8 @@
 - Only a pulse's first sample decides its time and whether it's in sync. A cut pulse can be in an event. A marker counts from its own tick.
 - Between two markers, drift is spread evenly. Where no next marker can be used, the board's last measured rate is used, or else its first, for at most the length of the interval that measured it. If its rate was never measured, the clock is taken to be exact, so its times may be off by its drift.
 - A slip puts in doubt all of the interval before the marker that shows it. That marker starts a new synchronization, unless it's stale. A stale marker always shows a slip, since nothing says which of the two markers is wrong.
-- A marker must be later than every one that its board has had. So a repeated block or file makes no second event, and a run in which the timing unit restarted has to be read in two parts.
+- A marker is stale if the next two agree on an earlier time, and the one before doesn't agree with it. So one that reads too late doesn't spoil those that follow.
+- Any other marker must be later than every one that its board has trusted. So a repeated block or file makes no second event, and a run in which the timing unit restarted has to be read in two parts.
 - A block can't continue from one file into the next, but a pulse can.
 - A break is a *gap* if the sequence number skips ahead by less than half its range, and otherwise a *jump*. The markers on either side of a gap are still compared with the clock, so a gap longer than one turn of the clock shows as a slip. None are compared across an unlock or a jump.
 - A break's length is unknown, so `tick` goes on by the least amount that fits the board's clock.

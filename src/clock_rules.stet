@@ -2,13 +2,21 @@
 
 part of clocks
 
-// Ticks never go back, only a break is followed on its own tick, and markers' times rise.
-spec fn are_in_order(changes: [Change]) -> Bool {
+// Ticks never go back, and only a break is followed on its own tick.
+spec fn ticks_rise(changes: [Change]) -> Bool {
   every j, later in changes {
     every i in 0..j {
       changes[i].tick <= later.tick
         and (changes[i].tick < later.tick or changes[i].kind is :loss(:broken_stream))
-        and if changes[i].kind is :marker(time) and later.kind is :marker(next) { time < next }
+    }
+  }
+}
+
+// The markers' times rise too.
+spec fn are_in_order(changes: [Change]) -> Bool {
+  ticks_rise(changes) and every j, later in changes {
+    every i in 0..j {
+      if changes[i].kind is :marker(time) and later.kind is :marker(next) { time < next }
     }
   }
 }
@@ -36,6 +44,14 @@ spec fn starts_steady(changes: [Change], tolerance: Tolerance, i: Int) -> Bool {
     and changes[i].kind is :marker(_)
     and changes[i + 1].kind is :marker(_)
     and agree(tolerance, changes[i], changes[i + 1])
+}
+
+spec fn is_ahead_at(changes: [Change], tolerance: Tolerance, i: Int) -> Bool {
+  0 <= i < changes.size - 1
+    and changes[i].kind is :marker(time)
+    and changes[i + 1].time() <= time
+    and starts_steady(changes, tolerance, i + 1)
+    and not starts_steady(changes, tolerance, i - 1)
 }
 
 // Whether a clock that counted `ticks` in `shared_ticks` kept to its drift, but for `slack` ticks.

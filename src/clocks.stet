@@ -45,15 +45,54 @@ pub fn Timeline.new(spans: [Span], tolerance: Tolerance) -> Timeline {
   proved require is_orderly(spans)
   claim result.is_built_from(spans, tolerance)
 
+  recorded = list_changes(spans)
   var changes = List<Change>(), marker_times = List<MarkerTime>()
+  for index, change in recorded {
+    invariant changes.size == index
+    invariant every i in 0..index { changes[i] == meaning(spans, tolerance, recorded[i]) }
+    invariant are_in_order(changes) and lists_marker_times(marker_times, changes)
+    invariant every i in 0..index {
+      if recorded[i].kind is :marker(time) and not is_ahead(spans, tolerance, recorded[i]) {
+        marker_times.last() is some(latest) and time <= latest
+      }
+    }
+
+    :marker(time) = change.kind else {
+      changes.push(change)
+      continue
+    }
+
+    // Trusting a marker that's behind would put two different moments at the same shared time.
+    is_behind = marker_times.last() is some(latest) and time <= latest
+    prove is_behind == not is_fresh(spans, tolerance, change)
+    proof same_ahead(recorded, spans, tolerance, index)
+    if is_behind or runs_ahead(recorded, index, tolerance) {
+      changes.push(Change { tick: change.tick, kind: :loss(:stale_marker) })
+    } else {
+      changes.push(change)
+      marker_times.push(time)
+    }
+  }
+
+  steady_starts = find_steady_starts(changes, tolerance)
+  Timeline { changes, gaps: find_gaps(spans), marker_times, steady_starts, tolerance }
+}
+
+// Returns every jump, unlock and marker, whether or not the marker can be trusted.
+fn list_changes(spans: [Span]) -> List<Change> {
+  proved require is_orderly(spans)
+  claim is_record_of(result, spans)
+
+  var changes = List<Change>()
   for index, span in spans {
     invariant every change in changes {
       index > 0 and change.tick < spans[index - 1].start + spans[index - 1].block.ticks
     }
 
-    invariant every change in changes { shows(spans, change) }
+    invariant ticks_rise(changes)
+    invariant every change in changes { records(spans, change) }
     invariant every done in spans[..index] {
-      lists_signals(changes, marker_times, spans, done.start, done.block.signals)
+      lists_signals(changes, done.start, done.block.signals)
     }
 
     invariant every i in 1..index { lists_break_before(changes, spans, i) }
@@ -63,37 +102,41 @@ pub fn Timeline.new(spans: [Span], tolerance: Tolerance) -> Timeline {
     }
 
     for at, signal in span.block.signals {
-      invariant are_in_order(changes) and lists_marker_times(marker_times, changes)
+      invariant ticks_rise(changes)
       invariant every change in changes {
         (change.tick < span.start
             or (change.tick == span.start and change.kind is :loss(:broken_stream)))
           or (at > 0 and change.tick <= span.start + span.block.signals[at - 1].offset)
       }
 
-      invariant lists_signals(changes, marker_times, spans, span.start, span.block.signals[..at])
+      invariant lists_signals(changes, span.start, span.block.signals[..at])
 
-      tick = span.start + signal.offset
-      prove if signal.kind is :marker(time) {
-        is_fresh(spans, tick, time) == not (marker_times.last() is some(latest) and time <= latest)
+      kind: ChangeKind = match signal.kind {
+        :marker(time) => :marker(time)
+        :unlock => :loss(:unlock)
       }
 
-      match signal.kind {
-        :unlock => changes.push(Change { tick, kind: :loss(:unlock) })
-
-        // Trusting this would put two different moments at the same shared time.
-        :marker(time) if marker_times.last() is some(latest) and time <= latest =>
-          changes.push(Change { tick, kind: :loss(:stale_marker) })
-
-        :marker(time) => {
-          changes.push(Change { tick, kind: :marker(time) })
-          marker_times.push(time)
-        }
-      }
+      changes.push(Change { tick: span.start + signal.offset, kind })
     }
   }
 
-  steady_starts = find_steady_starts(changes, tolerance)
-  Timeline { changes, gaps: find_gaps(spans), marker_times, steady_starts, tolerance }
+  changes
+}
+
+// Whether a marker is known to read too late: the next two agree on an earlier time, and the one
+// before doesn't back it. Trusting it would make the good markers after it stale.
+fn runs_ahead(recorded: [Change], index: Size, tolerance: Tolerance) -> Bool {
+  claim result == is_ahead_at(recorded, tolerance, index)
+
+  (interval_after(recorded, index) is some(interval) and interval.shared_ticks <= 0)
+    and is_steady_after(recorded, index + 1, tolerance)
+    and not is_steady_after(recorded, index - 1, tolerance)
+}
+
+fn is_steady_after(changes: [Change], index: Int, tolerance: Tolerance) -> Bool {
+  claim result == starts_steady(changes, tolerance, index)
+
+  interval_after(changes, index) is some(interval) and not interval.is_slip(tolerance.max_drift)
 }
 
 fn find_gaps(spans: [Span]) -> List<Int> {
@@ -123,10 +166,7 @@ fn find_steady_starts(changes: [Change], tolerance: Tolerance) -> List<Int> {
       starts.has(i) == (i < index and starts_steady(changes, tolerance, i))
     }
 
-    if interval_after(changes, index) is some(interval)
-        and not interval.is_slip(tolerance.max_drift) {
-      starts.push(index)
-    }
+    if is_steady_after(changes, index, tolerance) { starts.push(index) }
   }
 
   starts

@@ -111,6 +111,13 @@ test "a marker far in the future doesn't make the later ones stale" {
   expect timeline.faults(3500) == [:slip, :stale_marker]
 }
 
+test "a restart of the timing unit doesn't pass for a marker in the future" {
+  timeline =
+    timeline_of([(0, :marker(0)), (1000, :marker(1000)), (2000, :marker(0)), (3000, :marker(1000))])
+
+  expect timeline.place(500) == :at(500) and timeline.place(3500) == :lost(:stale_marker)
+}
+
 test "a time before a loss is never later than the marker after it" {
   timeline = timeline_of([(0, :marker(0)), (1005, :unlock), (1010, :marker(1000))])
   expect [1000, 1001, 1004, 1005, 1010].map(tick => timeline.place(tick))

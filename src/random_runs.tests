@@ -117,7 +117,7 @@ type Verdict = time(Int) | reason(Text)
 
 // Returns each tick that starts or ends synchronization, with its marker's time or the reason.
 fn History.turning_points(self) -> List<(Int, Verdict)> {
-  var points = List<(Int, Verdict)>(), latest = -1
+  var points = List<(Int, Verdict)>()
   for at, tick in @ticks {
     if not @has_arrived(at) {
       if @has_arrived(at - 1) { points.push((at, :reason("broken_stream"))) }
@@ -125,16 +125,34 @@ fn History.turning_points(self) -> List<(Int, Verdict)> {
     }
 
     match tick.signal {
-      :marker(time) => {
-        points.push((at, if time > latest { :time(time) } else { :reason("stale_marker") }))
-        latest = max(latest, time)
-      }
+      :marker(time) => points.push((at, :time(time)))
       :unlock => points.push((at, :reason("unlock")))
       :nothing => {}
     }
   }
 
+  signals = without_breaks(points)
+  var latest = -1
+  for edit point in points {
+    :time(time) = point.1 else continue
+    if time <= latest or is_outvoted(signals, point.0) {
+      point.1 = :reason("stale_marker")
+    } else {
+      latest = time
+    }
+  }
+
   points
+}
+
+// Whether the two markers after the one at this tick show that it reads too late.
+fn is_outvoted(signals: [(Int, Verdict)], at: Int) -> Bool {
+  past = signals.filter(point => point.0 <= at)
+  future = signals.filter(point => point.0 > at)
+  (_, shared_ticks) = lengths(past.last(), future.first()) else return false
+  shared_ticks <= 0
+    and steady_lengths(past.last_items(2)).is_empty()
+    and not steady_lengths(future.first_items(2)).is_empty()
 }
 
 // Returns the board's ticks and the shared ticks from one point to another, if both are markers.

@@ -10,20 +10,6 @@ spec fn has_marker_at(spans: [Span], tick: Int, time: Int) -> Bool {
   }
 }
 
-// Whether `time` is later than that of every marker before `tick`.
-spec fn is_fresh(spans: [Span], tick: Int, time: Int) -> Bool {
-  every span in spans {
-    every signal in span.block.signals {
-      if span.start + signal.offset < tick and signal.kind is :marker(earlier) { earlier < time }
-    }
-  }
-}
-
-spec fn meaning(spans: [Span], tick: Int, kind: SignalKind) -> ChangeKind {
-  :marker(time) = kind else return :loss(:unlock)
-  if is_fresh(spans, tick, time) { :marker(time) } else { :loss(:stale_marker) }
-}
-
 spec fn breaks_at(spans: [Span], tick: Int) -> Bool {
   any i in 1..spans.size {
     not spans[i].is_continuation and spans[i - 1].start + spans[i - 1].block.ticks == tick
@@ -45,14 +31,74 @@ spec fn jumps_at(spans: [Span], tick: Int) -> Bool {
 
 spec fn follows_jump(span: Span) -> Bool { not span.is_continuation and not span.follows_gap }
 
-// Whether a board's blocks show this marker, unlock, stale marker or jump.
-spec fn shows(spans: [Span], change: Change) -> Bool {
+// Whether a board's blocks hold this marker, unlock or jump.
+spec fn records(spans: [Span], change: Change) -> Bool {
   opaque
   (change.kind is :loss(:broken_stream) and jumps_at(spans, change.tick)) or any span in spans {
     any signal in span.block.signals {
-      span.start + signal.offset == change.tick
-        and change.kind == meaning(spans, change.tick, signal.kind)
+      span.start + signal.offset == change.tick and change.kind == kind_of(signal.kind)
     }
+  }
+}
+
+spec fn kind_of(kind: SignalKind) -> ChangeKind {
+  if kind is :marker(time) { :marker(time) } else { :loss(:unlock) }
+}
+
+spec fn is_record_of(changes: [Change], spans: [Span]) -> Bool {
+  ticks_rise(changes)
+    and (every change in changes { records(spans, change) })
+    and every change: Change {
+      if records(spans, change) { changes.has(change) }
+    }
+}
+
+// Whether these are two markers with no other marker, unlock or jump between them.
+spec fn are_adjacent(spans: [Span], from: Change, to: Change) -> Bool {
+  opaque
+  (from.kind, to.kind) is (:marker(_), :marker(_))
+    and records(spans, from)
+    and records(spans, to)
+    and from.tick < to.tick
+    and every other: Change {
+      if from.tick < other.tick <= to.tick and records(spans, other) { other == to }
+    }
+}
+
+// The next marker is no later than this one, and the one after backs it, but none backs this one.
+spec fn is_ahead(spans: [Span], tolerance: Tolerance, marker: Change) -> Bool {
+  opaque
+  (any next: Change {
+    are_adjacent(spans, marker, next) and next.time() <= marker.time() and any third: Change {
+      are_adjacent(spans, next, third) and agree(tolerance, next, third)
+    }
+  })
+    and every previous: Change {
+      if are_adjacent(spans, previous, marker) { not agree(tolerance, previous, marker) }
+    }
+}
+
+// Whether a marker is later than every one before it, apart from those that were ahead.
+spec fn is_fresh(spans: [Span], tolerance: Tolerance, marker: Change) -> Bool {
+  opaque
+  every earlier: Change {
+    if records(spans, earlier) and earlier.tick < marker.tick and earlier.kind is :marker(time) {
+      time < marker.time() or is_ahead(spans, tolerance, earlier)
+    }
+  }
+}
+
+spec fn meaning(spans: [Span], tolerance: Tolerance, change: Change) -> Change {
+  is_stale = change.kind is :marker(_)
+    and (is_ahead(spans, tolerance, change) or not is_fresh(spans, tolerance, change))
+  if is_stale { Change { tick: change.tick, kind: :loss(:stale_marker) } } else { change }
+}
+
+// Whether a board's blocks show this marker, unlock, stale marker or jump.
+spec fn shows(spans: [Span], tolerance: Tolerance, change: Change) -> Bool {
+  opaque
+  any recorded: Change {
+    records(spans, recorded) and change == meaning(spans, tolerance, recorded)
   }
 }
 
@@ -60,25 +106,17 @@ spec fn shows(spans: [Span], change: Change) -> Bool {
 pub spec fn Timeline.is_built_from(self, spans: [Span], tolerance: Tolerance) -> Bool {
   @tolerance == tolerance
     and (every tick: Int { @gaps.has(tick) == has_gap_at(spans, tick) })
-    and (every change in @changes { shows(spans, change) })
+    and (every change in @changes { shows(spans, tolerance, change) })
     and every change: Change {
-      if shows(spans, change) { @changes.has(change) }
+      if shows(spans, tolerance, change) { @changes.has(change) }
     }
 }
 
-spec fn lists_signals(
-  changes: [Change],
-  marker_times: [MarkerTime],
-  spans: [Span],
-  start: Int,
-  signals: [Signal],
-) -> Bool {
+spec fn lists_signals(changes: [Change], start: Int, signals: [Signal]) -> Bool {
   every signal in signals {
-    tick = start + signal.offset
-    (any change in changes {
-      change.tick == tick and change.kind == meaning(spans, tick, signal.kind)
-    })
-      and if signal.kind is :marker(time) { marker_times.last() is some(latest) and time <= latest }
+    any change in changes {
+      change.tick == start + signal.offset and change.kind == kind_of(signal.kind)
+    }
   }
 }
 
@@ -125,7 +163,7 @@ pub spec fn is_right_placement(
         and is_plausible(tolerance, marker, tick, time)
         and uses_a_measured_rate(spans, tolerance, tick - marker.tick, time - marker.time())
         and every next: Change {
-          if is_next_marker(spans, marker, next) { is_on_line(marker, next, tick, time) }
+          if is_next_marker(spans, tolerance, marker, next) { is_on_line(marker, next, tick, time) }
         }
     }
 
@@ -141,22 +179,22 @@ spec fn Change.time(self) -> Int {
   if @kind is :marker(time) { time } else { 0 }
 }
 
-spec fn shows_marker(spans: [Span], change: Change) -> Bool {
-  change.kind is :marker(_) and shows(spans, change)
+spec fn shows_marker(spans: [Span], tolerance: Tolerance, change: Change) -> Bool {
+  change.kind is :marker(_) and shows(spans, tolerance, change)
 }
 
 // The marker is recent, nothing has happened since, and the next one finds no slip.
 spec fn keeps_in_sync(spans: [Span], tolerance: Tolerance, marker: Change, tick: Int) -> Bool {
-  shows_marker(spans, marker)
+  shows_marker(spans, tolerance, marker)
     and 0 <= tick - marker.tick <= tolerance.holdover
     and (every gap: Int {
       if marker.tick < gap <= tick { not has_gap_at(spans, gap) }
     })
     and (every other: Change {
-      if marker.tick < other.tick <= tick { not shows(spans, other) }
+      if marker.tick < other.tick <= tick { not shows(spans, tolerance, other) }
     })
     and every next: Change {
-      if is_next(spans, marker, next) { not contradicts(tolerance, marker, next) }
+      if is_next(spans, tolerance, marker, next) { not contradicts(tolerance, marker, next) }
     }
 }
 
@@ -174,7 +212,9 @@ spec fn agree(tolerance: Tolerance, from: Change, to: Change) -> Bool {
 }
 
 spec fn measures_rate(spans: [Span], tolerance: Tolerance, from: Change, to: Change) -> Bool {
-  shows_marker(spans, from) and is_next_marker(spans, from, to) and agree(tolerance, from, to)
+  shows_marker(spans, tolerance, from)
+    and is_next_marker(spans, tolerance, from, to)
+    and agree(tolerance, from, to)
 }
 
 // If the clock's rate was measured anywhere in the run, no time goes uncorrected.
@@ -197,13 +237,13 @@ spec fn uses_a_measured_rate(
 }
 
 // `next` follows `marker` with no loss between them but gaps.
-spec fn is_next_marker(spans: [Span], marker: Change, next: Change) -> Bool {
-  next.kind is :marker(_) and is_next(spans, marker, next)
+spec fn is_next_marker(spans: [Span], tolerance: Tolerance, marker: Change, next: Change) -> Bool {
+  next.kind is :marker(_) and is_next(spans, tolerance, marker, next)
 }
 
-spec fn is_next(spans: [Span], marker: Change, next: Change) -> Bool {
-  shows(spans, next) and marker.tick < next.tick and every other: Change {
-    if marker.tick < other.tick <= next.tick and shows(spans, other) { other == next }
+spec fn is_next(spans: [Span], tolerance: Tolerance, marker: Change, next: Change) -> Bool {
+  shows(spans, tolerance, next) and marker.tick < next.tick and every other: Change {
+    if marker.tick < other.tick <= next.tick and shows(spans, tolerance, other) { other == next }
   }
 }
 
@@ -219,11 +259,12 @@ spec fn is_on_line(from: Change, to: Change, tick: Int, time: Int) -> Bool {
 
 // A loss came before the next marker, and the clock could put the tick later than a marker to come.
 spec fn may_pass_a_marker(spans: [Span], tolerance: Tolerance, marker: Change, tick: Int) -> Bool {
-  (every next: Change { not is_next_marker(spans, marker, next) }) and any later: Change {
-    shows_marker(spans, later) and tick < later.tick and any time: Int {
-      later.time() < time and is_plausible(tolerance, marker, tick, time)
+  (every next: Change { not is_next_marker(spans, tolerance, marker, next) })
+    and any later: Change {
+      shows_marker(spans, tolerance, later) and tick < later.tick and any time: Int {
+        later.time() < time and is_plausible(tolerance, marker, tick, time)
+      }
     }
-  }
 }
 
 pub proof fn placement_is_right(
@@ -245,39 +286,47 @@ pub proof fn placement_is_right(
   }
 
   prove every i in 0..timeline.changes.size {
-    if timeline.is_marker(i) { has_same_next(timeline, spans, i) }
-  } by {
-    same_next(timeline, spans, tolerance, i)
-  }
-
-  prove every i in 0..timeline.changes.size {
-    every time: Int {
-      (elapsed, shared_elapsed) = (tick - timeline.tick_of(i), time - timeline.time_of(i))
-      if timeline.is_in_sync(i, tick) and timeline.is_estimate(i, elapsed, shared_elapsed) {
-        is_plausible(tolerance, timeline.changes[i], tick, time)
-          and uses_a_measured_rate(spans, tolerance, elapsed, shared_elapsed)
-      }
-    }
-  } by {
-    spec (elapsed, shared_elapsed) = (tick - timeline.tick_of(i), time - timeline.time_of(i))
-    if timeline.is_estimate(i, elapsed, shared_elapsed) {
-      estimate_uses_a_measured_rate(timeline, spans, tolerance, i, elapsed, shared_elapsed)
-    }
-  }
-
-  prove every i in 0..timeline.changes.size {
     every time: Int {
       if timeline.is_in_sync(i, tick)
-          and timeline.has_interval(i)
           and timeline.is_estimate(i, tick - timeline.tick_of(i), time - timeline.time_of(i)) {
-        time <= timeline.time_of(i + 1)
+        is_right_placement(spans, tolerance, tick, :at(time))
+          and if timeline.has_later_marker_before(i, time) {
+            may_pass_a_marker(spans, tolerance, timeline.changes[i], tick)
+          }
       }
     }
   } by {
-    spec (ticks, shared_ticks) = (timeline.ticks_after(i), timeline.shared_ticks_after(i))
-    spec elapsed = (tick - timeline.tick_of(i), time - timeline.time_of(i))
-    rate_keeps_order(ticks, shared_ticks, elapsed, (ticks, shared_ticks))
+    if timeline.is_in_sync(i, tick)
+        and timeline.is_estimate(i, tick - timeline.tick_of(i), time - timeline.time_of(i)) {
+      estimate_is_right(timeline, spans, tolerance, i, tick, time)
+    }
   }
+}
+
+proof fn estimate_is_right(
+  timeline: Timeline,
+  spans: [Span],
+  tolerance: Tolerance,
+  i: Int,
+  tick: Int,
+  time: Int,
+) {
+  require timeline.is_built_from(spans, tolerance), timeline.is_in_sync(i, tick)
+  require timeline.is_estimate(i, tick - timeline.tick_of(i), time - timeline.time_of(i))
+
+  claim is_right_placement(spans, tolerance, tick, :at(time))
+  claim if timeline.has_later_marker_before(i, time) {
+    may_pass_a_marker(spans, tolerance, timeline.changes[i], tick)
+  }
+
+  (ticks, shared_ticks) = (timeline.ticks_after(i), timeline.shared_ticks_after(i))
+  (elapsed, shared_elapsed) = (tick - timeline.tick_of(i), time - timeline.time_of(i))
+  same_sync(timeline, spans, tolerance, i, tick)
+  same_next(timeline, spans, tolerance, i)
+  estimate_uses_a_measured_rate(timeline, spans, tolerance, i, elapsed, shared_elapsed)
+  rate_keeps_order(ticks, shared_ticks, (elapsed, shared_elapsed), (ticks, shared_ticks))
+  prove is_plausible(tolerance, timeline.changes[i], tick, time)
+  prove if timeline.has_interval(i) { time <= timeline.time_of(i + 1) }
 }
 
 proof fn estimate_uses_a_measured_rate(
@@ -322,12 +371,14 @@ pub proof fn no_time_without_a_marker(
   claim if timeline.place(tick) returns :at(_) { has_marker_since_any_loss(spans, tick) }
 
   prove every loss: Int {
-    if unlocks_at(spans, loss) { shows(spans, Change { tick: loss, kind: :loss(:unlock) }) }
+    if unlocks_at(spans, loss) {
+      shows(spans, tolerance, Change { tick: loss, kind: :loss(:unlock) })
+    }
   }
 
   prove every loss: Int {
     if jumps_at(spans, loss) {
-      shows(spans, Change { tick: loss, kind: :loss(:broken_stream) })
+      shows(spans, tolerance, Change { tick: loss, kind: :loss(:broken_stream) })
     }
   }
 }
@@ -335,7 +386,7 @@ pub proof fn no_time_without_a_marker(
 spec fn has_same_next(timeline: Timeline, spans: [Span], i: Int) -> Bool {
   0 <= i < timeline.changes.size and every next: Change {
     if next.kind is not :loss(:broken_stream) {
-      is_next(spans, timeline.changes[i], next)
+      is_next(spans, timeline.tolerance, timeline.changes[i], next)
         == (i + 1 < timeline.changes.size and next == timeline.changes[i + 1])
     }
   }
@@ -353,4 +404,29 @@ proof fn same_sync(timeline: Timeline, spans: [Span], tolerance: Tolerance, i: I
   claim timeline.is_in_sync(i, tick) == keeps_in_sync(spans, tolerance, timeline.changes[i], tick)
 
   same_next(timeline, spans, tolerance, i)
+}
+
+proof fn same_neighbors(recorded: [Change], spans: [Span], i: Int) {
+  require is_record_of(recorded, spans), 0 <= i < recorded.size, recorded[i].kind is :marker(_)
+
+  claim every next: Change {
+    are_adjacent(spans, recorded[i], next)
+      == (i + 1 < recorded.size and next == recorded[i + 1] and next.kind is :marker(_))
+  }
+
+  claim every previous: Change {
+    are_adjacent(spans, previous, recorded[i])
+      == (i > 0 and previous == recorded[i - 1] and previous.kind is :marker(_))
+  }
+}
+
+proof fn same_ahead(recorded: [Change], spans: [Span], tolerance: Tolerance, i: Int) {
+  require is_record_of(recorded, spans), 0 <= i < recorded.size, recorded[i].kind is :marker(_)
+
+  claim is_ahead(spans, tolerance, recorded[i]) == is_ahead_at(recorded, tolerance, i)
+
+  same_neighbors(recorded, spans, i)
+  if i + 1 < recorded.size and recorded[i + 1].kind is :marker(_) {
+    same_neighbors(recorded, spans, i + 1)
+  }
 }
