@@ -19,6 +19,19 @@ pub spec fn is_coincidence(hits: [Hit], window: Int) -> Bool {
     and any hit in hits { hit.board != hits[0].board }
 }
 
+spec fn Event.start(self) -> Int { @hits.first()?.time else 0 }
+
+// The events are in order, and each starts after the last one's window has closed.
+pub spec fn are_apart(events: [Event], window: Int) -> Bool {
+  every j, later in events {
+    every i in 0..j { later.start() - events[i].start() > window }
+  }
+}
+
+pub spec fn is_in_no_window(events: [Event], window: Int, time: Int) -> Bool {
+  every event in events { not (0 <= time - event.start() <= window) }
+}
+
 // The earliest hit that's left opens a window. If another board has a hit in it, all that it holds
 // is an event. Otherwise only the first hit is given up, since a later one may yet have a partner.
 pub fn group(take hits: List<Hit>, window: Ticks) -> Grouping {
@@ -40,6 +53,10 @@ pub fn group(take hits: List<Hit>, window: Ticks) -> Grouping {
     every b in result.alone { a.board == b.board or (a.time - b.time).abs() > window }
   }
 
+  // No event is split in two, or leaves out a hit that's in its window.
+  claim are_apart(result.events, window)
+  claim every hit in result.alone { is_in_no_window(result.events, window, hit.time) }
+
   hits.sort_by_int(hit => hit.time)
 
   // `partner` is the first later hit from another board. It only moves forward, so one noisy board
@@ -54,6 +71,14 @@ pub fn group(take hits: List<Hit>, window: Ticks) -> Grouping {
 
     invariant every a in grouping.alone {
       every i in start..hits.size { a.board == hits[i].board or hits[i].time - a.time > window }
+    }
+
+    invariant every event in grouping.events {
+      every i in start..hits.size { hits[i].time - event.start() > window }
+    }
+
+    invariant every a in grouping.alone {
+      every i in start..hits.size { a.time <= hits[i].time }
     }
 
     first = hits[start]

@@ -32,6 +32,7 @@ pub fn build(take blocks: List<Block>, rules: Rules) -> Readout {
   claim has_only_synchronized_hits(result)
   claim every event in result.events { is_coincidence(event.hits, rules.window) }
   claim misses_no_coincidence(result, rules.window)
+  claim has_whole_events(result, rules.window)
   claim keeps_times_in_order(result)
   claim every number in 0..board_count {
     follows_from(result, number, blocks_from(old blocks, number), rules.tolerance)
@@ -81,6 +82,7 @@ fn build_from_boards(take by_board: List<List<Block>>, rules: Rules) -> Readout 
   claim has_only_synchronized_hits(result)
   claim every event in result.events { is_coincidence(event.hits, rules.window) }
   claim misses_no_coincidence(result, rules.window)
+  claim has_whole_events(result, rules.window)
   claim keeps_times_in_order(result)
   claim every number in 0..board_count {
     follows_from(result, number, (old by_board)[number], rules.tolerance)
@@ -131,6 +133,7 @@ fn match_pulses(take all_pulses: List<Pulse>, take boards: List<Board>, window: 
   claim has_only_synchronized_hits(result)
   claim every event in result.events { is_coincidence(event.hits, window) }
   claim misses_no_coincidence(result, window)
+  claim has_whole_events(result, window)
   claim reports_own_placements(result)
 
   var hits = List<Hit>(), unmatched = List<Unmatched>()

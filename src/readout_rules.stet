@@ -33,6 +33,13 @@ spec fn misses_no_coincidence(readout: Readout, window: Int) -> Bool {
   }
 }
 
+// No event is split in two, or leaves out a pulse whose time is in its window.
+spec fn has_whole_events(readout: Readout, window: Int) -> Bool {
+  events.are_apart(readout.events, window) and every each in readout.unmatched {
+    if each.placement is :at(time) { events.is_in_no_window(readout.events, window, time) }
+  }
+}
+
 spec fn board_of(readout: Readout, id: Int) -> Int {
   if readout.pulses.get(id) is some(pulse) { pulse.board } else { -1 }
 }
