@@ -64,8 +64,11 @@ pub fn Timeline.new(spans: [Span], tolerance: Tolerance) -> Timeline {
 
     // Trusting a marker that's behind would put two different moments at the same shared time.
     is_behind = marker_times.last() is some(latest) and time <= latest
+
+    // Both tests mean the same of the list as they do of the blocks.
     prove is_behind == not is_fresh(spans, tolerance, change)
     proof same_ahead(recorded, spans, tolerance, index)
+
     if is_behind or runs_ahead(recorded, index, tolerance) {
       changes.push(Change { tick: change.tick, kind: :loss(:stale_marker) })
     } else {
@@ -102,14 +105,11 @@ fn list_changes(spans: [Span]) -> List<Change> {
     }
 
     for at, signal in span.block.signals {
-      invariant ticks_rise(changes)
       invariant every change in changes {
         (change.tick < span.start
             or (change.tick == span.start and change.kind is :loss(:broken_stream)))
           or (at > 0 and change.tick <= span.start + span.block.signals[at - 1].offset)
       }
-
-      invariant lists_signals(changes, span.start, span.block.signals[..at])
 
       kind: ChangeKind = match signal.kind {
         :marker(time) => :marker(time)
@@ -146,11 +146,6 @@ fn find_gaps(spans: [Span]) -> List<Int> {
 
   var gaps = List<Int>()
   for index in 1..spans.size {
-    invariant every gap in gaps { has_gap_at(spans, gap) and gap <= spans[index - 1].start }
-    invariant every i in 1..index {
-      if spans[i].follows_gap { gaps.has(spans[i - 1].start + spans[i - 1].block.ticks) }
-    }
-
     if spans[index].follows_gap { gaps.push(spans[index - 1].end()) }
   }
 

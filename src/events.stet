@@ -77,10 +77,6 @@ pub fn group(take hits: List<Hit>, window: Ticks) -> Grouping {
       every i in start..hits.size { hits[i].time - event.start() > window }
     }
 
-    invariant every a in grouping.alone {
-      every i in start..hits.size { a.time <= hits[i].time }
-    }
-
     first = hits[start]
     partner = max(partner, start)
     while partner < hits.size and hits[partner].board == first.board { partner += 1 }

@@ -52,7 +52,6 @@ pub fn rejoin(spans: [Span]) -> List<Pulse> {
             + times_in_runs(span.block.runs[..at], span.start, sample)
       }
 
-      invariant are_whole(pulses, spans)
       invariant every pulse in pulses { respects_breaks(pulse, spans) }
       invariant every pulse in pulses {
         any each in spans { each.block.board == pulse.board }

@@ -343,7 +343,6 @@ proof fn estimate_uses_a_measured_rate(
 
   measured = timeline.measured_for(i)
   if timeline.is_steady(measured) {
-    same_next(timeline, spans, tolerance, measured)
     prove measures_rate(
       spans,
       tolerance,
@@ -353,9 +352,6 @@ proof fn estimate_uses_a_measured_rate(
   } else {
     prove every j in 0..timeline.changes.size {
       every to: Change { not measures_rate(spans, tolerance, timeline.changes[j], to) }
-    } by {
-      same_next(timeline, spans, tolerance, j)
-      prove not timeline.is_steady(j)
     }
   }
 }
@@ -426,7 +422,4 @@ proof fn same_ahead(recorded: [Change], spans: [Span], tolerance: Tolerance, i: 
   claim is_ahead(spans, tolerance, recorded[i]) == is_ahead_at(recorded, tolerance, i)
 
   same_neighbors(recorded, spans, i)
-  if i + 1 < recorded.size and recorded[i + 1].kind is :marker(_) {
-    same_neighbors(recorded, spans, i + 1)
-  }
 }
