@@ -3,7 +3,10 @@
 ## Open questions
 - **Is this the boards' real format?** SPEC.md gives none, so legacy/FORMAT.md defines one.
 - **Are the defaults right for this laboratory?** They assume a marker every 1,000,000 ticks, clocks that are good to 100 parts per million, and hits that belong together within 10 ticks.
-- **Is `slip` right for a hit whose time would be later than its board's next marker?** That can happen just before an unlock or a jump, where drift can't be measured. Such a time is known to be wrong, so the hit is left unmatched. Earlier hits of that stretch keep their times, which may be nearly as wrong.
+- **Should hits be kept where no next marker can check them?** That's from a marker to an unlock, a jump or the end of the run. They keep their times, unless one would be later than the board's next marker, which is a `slip`. So a slip or a wrong marker there can make false events. Dropping them would cost up to an interval of good hits each time.
+- **Should a board count as in sync when its times may be out by more than the window?** It does, and its hits may then be `alone` with no fault reported. That happens if its rate was never measured, if `--holdover` is much longer than an interval, or after a slip that's within `--max-drift`, which is up to 100 ticks by default. The alternative is a new reason for such hits, and a limit on how fast a board's rate may change.
+- **Should a restart of the timing unit, or files in the wrong order, be an error?** Today the markers are stale and the exit code is 0. A board that only started after the restart can make false events with hits from before it.
+- **Should a board that stops early be a fault?** Its row says `in sync` and `none`, and only `last marker` shows it. Calling it a fault needs a rule for how early is too early.
 
 ## Rules that must always hold
 1. Every decoded pulse is in exactly one event, or once in the unmatched list.
@@ -12,15 +15,15 @@
 4. No pulse is printed unless every sample agrees with the old reader.
 5. An event holds only hits that happened together on separate boards, and two such hits are never both left unmatched.
 6. A pulse comes out whole wherever the blocks were cut, and is never joined across missing data.
-7. Damage is always reported, and costs only the blocks that it touches.
+7. Damage is always reported, and loses only the samples of the blocks that it touches.
 8. A board's times never go back.
 
 ## Other rules
 - The earliest free hit opens a window. If another board has a hit in it, everything in it is one event. Otherwise just that hit is `alone`. A window never stretches, so a hit just past an event's can be `alone`.
 - Only a pulse's first sample decides its time and whether it's in sync. A cut pulse can be in an event. A marker counts from its own tick.
 - Between two markers, drift is spread evenly. Where no next marker can be used, the board's last measured rate is used, or else its first, for at most the length of the interval that measured it. If its rate was never measured, the clock is taken to be exact, so its times may be off by its drift.
-- A slip puts in doubt all of the interval before the marker that shows it. That marker starts a new synchronization, unless it's stale. A stale marker always shows a slip, since nothing says which of the two markers is wrong.
-- A marker is stale if the next two agree on an earlier time, and the one before doesn't agree with it. So one that reads too late doesn't spoil those that follow.
+- A slip puts in doubt all of the interval before the marker that shows it. That marker starts a new synchronization, unless it's stale. A stale marker counts as showing a slip, since it can't vouch for the marker before it.
+- A marker is stale if the next is no later and agrees with the one after, while the one before doesn't agree with it. So a single marker that reads too late doesn't spoil those that follow. It still does if an unlock, a jump, a slip or another wrong marker comes in the next two intervals.
 - Any other marker must be later than every one that its board has trusted. So a repeated block or file makes no second event, and a run in which the timing unit restarted has to be read in two parts.
 - A block can't continue from one file into the next, but a pulse can.
 - A break is a *gap* if the sequence number skips ahead by less than half its range, and otherwise a *jump*. The markers on either side of a gap are still compared with the clock, so a gap longer than one turn of the clock shows as a slip. None are compared across an unlock or a jump.
