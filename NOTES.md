@@ -1,10 +1,7 @@
 # Notes
 
 ## Open questions
-- **Is this the boards' real format?** SPEC.md gives none, so legacy/FORMAT.md defines one.
-- **Are the defaults right for this laboratory?** They assume a marker every 1,000,000 ticks, clocks that are good to 100 parts per million, and hits that belong together within 10 ticks.
-- **Should hits be kept where no next marker can check them?** That's from a marker to an unlock, a jump or the end of the run. They keep their times, unless one would be later than the board's next marker, which is a `slip`. So a slip or a wrong marker there can make false events. Dropping them would cost up to an interval of good hits each time.
-- **Should a board count as in sync when its times may be out by more than the window?** It does, and its hits may then be `alone` with no fault reported. That happens if its rate was never measured, if `--holdover` is much longer than an interval, or after a slip that's within `--max-drift`, which is up to 100 ticks by default. The alternative is a new reason for such hits, and a limit on how fast a board's rate may change.
+- **Should a slip that's within `--max-drift` be a fault?** That's up to 100 ticks by default, so the board's hits may be `alone` with no fault reported.
 - **Should a restart of the timing unit, or files in the wrong order, be an error?** Today the markers are stale and the exit code is 0. A board that only started after the restart can make false events with hits from before it.
 - **Should a board that stops early be a fault?** Its row says `in sync` and `none`, and only `last marker` shows it. Calling it a fault needs a rule for how early is too early.
 
