@@ -4,7 +4,7 @@ import ./clocks { Loss }
 import ./old_reader { Batch, OldReader }
 import ./old_writer { Setup }
 import ./random_runs
-import ./recording { interleaved, joined, record }
+import ./recording { Input, interleaved, joined, record }
 
 shared type FakeStderr { out: List<u8> = [] }
 
@@ -227,4 +227,87 @@ test "the random runs reach every kind of line" {
   for part in [`"event"`, "alone", `"channel":1`, `"is_cut":true`] {
     expect printed.count(part) >= 10
   }
+}
+
+const long_period = 1 << 20
+
+// Returns one block of whole periods. Each begins with a marker, whose reading is in periods too.
+fn long_block(setup: Setup, readings: [Int], hits: [(Int, u16)]) -> List<u8> {
+  ticks = readings.size * long_period
+  var inputs = hits.map(((tick, value)) => (tick, Input.pulse(0, [value])))
+  for index, reading in readings {
+    inputs.push((index * long_period, :marker(reading * long_period)))
+  }
+
+  inputs.push((ticks - 1, :pulse(0, [0])))  // A quiet sample keeps the board running to the end.
+  joined(record(Setup { ..setup, block_ticks: u32(ticks) }, inputs))
+}
+
+// Saves the blocks with and without stray bytes after each, and returns the exit code for those.
+fn save_with_any_damage(name: Str, saved: [List<u8>]) -> u8 {
+  is_damaged = each(false, true)
+  Fs.files[name] = saved.flat_map(block => if is_damaged { block + [0xa0, 0x80] } else { block })
+  if is_damaged { 1 } else { 0 }
+}
+
+fn pulse_json(board: Int, time: Int?, tick: Int, value: Int) -> Text {
+  time_field = if time is some(known) { "\"time\":{known}," } else { "" }
+  "\{\"board\":{board},\"channel\":0,{time_field}\"tick\":{tick},"
+    + "\"is_cut\":false,\"samples\":[{value}]}"
+}
+
+fn event_json(time: Int, first: Str, second: Str) -> Text {
+  "\{\"type\":\"event\",\"time\":{time},\"pulses\":[{first},{second}]}\n"
+}
+
+fn unmatched_json(reason: Str, pulse: Str) -> Text {
+  "\{\"type\":\"unmatched\",\"reason\":\"{reason}\",\"pulse\":{pulse}}\n"
+}
+
+// Checks that a warning for each of these boards, and nothing else, comes before the report.
+fn expect_went_back(boards: [Int]) {
+  warnings = boards.map(board => {
+    "readout: board {board}: shared time went back: "
+      + "check the files' order, and whether the timing unit restarted\n"
+  })
+
+  expect Stderr.out.utf8_lossy().starts_with(warnings.join("") + "board  at end")
+}
+
+test "files in the wrong order exit with 5" {
+  for (name, sequence, start, value) in [("run_9", 527, 0, u16(11)), ("run_10", 528, 2, u16(32))] {
+    _ = save_with_any_damage(name, [u8(0), 1].map(board => {
+      setup = Setup { board, sequence: u32(sequence), clock: u32(start * long_period) }
+      long_block(setup, [start, start + 1], [(100, value)])
+    }))
+  }
+
+  expect run_with("run_10 run_9") == 5
+  expect_went_back([0, 1])
+  late = 2_097_252
+  expect Stdout.out
+    == event_json(late, pulse_json(0, late, late, 32), pulse_json(1, late, late, 32))
+      + unmatched_json("stale_marker", pulse_json(0, none, 4_294_967_396, 11))
+      + unmatched_json("stale_marker", pulse_json(1, none, 4_294_967_396, 11))
+}
+
+test "a restart of the timing unit exits with 5, and names only the board that saw it" {
+  _ = save_with_any_damage("run", [
+    long_block(Setup { board: 0 }, [0, 1, 2, 0, 1], [(100, 11), (3_145_828, 22)]),
+    long_block(Setup { board: 1 }, [0, 1], [(100, 22)]),
+  ])
+
+  expect run_with("run") == 5
+  expect_went_back([0])
+  expect Stdout.out
+    == event_json(100, pulse_json(0, 100, 100, 11), pulse_json(1, 100, 100, 22))
+      + unmatched_json("stale_marker", pulse_json(0, none, 3_145_828, 22))
+}
+
+test "time didn't go back if a trusted marker comes between two stale ones" {
+  block = long_block(Setup {}, [0, 1, 0, 3, 0, 5], [(5_242_980, 11)])
+  exit_code = save_with_any_damage("run", [block])
+  expect run_with("run") == exit_code and Stderr.out.contains("2 stale_marker")
+  expect_went_back([])
+  expect Stdout.out == unmatched_json("alone", pulse_json(0, 5_242_980, 5_242_980, 11))
 }
