@@ -119,6 +119,13 @@ fn Failure.report(self) -> u8 {
 }
 
 fn main() -> u8 {
+  // A run in which a board's shared time went back never passes for a good one.
+  claim if result is 0 | 1 | 5 {
+    any readout.build(_, _) returned built {
+      (result == 5) == any board in built.boards { board.timeline.has_stale_pair() }
+    }
+  }
+
   options = cli.read<Options>("readout") catch e { return cli.report(e) }
   is_intact = run(options) catch failure { return failure.report() }
   if is_intact { 0 } else { 1 }

@@ -1,6 +1,7 @@
 // These tests run the real main, with the real C code, on a fake disk.
 import system { FakeDisk, FakeEnv, FakeLog, FakeStdout }
 import ./clocks { Loss }
+import ./lab_runs { BoardClocks, marker_period, regular_markers }
 import ./old_reader { Batch, OldReader }
 import ./old_writer { Setup }
 import ./random_runs
@@ -310,4 +311,42 @@ test "time didn't go back if a trusted marker comes between two stale ones" {
   expect run_with("run") == exit_code and Stderr.out.contains("2 stale_marker")
   expect_went_back([])
   expect Stdout.out == unmatched_json("alone", pulse_json(0, 5_242_980, 5_242_980, 11))
+}
+
+type MarkerCount = Int where 2 <= it <= 6
+
+test "any restart with two markers on each side exits with 5" (
+  board_clocks: BoardClocks,
+  before: MarkerCount,
+  after: MarkerCount,
+  picks: List<u8>,
+) {
+  var markers = regular_markers(before + after)
+  for edit marker in markers[before..] { marker.reading -= before * marker_period }
+
+  boards = List.filled_by(board_clocks.size, board => board_clocks[board].blocks(board, markers))
+  Fs.files["run"] = interleaved(boards, picks)
+  expect run_with("run") == 5
+  expect_went_back(List.filled_by(board_clocks.size, board => board))
+}
+
+test "files of two markers each exit with 5 in any order but the right one" (
+  board_clocks: BoardClocks,
+  ranks: [u8; 4],
+) {
+  boards = List.filled_by(
+    board_clocks.size,
+    board => board_clocks[board].blocks(board, regular_markers(8)),
+  )
+
+  // A period has four blocks, so these cuts are halfway between two markers.
+  cuts = [0, 6, 14, 22]
+  for file, start in cuts {
+    Fs.files["{file}"] =
+      boards.flat_map(own => joined(own[start..(cuts.get(file + 1) else own.size)]))
+  }
+
+  order = [0, 1, 2, 3].sorted_by(file => ranks[file])
+  expect run_with(order.map(file => "{file}").join(" ")) == if order.is_sorted() { 0 } else { 5 }
+  expect_went_back(List.filled_by(if order.is_sorted() { 0 } else { boards.size }, board => board))
 }

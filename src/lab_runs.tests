@@ -1,0 +1,34 @@
+// Plays boards at the laboratory's own scale, whose clocks each keep one rate, so that a test can
+// spoil a run in one known way.
+
+import ./old_writer { Setup }
+import ./recording { Input, record }
+
+pub const marker_period = 1_000_000
+
+type Drift = Int where -100_000 <= it <= 100_000
+type Phase = Int where 0 <= it < 1_000_000_000
+
+pub data BoardClock {
+  start: u32,
+  drift: Drift,  // in parts per billion
+  phase: Phase,  // how far into its first tick it starts, in billionths
+}
+
+pub type BoardClocks = List<BoardClock> where 2 <= it.size <= 4
+
+fn BoardClock.tick_at(self, true_time: Int) -> Int {
+  true_time + (true_time * @drift + @phase).floor_div(1_000_000_000)
+}
+
+pub data Marker { true_time: Int, reading: Int }
+
+pub fn regular_markers(count: Size) -> List<Marker> {
+  List.filled_by(count, i => Marker { true_time: i * marker_period, reading: i * marker_period })
+}
+
+// Returns the blocks of a board that gets these markers, and stops after the last.
+pub fn BoardClock.blocks(self, board: Int, markers: [Marker]) -> List<List<u8>> {
+  setup = Setup { board: u8(board), clock: @start, block_ticks: marker_period / 4 }
+  record(setup, markers.map(marker => (@tick_at(marker.true_time), Input.marker(marker.reading))))
+}
