@@ -2,7 +2,6 @@
 
 ## Open questions
 - **Should a slip that's within `--max-drift` be a fault?** That's up to 100 ticks by default, so the board's hits may be `alone` with no fault reported.
-- **Should a restart of the timing unit, or files in the wrong order, be an error?** Today the markers are stale and the exit code is 0. A board that only started after the restart can make false events with hits from before it.
 - **Should a board that stops early be a fault?** Its row says `in sync` and `none`, and only `last marker` shows it. Calling it a fault needs a rule for how early is too early.
 
 ## Rules that must always hold
@@ -14,6 +13,7 @@
 6. A pulse comes out whole wherever the blocks were cut, and is never joined across missing data.
 7. Damage is always reported, and loses only the samples of the blocks that it touches.
 8. A board's times never go back.
+9. A run in which a board's shared time went back never exits with 0 or 1.
 
 ## Other rules
 - The earliest free hit opens a window. If another board has a hit in it, everything in it is one event. Otherwise just that hit is `alone`. A window never stretches, so a hit just past an event's can be `alone`.
@@ -25,4 +25,5 @@
 - A block can't continue from one file into the next, but a pulse can.
 - A break is a *gap* if the sequence number skips ahead by less than half its range, and otherwise a *jump*. The markers on either side of a gap are still compared with the clock, so a gap longer than one turn of the clock shows as a slip. None are compared across an unlock or a jump.
 - A break's length is unknown, so `tick` goes on by the least amount that fits the board's clock.
-- Lost synchronization and missing blocks show in the health report, and don't change the exit code. A board that has no intact block has no row there.
+- Lost synchronization and missing blocks show in the health report, and don't change the exit code unless a board's shared time went back. A board that has no intact block has no row there.
+- The lines about shared time going back are written with the health report, so a run that ends before its report has none.

@@ -286,6 +286,28 @@ pub fn Timeline.faults(self, end: Int) -> List<Loss> {
   faults
 }
 
+// Whether the shared time went back. One stale marker alone may just have been misread.
+pub fn Timeline.went_back(self) -> Bool {
+  claim result == @has_stale_pair()
+
+  var is_last_stale = false
+  for index, change in @changes {
+    invariant is_last_stale == @follows_stale(index)
+    invariant every j in 0..index {
+      not (@changes[j].kind is :loss(:stale_marker) and @follows_stale(j))
+    }
+
+    match change.kind {
+      :marker(_) => is_last_stale = false
+      :loss(:stale_marker) if is_last_stale => return true
+      :loss(:stale_marker) => is_last_stale = true
+      :loss(_) => {}
+    }
+  }
+
+  false
+}
+
 // Returns how fast the clock ran, in parts per million, if any steady interval measured it.
 pub fn Timeline.drift(self) -> F64? {
   var ticks = 0, shared_ticks = 0

@@ -29,6 +29,19 @@ table Column | title: Str    | align: Align {
   faults     | "faults"      | :left
 }
 
+// Returns a line for each board whose shared time went back.
+pub fn warnings(readout: Readout) -> Text {
+  advice = "check the files' order, and whether the timing unit restarted"
+  var lines = ""
+  for number, board in readout.boards {
+    if board.timeline.went_back() {
+      lines.add("readout: board {number}: shared time went back: {advice}\n")
+    }
+  }
+
+  lines
+}
+
 pub fn report(readout: Readout, checked_samples: Int, damaged_bytes: Int) -> Text {
   var rows: List<List<Text>> = [Column.all.map(column => Text(column.title))]
   for number, tally in tally_boards(readout) {

@@ -29,14 +29,16 @@ Options is cli.Cli {
   max_drift as "--max-drift PPM"
 }
 
+// What decides the exit code of a run that was printed in full.
+data Findings { is_intact: Bool, went_back: Bool }
+
 type Failure = read_failed(io.Error) | write_failed(io.Error) | readers_differ(Disagreement)
 
 fn Options.rules(self) -> Rules {
   Rules { window: @window, tolerance: Tolerance { holdover: @holdover, max_drift: @max_drift } }
 }
 
-// Returns whether all of the input was intact.
-fn run(options: Options) -> Bool {
+fn run(options: Options) -> Findings {
   // Pulses are printed only after those very pulses have passed the old reader's check.
   claim before output.print(printed) { cross_check.check(pulses: printed.pulses) returned _ }
   claim never uses Stdout except [output.print]
@@ -59,7 +61,13 @@ fn run(options: Options) -> Bool {
 
   // A run with any damage never passes for an intact one.
   claim if succeeds {
-    result == every blocks.decode(_) returned decoded { decoded.damage.is_empty() }
+    result.is_intact == every blocks.decode(_) returned decoded { decoded.damage.is_empty() }
+  }
+
+  claim if succeeds {
+    any readout.build(_, _) returned built {
+      result.went_back == any board in built.boards { board.timeline.has_stale_pair() }
+    }
   }
 
   var contents = List<List<u8>>(), all_blocks = List<Block>(), damaged_bytes = 0
@@ -92,11 +100,15 @@ fn run(options: Options) -> Bool {
   }
 
   output.print(built) catch e { fail Failure.write_failed(e) }
-  if Stderr.write(health.report(built, sample_count, damaged_bytes) + "\n") is :failed(reason) {
+  report = health.warnings(built) + health.report(built, sample_count, damaged_bytes)
+  if Stderr.write(report + "\n") is :failed(reason) {
     fail Failure.write_failed(io.Error { path: "standard error", reason })
   }
 
-  damaged_bytes == 0
+  Findings {
+    is_intact: damaged_bytes == 0,
+    went_back: built.boards.any(board => board.timeline.went_back()),
+  }
 }
 
 fn describe(sample: Sample?) -> LogLine {
@@ -127,6 +139,6 @@ fn main() -> u8 {
   }
 
   options = cli.read<Options>("readout") catch e { return cli.report(e) }
-  is_intact = run(options) catch failure { return failure.report() }
-  if is_intact { 0 } else { 1 }
+  findings = run(options) catch failure { return failure.report() }
+  if findings.went_back { 5 } else if findings.is_intact { 0 } else { 1 }
 }

@@ -168,7 +168,8 @@ test "damage in any file is counted, even if the last is intact" {
 
 test "a file that's given twice makes no second event" {
   save_run()
-  expect run_with("first second first second") == 0
+  expect run_with("first second first second") == 5
+  expect_went_back([1])
   printed = Stdout.out.utf8_lossy()
   expect printed.count(`"event"`) == 1 and printed.count("stale_marker") == 3
 }
@@ -206,10 +207,15 @@ fn check_random_run(seed: u64, picks: [u8]) -> List<Text> {
   exit_code = run_with("run {random_runs.options()}")
   lines = Stdout.out.utf8_lossy().lines().map(line => Text(line))
   expect lines == random_runs.expected_lines(histories)
-  expect exit_code == if histories.any(history => history.has_damage()) { 1 } else { 0 }
+
+  went_back = random_runs.boards_that_went_back(histories)
+  has_damage = histories.any(history => history.has_damage())
+  expect exit_code == if not went_back.is_empty() { 5 } else if has_damage { 1 } else { 0 }
+  expect_went_back(went_back)
 
   report = Stderr.out.utf8_lossy().lines().map(line => line.words().list().join(" "))
-  expect report[1..report.size - 1] == histories.filter_map(history => history.health_row(lines))
+  expect report[went_back.size + 1..report.size - 1]
+    == histories.filter_map(history => history.health_row(lines))
   lines
 }
 

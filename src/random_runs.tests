@@ -263,6 +263,16 @@ pub fn expected_lines(histories: [History]) -> List<Text> {
   })
 }
 
+pub fn boards_that_went_back(histories: [History]) -> List<Int> {
+  histories.filter(history => history.went_back()).map(history => Int(history.setup.board))
+}
+
+fn History.went_back(self) -> Bool {
+  @turning_points()
+    .split_where(point => point.1 is :time(_))
+    .any(untrusted => untrusted.count(point => point.1 == :reason("stale_marker")) >= 2)
+}
+
 // Returns the board's row of the health report, with one space between cells, if it has a row.
 pub fn History.health_row(self, lines: [Text]) -> Text? {
   last_block = try @fates.find_last_where(fate => fate is :arrives)
