@@ -356,3 +356,50 @@ test "files of two markers each exit with 5 in any order but the right one" (
   expect run_with(order.map(file => "{file}").join(" ")) == if order.is_sorted() { 0 } else { 5 }
   expect_went_back(List.filled_by(if order.is_sorted() { 0 } else { boards.size }, board => board))
 }
+
+// Returns what each row of the report says under "at end" and "faults".
+fn states_and_faults() -> List<Text> {
+  rows = Stderr.out.utf8_lossy().lines().filter(line => line[0].is_digit()).map(line => Text(line))
+  rows.map(row => {
+    cells = row.split_text("  ").filter(cell => not cell.is_blank())
+    "{cells[1].trim()}: {cells[12].trim()}"
+  })
+}
+
+test "a board stopped early if another went on for more than the holdover" {
+  exit_code = save_with_any_damage("run", [
+    long_block(Setup { board: 0 }, [0, 1, 2, 3], [(100, 11), (3_145_828, 22)]),
+    long_block(Setup { board: 1 }, [0, 1], [(100, 11)]),
+  ])
+
+  (option, row) = each(
+    ("", "STOPPED: 1 stopped_early"),
+    ("--holdover 2097151", "STOPPED: 1 stopped_early"),
+    ("--holdover 2097152", "in sync: none"),
+    ("--holdover 9223372036854775807", "in sync: none"),
+  )
+
+  expect run_with("run {option}") == exit_code
+  expect states_and_faults() == ["in sync: none", row]
+  expect Stdout.out
+    == event_json(100, pulse_json(0, 100, 100, 11), pulse_json(1, 100, 100, 11))
+      + unmatched_json("alone", pulse_json(0, 3_145_828, 3_145_828, 22))
+}
+
+test "one board's marker far in the future doesn't make another look stopped" {
+  exit_code = save_with_any_damage("run", [
+    long_block(Setup { board: 0 }, [0, 1, 2 + (1 << 20)], [(100, 11)]),
+    long_block(Setup { board: 1 }, [0, 1, 2], [(100, 11)]),
+  ])
+
+  expect run_with("run") == exit_code
+  expect states_and_faults() == ["in sync: 1 slip", "in sync: none"]
+  expect Stdout.out == event_json(100, pulse_json(0, 100, 100, 11), pulse_json(1, 100, 100, 11))
+}
+
+test "a board that ends out of sync isn't called stopped" {
+  unlocked = record(Setup { board: 1 }, [(0, :marker(0)), (50, :unlock)])
+  Fs.files["run"] = long_block(Setup {}, [0, 1, 2, 3], []) + joined(unlocked)
+  expect run_with("run") == 0
+  expect states_and_faults() == ["in sync: none", "OUT OF SYNC: 1 unlock"]
+}
