@@ -403,3 +403,23 @@ test "a board that ends out of sync isn't called stopped" {
   expect run_with("run") == 0
   expect states_and_faults() == ["in sync: none", "OUT OF SYNC: 1 unlock"]
 }
+
+type MissedCount = Int where 0 <= it <= 5
+
+test "any board that misses the run's last two markers is stopped, and no other is" (
+  board_clocks: BoardClocks,
+  missed: [MissedCount; 4],
+  picks: List<u8>,
+) {
+  counts = missed[..board_clocks.size].map(count => 6 - count)
+  boards = List.filled_by(counts.size, board => {
+    board_clocks[board].blocks(board, regular_markers(counts[board]))
+  })
+
+  Fs.files["run"] = interleaved(boards, picks)
+  expect run_with("run") == 0
+  expect states_and_faults() == counts.map(own => {
+    is_outlasted = counts.any(other => other >= own + 2)
+    Text(if is_outlasted { "STOPPED: 1 stopped_early" } else { "in sync: none" })
+  })
+}
