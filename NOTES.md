@@ -2,7 +2,6 @@
 
 ## Open questions
 - **Should a slip that's within `--max-drift` be a fault?** That's up to 100 ticks by default, so the board's hits may be `alone` with no fault reported.
-- **Should a board that stops early be a fault?** Its row says `in sync` and `none`, and only `last marker` shows it. Calling it a fault needs a rule for how early is too early.
 
 ## Rules that must always hold
 1. Every decoded pulse is in exactly one event, or once in the unmatched list.

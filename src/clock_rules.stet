@@ -138,6 +138,14 @@ spec fn Timeline.follows_stale(self, j: Int) -> Bool {
   }
 }
 
+// It has markers, and a steady interval of the other's ends more than the holdover after them all.
+pub spec fn Timeline.ends_long_before(self, other: Timeline) -> Bool {
+  not @marker_times.is_empty() and any i in 0..other.changes.size {
+    other.is_steady(i)
+      and every time in @marker_times { time + @tolerance.holdover < other.time_of(i + 1) }
+  }
+}
+
 // A board's times never go back, whatever happened between the two ticks.
 pub proof fn times_keep_their_order(timeline: Timeline, early: Int, late: Int) {
   require early <= late

@@ -308,6 +308,17 @@ pub fn Timeline.went_back(self) -> Bool {
   false
 }
 
+// Whether another board was still running more than the holdover after this one's last marker.
+// Only a steady interval shows that, since a marker that's outside one may have been misread.
+pub fn Timeline.is_outlasted_by(self, other: Timeline) -> Bool {
+  claim result == @ends_long_before(other)
+
+  last_marker = @marker_times.last() else return false
+  start = other.steady_starts.last() else return false
+  :marker(end) = other.changes[start + 1].kind else panic("a steady interval ends at a marker")
+  end - last_marker > @tolerance.holdover
+}
+
 // Returns how fast the clock ran, in parts per million, if any steady interval measured it.
 pub fn Timeline.drift(self) -> F64? {
   var ticks = 0, shared_ticks = 0

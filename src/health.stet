@@ -13,6 +13,13 @@ data Tally {
   unsynced: Int = 0,
 }
 
+// How a board's recording ends.
+table State   | label: Str {
+  in_sync     | "in sync"
+  stopped     | "STOPPED"
+  out_of_sync | "OUT OF SYNC"
+}
+
 table Column | title: Str    | align: Align {
   board      | "board"       | :left
   state      | "at end"      | :left
@@ -47,7 +54,8 @@ pub fn report(readout: Readout, checked_samples: Int, damaged_bytes: Int) -> Tex
   for number, tally in tally_boards(readout) {
     board = readout.boards[number]
     if board.block_count == 0 { continue }
-    rows.push(Column.all.map(column => column.cell(number, board, tally)))
+    state = state_at_end(board, readout.boards)
+    rows.push(Column.all.map(column => column.cell(number, board, tally, state)))
   }
 
   unicode.format_table(rows, Column.all.map(column => column.align))
@@ -77,11 +85,24 @@ fn tally_boards(readout: Readout) -> List<Tally> {
   tallies
 }
 
-fn Column.cell(self, number: Int, board: Board, tally: Tally) -> Text {
+fn state_at_end(board: Board, all_boards: [Board]) -> State {
+  claim (result is :out_of_sync) == (board.timeline.place(board.end - 1) is :lost(_))
+  claim if result is not :out_of_sync {
+    (result is :stopped) == any other in all_boards {
+      other != board and board.timeline.ends_long_before(other.timeline)
+    }
+  }
+
+  if board.timeline.place(board.end - 1) is :lost(_) { return :out_of_sync }
+  is_outlasted = all_boards.any(other => board.timeline.is_outlasted_by(other.timeline))
+  if is_outlasted { :stopped } else { :in_sync }
+}
+
+fn Column.cell(self, number: Int, board: Board, tally: Tally, state: State) -> Text {
   timeline = board.timeline
   match self {
     :board => "{number}"
-    :state => if timeline.place(board.end - 1) is :at(_) { "in sync" } else { "OUT OF SYNC" }
+    :state => state.label
     :blocks => "{board.block_count}"
     :pulses => "{tally.in_events + tally.alone + tally.unsynced}"
     :in_events => "{tally.in_events}"
@@ -92,14 +113,16 @@ fn Column.cell(self, number: Int, board: Board, tally: Tally) -> Text {
     :markers => "{timeline.marker_times.size}"
     :latest => if timeline.marker_times.last() is some(time) { "{time}" } else { "-" }
     :drift => timeline.drift()?.to_fixed(1) else "-"
-    :faults => summarize(timeline.faults(board.end))
+    :faults => list_faults(board, state)
   }
 }
 
-fn summarize(faults: [Loss]) -> Text {
-  if faults.is_empty() { return "none" }
-  Loss.all
-    .filter(loss => faults.has(loss))
-    .map(loss => "{faults.count(fault => fault == loss)} {loss.name}")
-    .join(", ")
+fn list_faults(board: Board, state: State) -> Text {
+  losses = board.timeline.faults(board.end)
+  var faults = Loss.all
+    .filter(loss => losses.has(loss))
+    .map(loss => "{losses.count(each => each == loss)} {loss.name}")
+
+  if state is :stopped { faults.push("1 stopped_early") }
+  if faults.is_empty() { "none" } else { faults.join(", ") }
 }

@@ -215,7 +215,7 @@ fn check_random_run(seed: u64, picks: [u8]) -> List<Text> {
 
   report = Stderr.out.utf8_lossy().lines().map(line => line.words().list().join(" "))
   expect report[went_back.size + 1..report.size - 1]
-    == histories.filter_map(history => history.health_row(lines))
+    == histories.filter_map(history => history.health_row(histories, lines))
   lines
 }
 
@@ -229,7 +229,13 @@ test "drifting, faulty boards give the model's lines and health in any interleav
 
 test "the random runs reach every kind of line" {
   set_time_limit(120s)
-  printed = List.filled_by(60, seed => check_random_run(u64(seed), []).join("\n")).join("\n")
+  var printed = "", reports = ""
+  for seed in 0..60 {
+    printed += check_random_run(u64(seed), []).join("\n")
+    reports += Stderr.out.utf8_lossy()
+  }
+
+  for warning in ["went back", "stopped_early"] { expect reports.count(warning) >= 5 }
   for loss in Loss.all { expect printed.count(loss.name) >= 10 }
   for part in [`"event"`, "alone", `"channel":1`, `"is_cut":true`] {
     expect printed.count(part) >= 10

@@ -30,14 +30,19 @@ pub fn random_histories(seed: u64) -> List<History> {
   var rng = random.new(seed)
 
   // One particle crosses the boards in each marker period, this long after the marker.
-  delays = List.filled_by(1 + rng.below(8), _ => rng.below(marker_period))
-  List.filled_by(3, board => random_history(edit rng, u8(board), delays))
+  delays = List.filled_by(1 + rng.below(10), _ => rng.below(marker_period))
+  List.filled_by(3, board => {
+    period_count = if rng.below(4) == 0 { 1 + rng.below(delays.size) } else { delays.size }
+    random_history(edit rng, u8(board), delays[..period_count])
+  })
 }
 
 fn random_history(edit rng: Rng, board: u8, delays: [Int]) -> History {
   ticks_per_period = marker_period - 6 + rng.below(13)
   var ticks = List.filled(rng.below(5), Tick {})
-  for period, delay in delays {
+  restart = if rng.below(6) == 0 { rng.below(delays.size) } else { 0 }
+  for index, delay in delays {
+    period = if index < restart { index } else { index - restart }
     slip = if rng.below(8) == 0 { rng.below(60) - 20 } else { 0 }
     ticks.append(random_period(edit rng, period, ticks_per_period + slip, delay))
   }
@@ -274,10 +279,10 @@ fn History.went_back(self) -> Bool {
 }
 
 // Returns the board's row of the health report, with one space between cells, if it has a row.
-pub fn History.health_row(self, lines: [Text]) -> Text? {
+pub fn History.health_row(self, histories: [History], lines: [Text]) -> Text? {
   last_block = try @fates.find_last_where(fate => fate is :arrives)
   end = min((last_block + 1) * @setup.block_ticks, @ticks.size)
-  state = if verdict_at(@turning_points(), end - 1) is :time(_) { "in sync" } else { "OUT OF SYNC" }
+  is_in_sync = verdict_at(@turning_points(), end - 1) is :time(_)
 
   pulses = @pulses()
   own = "\"board\":{@setup.board},"
@@ -295,8 +300,26 @@ pub fn History.health_row(self, lines: [Text]) -> Text? {
     .map(count => "{count}")
     .join(" ")
 
+  has_stopped = is_in_sync and histories.any(other => {
+    other.setup.board != @setup.board
+      and other.measured_ends().any(time => time > times[times.size - 1] + holdover)
+  })
+
+  state = if has_stopped { "STOPPED" } else if is_in_sync { "in sync" } else { "OUT OF SYNC" }
   last_marker = if times.last() is some(time) { "{time}" } else { "-" }
-  "{@setup.board} {state} {counts} {last_marker} {@drift()} {@faults(end)}"
+  "{@setup.board} {state} {counts} {last_marker} {@drift()} {@faults(end, has_stopped)}"
+}
+
+// Returns the shared time at which each measured interval ends.
+fn History.measured_ends(self) -> List<Int> {
+  points = without_breaks(@turning_points())
+  var ends = List<Int>()
+  for i in 1..points.size {
+    is_measured = not steady_lengths(points[i - 1..i + 1]).is_empty()
+    if is_measured and points[i].1 is :time(time) { ends.push(time) }
+  }
+
+  ends
 }
 
 fn History.drift(self) -> Text {
@@ -308,7 +331,7 @@ fn History.drift(self) -> Text {
 }
 
 // A fault is counted on each tick where it begins, or happens again.
-fn History.faults(self, end: Int) -> Text {
+fn History.faults(self, end: Int, has_stopped: Bool) -> Text {
   points = @turning_points()
   verdicts = List.filled_by(end, at => verdict_at(points, at))
   var faults = List<Verdict>()
@@ -318,10 +341,13 @@ fn History.faults(self, end: Int) -> Text {
     }
   }
 
-  found = ["broken_stream", "unlock", "stale_marker", "slip", "marker_overdue"].filter_map(name => {
-    count = faults.count(fault => fault == :reason(name))
-    if count > 0 { some("{count} {name}") } else { none }
-  })
+  var found = ["broken_stream", "unlock", "stale_marker", "slip", "marker_overdue"].filter_map(
+    name => {
+      count = faults.count(fault => fault == :reason(name))
+      if count > 0 { some("{count} {name}") } else { none }
+    }
+  )
 
+  if has_stopped { found.push("1 stopped_early") }
   if found.is_empty() { "none" } else { found.join(", ") }
 }
