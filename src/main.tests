@@ -429,3 +429,36 @@ test "any board that misses the run's last two markers is stopped, and no other 
     Text(if is_outlasted { "STOPPED: 1 stopped_early" } else { "in sync: none" })
   })
 }
+
+// Board 1's clock gains 80 ticks in its second period, which the allowed drift would explain.
+fn save_small_slip() -> u8 {
+  slipped = record(Setup { board: 1, block_ticks: 4 * long_period }, [
+    (0, :marker(0)),
+    (long_period, :marker(long_period)),
+    (1_572_864, :pulse(0, [11])),
+    (2 * long_period + 80, :marker(2 * long_period)),
+    (3 * long_period + 80, :marker(3 * long_period)),
+  ])
+
+  save_with_any_damage("run", [long_block(Setup {}, [0, 1, 2, 3], [(1_572_864, 11)])] + slipped)
+}
+
+test "a small slip is two changes of rate" {
+  exit_code = save_small_slip()
+  expect run_with("run") == exit_code
+  expect states_and_faults() == ["in sync: none", "in sync: 2 rate_change"]
+  expect Stdout.out
+    == unmatched_json("alone", pulse_json(0, 1_572_864, 1_572_864, 11))
+      + unmatched_json("alone", pulse_json(1, 1_572_824, 1_572_864, 11))
+}
+
+test "a slip of up to the window and two ticks is no change of rate" {
+  exit_code = save_small_slip()
+  (window, faults) = each((77, "2 rate_change"), (78, "none"), (Int.max_value(), "none"))
+  expect run_with("run --window {window}") == exit_code and Stderr.out.contains("25.4  {faults}\n")
+  expect Stdout.out == event_json(
+    1_572_824,
+    pulse_json(1, 1_572_824, 1_572_864, 11),
+    pulse_json(0, 1_572_864, 1_572_864, 11),
+  )
+}
