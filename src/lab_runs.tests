@@ -21,7 +21,11 @@ fn BoardClock.tick_at(self, true_time: Int) -> Int {
   true_time + (true_time * @drift + @phase).floor_div(1_000_000_000)
 }
 
-pub data Marker { true_time: Int, reading: Int }
+pub data Marker {
+  true_time: Int,
+  reading: Int,
+  slipped: Int = 0,  // how many ticks the board's clock has gained by then, apart from drift
+}
 
 pub fn regular_markers(count: Size) -> List<Marker> {
   List.filled_by(count, i => Marker { true_time: i * marker_period, reading: i * marker_period })
@@ -30,5 +34,10 @@ pub fn regular_markers(count: Size) -> List<Marker> {
 // Returns the blocks of a board that gets these markers, and stops after the last.
 pub fn BoardClock.blocks(self, board: Int, markers: [Marker]) -> List<List<u8>> {
   setup = Setup { board: u8(board), clock: @start, block_ticks: marker_period / 4 }
-  record(setup, markers.map(marker => (@tick_at(marker.true_time), Input.marker(marker.reading))))
+  record(
+    setup,
+    markers.map(
+      marker => (@tick_at(marker.true_time) + marker.slipped, Input.marker(marker.reading))
+    ),
+  )
 }

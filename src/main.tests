@@ -1,7 +1,7 @@
 // These tests run the real main, with the real C code, on a fake disk.
 import system { FakeDisk, FakeEnv, FakeLog, FakeStdout }
 import ./clocks { Loss }
-import ./lab_runs { BoardClocks, marker_period, regular_markers }
+import ./lab_runs { BoardClocks, Marker, marker_period, regular_markers }
 import ./old_reader { Batch, OldReader }
 import ./old_writer { Setup }
 import ./random_runs
@@ -461,4 +461,51 @@ test "a slip of up to the window and two ticks is no change of rate" {
     pulse_json(1, 1_572_824, 1_572_864, 11),
     pulse_json(0, 1_572_864, 1_572_864, 11),
   )
+}
+
+// The rule allows the window and two ticks, and rounding to whole ticks can hide one more.
+type SlipSize = Int where 14 <= it <= 300
+
+test "any slip that's past the window is a fault of its own board alone" (
+  board_clocks: BoardClocks,
+  before: MarkerCount,
+  after: MarkerCount,
+  size: SlipSize,
+  gains: Bool,
+) {
+  var markers = regular_markers(before + after - 1)
+  for edit marker in markers[before - each(0, 1)..] {
+    marker.slipped = if gains { size } else { -size }
+  }
+
+  Fs.files["run"] = joined(List.filled_by(board_clocks.size, board => {
+    own = if board == 1 { markers } else { regular_markers(markers.size) }
+    joined(board_clocks[board].blocks(board, own))
+  }))
+
+  expect run_with("run") == 0
+  for board, row in states_and_faults() {
+    if board == 1 {
+      expect row.ends_with("rate_change") or row.ends_with("1 slip")
+    } else {
+      expect row == "in sync: none"
+    }
+  }
+}
+
+type MarkerSpacing = Int where 2 <= it <= 3_000_000
+
+test "healthy boards get no warning, at any spacing of markers and the strictest options" (
+  board_clocks: BoardClocks,
+  spacings: [MarkerSpacing; 6],
+  picks: List<u8>,
+) {
+  times = List.filled_by(spacings.size, i => spacings[..i + 1].sum())
+  markers = times.map(time => Marker { true_time: time, reading: time })
+  boards = List.filled_by(board_clocks.size, board => board_clocks[board].blocks(board, markers))
+  Fs.files["run"] = interleaved(boards, picks)
+  expect run_with("run --window 0 --holdover 0") == 0
+  for warning in ["went back", "STOPPED", "stopped_early", "rate_change"] {
+    expect not Stderr.out.contains(warning)
+  }
 }
