@@ -1,7 +1,7 @@
 # Notes
 
 ## Open questions
-- **Should a slip that's within `--max-drift` be a fault?** That's up to 100 ticks by default, so the board's hits may be `alone` with no fault reported.
+None.
 
 ## Rules that must always hold
 1. Every decoded pulse is in exactly one event, or once in the unmatched list.
@@ -13,6 +13,8 @@
 7. Damage is always reported, and loses only the samples of the blocks that it touches.
 8. A board's times never go back.
 9. A run in which a board's shared time went back never exits with 0 or 1.
+10. Boards whose clocks each keep one rate, and which all record every marker correctly and in order, get no warning that time went back, no `stopped_early` and no `rate_change`.
+11. Those three warnings never change standard output.
 
 ## Other rules
 - The earliest free hit opens a window. If another board has a hit in it, everything in it is one event. Otherwise just that hit is `alone`. A window never stretches, so a hit just past an event's can be `alone`.

@@ -319,6 +319,32 @@ pub fn Timeline.is_outlasted_by(self, other: Timeline) -> Bool {
   end - last_marker > @tolerance.holdover
 }
 
+// Counts the steady intervals whose rate differs from that of the steady interval before.
+pub fn Timeline.count_rate_changes(self, window: Ticks) -> Int {
+  var count = 0
+  for i in 1..@steady_starts.size {
+    previous = @steady_interval(@steady_starts[i - 1])
+    if @steady_interval(@steady_starts[i]).differs_in_rate(previous, window) { count += 1 }
+  }
+
+  count
+}
+
+// Whether two rates are more than the window apart over the shorter interval, even if each interval
+// is a tick out.
+fn Interval.differs_in_rate(self, other: Interval, window: Ticks) -> Bool {
+  claim if @shared_ticks > 0 and other.shared_ticks > 0 {
+    difference = (@ticks * other.shared_ticks - other.ticks * @shared_ticks).abs()
+    result
+      == (difference * min(@shared_ticks, other.shared_ticks)
+        > (window + 2) * @shared_ticks * other.shared_ticks)
+  }
+
+  // The shorter length cancels out of both sides, which keeps them within an i128.
+  (i128(@ticks) * other.shared_ticks - i128(other.ticks) * @shared_ticks).abs()
+    > (i128(window) + 2) * max(@shared_ticks, other.shared_ticks)
+}
+
 // Returns how fast the clock ran, in parts per million, if any steady interval measured it.
 pub fn Timeline.drift(self) -> F64? {
   var ticks = 0, shared_ticks = 0

@@ -165,6 +165,49 @@ test "a last marker is overdue only if the recording outlasts its holdover" {
   expect timeline.drift() is none
 }
 
+test "time went back even if an unlock and a break come between two stale markers" {
+  board_spans = [
+    span(0, 100, [(0, :marker(500)), (10, :marker(100)), (20, :unlock)]),
+    span(200, 100, [(0, :marker(500)), (10, :marker(600))]),
+  ]
+
+  expect Timeline(board_spans, tolerance).went_back()
+  expect not Timeline(board_spans[..1], tolerance).went_back()
+}
+
+test "rates are compared over the shorter interval, with no rounding" {
+  // The rates differ by 4.0 or 4.125 ticks in 1,000.
+  (gain, count) = each((32, 0), (33, 1), (-32, 0), (-33, 1))
+  middle = each((1000, 1000), (8000 + gain, 8000))
+  timeline = timeline_of([
+    (0, :marker(0)),
+    (u32(middle.0), :marker(middle.1)),
+    (u32(9000 + gain), :marker(9000)),
+  ])
+  expect timeline.count_rate_changes(2) == count
+}
+
+test "a rate is compared with the last that was measured, and not with a slip's" {
+  (last_tick, count) = each((u32(2504), 0), (u32(2505), 1))
+  timeline = timeline_of([
+    (0, :marker(0)),
+    (1000, :marker(1000)),
+    (1500, :marker(2000)),
+    (last_tick, :marker(3000)),
+  ])
+
+  expect timeline.count_rate_changes(2) == count
+}
+
+test "comparing the longest intervals doesn't overflow, or lose a tick" {
+  length = (1 << 47) - 1
+  fast = Interval { ticks: 2 * length, shared_ticks: length }
+  exact = Interval { ticks: length, shared_ticks: length }
+  expect [length - 3, length - 2, Int.max_value()].map(
+    window => fast.differs_in_rate(exact, window)
+  ) == [true, false, false]
+}
+
 type Offset = u32 where it < 60
 type SmallTime = Int where 0 <= it <= 60
 

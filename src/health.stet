@@ -1,7 +1,7 @@
 // The report on each board's health, for the shift crew to read.
 
 import unicode { Align }
-import ./clocks { Loss }
+import ./clocks { Loss, Ticks }
 import ./readout { Board, Readout }
 
 // What became of one board's pulses.
@@ -49,13 +49,13 @@ pub fn warnings(readout: Readout) -> Text {
   lines
 }
 
-pub fn report(readout: Readout, checked_samples: Int, damaged_bytes: Int) -> Text {
+pub fn report(readout: Readout, window: Ticks, checked_samples: Int, damaged_bytes: Int) -> Text {
   var rows: List<List<Text>> = [Column.all.map(column => Text(column.title))]
   for number, tally in tally_boards(readout) {
     board = readout.boards[number]
     if board.block_count == 0 { continue }
     state = state_at_end(board, readout.boards)
-    rows.push(Column.all.map(column => column.cell(number, board, tally, state)))
+    rows.push(Column.all.map(column => column.cell(number, board, tally, state, window)))
   }
 
   unicode.format_table(rows, Column.all.map(column => column.align))
@@ -98,7 +98,7 @@ fn state_at_end(board: Board, all_boards: [Board]) -> State {
   if is_outlasted { :stopped } else { :in_sync }
 }
 
-fn Column.cell(self, number: Int, board: Board, tally: Tally, state: State) -> Text {
+fn Column.cell(self, number: Int, board: Board, tally: Tally, state: State, window: Ticks) -> Text {
   timeline = board.timeline
   match self {
     :board => "{number}"
@@ -113,16 +113,18 @@ fn Column.cell(self, number: Int, board: Board, tally: Tally, state: State) -> T
     :markers => "{timeline.marker_times.size}"
     :latest => if timeline.marker_times.last() is some(time) { "{time}" } else { "-" }
     :drift => timeline.drift()?.to_fixed(1) else "-"
-    :faults => list_faults(board, state)
+    :faults => list_faults(board, state, window)
   }
 }
 
-fn list_faults(board: Board, state: State) -> Text {
+fn list_faults(board: Board, state: State, window: Ticks) -> Text {
   losses = board.timeline.faults(board.end)
   var faults = Loss.all
     .filter(loss => losses.has(loss))
     .map(loss => "{losses.count(each => each == loss)} {loss.name}")
 
+  rate_changes = board.timeline.count_rate_changes(window)
+  if rate_changes > 0 { faults.push("{rate_changes} rate_change") }
   if state is :stopped { faults.push("1 stopped_early") }
   if faults.is_empty() { "none" } else { faults.join(", ") }
 }

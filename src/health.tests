@@ -26,7 +26,7 @@ test "the report has a row for each board that sent blocks" {
   rules = Rules { window: 2, tolerance: Tolerance { holdover: 1000, max_drift: 0 } }
   built = readout.build(blocks.decode(joined(unplugged + faulty + healthy)).blocks, rules)
 
-  expect report(built, 7, 3).lines() == [
+  expect report(built, rules.window, 7, 3).lines() == [
     "board  at end       blocks  pulses  in events  alone  unsynced  rejoined  cut  markers"
       + "  last marker  drift ppm  faults",
     "1      in sync           5       3          1      2         0         1    0        2"
@@ -44,6 +44,22 @@ test "a board is in sync at the end only if its very last tick is within the hol
     each((30, "in sync", "none"), (31, "OUT OF SYNC", "1 marker_overdue"))
   recorded = record(Setup { block_ticks: 7 }, [(0, :marker(0)), (last_tick, :pulse(0, [1]))])
   rules = Rules { window: 2, tolerance: Tolerance { holdover: 30, max_drift: 0 } }
-  text = report(readout.build(blocks.decode(joined(recorded)).blocks, rules), 1, 0)
+  text = report(readout.build(blocks.decode(joined(recorded)).blocks, rules), rules.window, 1, 0)
   expect text.lines()[1].contains(state) and text.lines()[1].ends_with(faults)
+}
+
+test "a change of rate follows the losses, and stopping early comes last" {
+  faulty = record(Setup { board: 1 }, [
+    (0, :marker(0)),
+    (100, :marker(100)),
+    (150, :unlock),
+    (200, :marker(200)),
+    (305, :marker(300)),
+  ])
+
+  healthy = record(Setup { board: 2 }, [(0, :marker(400)), (50, :marker(450))])
+  rules = Rules { window: 2, tolerance: Tolerance { holdover: 100, max_drift: 100_000 } }
+  built = readout.build(blocks.decode(joined(faulty + healthy)).blocks, rules)
+  text = report(built, rules.window, 0, 0)
+  expect text.lines()[1].ends_with("  1 unlock, 1 marker_overdue, 1 rate_change, 1 stopped_early")
 }

@@ -100,7 +100,8 @@ fn run(options: Options) -> Findings {
   }
 
   output.print(built) catch e { fail Failure.write_failed(e) }
-  report = health.warnings(built) + health.report(built, sample_count, damaged_bytes)
+  report =
+    health.warnings(built) + health.report(built, options.window, sample_count, damaged_bytes)
   if Stderr.write(report + "\n") is :failed(reason) {
     fail Failure.write_failed(io.Error { path: "standard error", reason })
   }

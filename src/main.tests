@@ -235,7 +235,10 @@ test "the random runs reach every kind of line" {
     reports += Stderr.out.utf8_lossy()
   }
 
-  for warning in ["went back", "stopped_early"] { expect reports.count(warning) >= 5 }
+  for warning in ["went back", "stopped_early", "rate_change"] {
+    expect reports.count(warning) >= 5
+  }
+
   for loss in Loss.all { expect printed.count(loss.name) >= 10 }
   for part in [`"event"`, "alone", `"channel":1`, `"is_cut":true`] {
     expect printed.count(part) >= 10

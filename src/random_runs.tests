@@ -30,7 +30,7 @@ pub fn random_histories(seed: u64) -> List<History> {
   var rng = random.new(seed)
 
   // One particle crosses the boards in each marker period, this long after the marker.
-  delays = List.filled_by(1 + rng.below(10), _ => rng.below(marker_period))
+  delays = List.filled_by(1 + rng.below(12), _ => rng.below(marker_period))
   List.filled_by(3, board => {
     period_count = if rng.below(4) == 0 { 1 + rng.below(delays.size) } else { delays.size }
     random_history(edit rng, u8(board), delays[..period_count])
@@ -38,13 +38,14 @@ pub fn random_histories(seed: u64) -> List<History> {
 }
 
 fn random_history(edit rng: Rng, board: u8, delays: [Int]) -> History {
-  ticks_per_period = marker_period - 6 + rng.below(13)
+  var drift = rng.below(13) - 6  // in ticks for each period
   var ticks = List.filled(rng.below(5), Tick {})
   restart = if rng.below(6) == 0 { rng.below(delays.size) } else { 0 }
   for index, delay in delays {
     period = if index < restart { index } else { index - restart }
+    if rng.below(4) == 0 { drift = -drift }
     slip = if rng.below(8) == 0 { rng.below(60) - 20 } else { 0 }
-    ticks.append(random_period(edit rng, period, ticks_per_period + slip, delay))
+    ticks.append(random_period(edit rng, period, marker_period + drift + slip, delay))
   }
 
   // The clock and the sequence number often wrap.
@@ -65,7 +66,7 @@ fn random_history(edit rng: Rng, board: u8, delays: [Int]) -> History {
 
 fn random_period(edit rng: Rng, period: Int, size: Int, delay: Int) -> List<Tick> {
   var ticks = List.filled(size, Tick {})
-  ticks[0].signal = match rng.below(10) {
+  ticks[0].signal = match rng.below(8) {
     0 | 1 => :nothing
     2 => :marker(MarkerTime(rng.below(period + 1) * marker_period))  // This is often stale.
     else => :marker(MarkerTime(period * marker_period))
@@ -330,6 +331,18 @@ fn History.drift(self) -> Text {
   (F64(own - shared_ticks) * 1e6 / F64(shared_ticks)).to_fixed(1)
 }
 
+fn count_rate_changes(measured: [(Int, Int)]) -> Int {
+  var count = 0
+  for i in 1..measured.size {
+    (before, after) = (measured[i - 1], measured[i])
+    scale = before.1 * after.1  // This makes both rates whole numbers.
+    difference = (before.0 * scale / before.1 - after.0 * scale / after.1).abs()
+    if difference * min(before.1, after.1) > (window + 2) * scale { count += 1 }
+  }
+
+  count
+}
+
 // A fault is counted on each tick where it begins, or happens again.
 fn History.faults(self, end: Int, has_stopped: Bool) -> Text {
   points = @turning_points()
@@ -348,6 +361,8 @@ fn History.faults(self, end: Int, has_stopped: Bool) -> Text {
     }
   )
 
+  rate_changes = count_rate_changes(steady_lengths(points))
+  if rate_changes > 0 { found.push("{rate_changes} rate_change") }
   if has_stopped { found.push("1 stopped_early") }
   if found.is_empty() { "none" } else { found.join(", ") }
 }
