@@ -125,27 +125,6 @@ spec fn Timeline.has_later_marker_before(self, i: Int, time: Int) -> Bool {
   any j in i + 1..@changes.size { @is_marker(j) and @time_of(j) < time }
 }
 
-// Two stale markers have no trusted one between them.
-pub spec fn Timeline.has_stale_pair(self) -> Bool {
-  any j in 0..@changes.size {
-    @changes[j].kind is :loss(:stale_marker) and @follows_stale(j)
-  }
-}
-
-spec fn Timeline.follows_stale(self, j: Int) -> Bool {
-  any i, change in @changes {
-    i < j and change.kind is :loss(:stale_marker) and every k in i..j { not @is_marker(k) }
-  }
-}
-
-// It has markers, and a steady interval of the other's ends more than the holdover after them all.
-pub spec fn Timeline.ends_long_before(self, other: Timeline) -> Bool {
-  not @marker_times.is_empty() and any i in 0..other.changes.size {
-    other.is_steady(i)
-      and every time in @marker_times { time + @tolerance.holdover < other.time_of(i + 1) }
-  }
-}
-
 // A board's times never go back, whatever happened between the two ticks.
 pub proof fn times_keep_their_order(timeline: Timeline, early: Int, late: Int) {
   require early <= late

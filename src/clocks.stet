@@ -1,6 +1,6 @@
 // Turns one board's ticks into shared time, and knows when it can't.
 
-part clock_rules, sync_rules
+part clock_rules, sync_rules, warning_rules
 
 import ./blocks { MarkerTime, Signal, SignalKind }
 import ./spans { Span, is_orderly }
@@ -321,8 +321,12 @@ pub fn Timeline.is_outlasted_by(self, other: Timeline) -> Bool {
 
 // Counts the steady intervals whose rate differs from that of the steady interval before.
 pub fn Timeline.count_rate_changes(self, window: Ticks) -> Int {
+  claim result == range_list(1, @steady_starts.size).count(n => @changes_rate_at(n, window))
+
   var count = 0
   for i in 1..@steady_starts.size {
+    invariant count == range_list(1, i).count(n => @changes_rate_at(n, window))
+
     previous = @steady_interval(@steady_starts[i - 1])
     if @steady_interval(@steady_starts[i]).differs_in_rate(previous, window) { count += 1 }
   }
@@ -334,10 +338,7 @@ pub fn Timeline.count_rate_changes(self, window: Ticks) -> Int {
 // is a tick out.
 fn Interval.differs_in_rate(self, other: Interval, window: Ticks) -> Bool {
   claim if @shared_ticks > 0 and other.shared_ticks > 0 {
-    difference = (@ticks * other.shared_ticks - other.ticks * @shared_ticks).abs()
-    result
-      == (difference * min(@shared_ticks, other.shared_ticks)
-        > (window + 2) * @shared_ticks * other.shared_ticks)
+    result == rates_differ((@ticks, @shared_ticks), (other.ticks, other.shared_ticks), window)
   }
 
   // The shorter length cancels out of both sides, which keeps them within an i128.

@@ -133,7 +133,7 @@ fn Failure.report(self) -> u8 {
 
 fn main() -> u8 {
   // A run in which a board's shared time went back never passes for a good one.
-  claim if result is 0 | 1 | 5 {
+  claim if result is not 2..=4 {
     any readout.build(_, _) returned built {
       (result == 5) == any board in built.boards { board.timeline.has_stale_pair() }
     }

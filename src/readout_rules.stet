@@ -72,10 +72,12 @@ spec fn keeps_times_in_order(readout: Readout) -> Bool {
   }
 }
 
-// A board's pulses, and the time or lack of one that each is given, are what its own blocks say.
+// A board's timeline, its pulses, and the time or lack of one that each is given, are what its own
+// blocks say.
 spec fn follows_from(readout: Readout, number: Int, blocks: [Block], tolerance: Tolerance) -> Bool {
-  any board_spans: List<Span> {
+  0 <= number < readout.boards.size and any board_spans: List<Span> {
     is_layout_of(board_spans, blocks)
+      and readout.boards[number].timeline.is_built_from(board_spans, tolerance)
       and are_rejoined_from(pulses_from(readout.pulses, number), board_spans)
       and is_timed_by(readout, number, board_spans, tolerance)
   }

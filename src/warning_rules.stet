@@ -1,0 +1,157 @@
+// When a board gets each warning, and why a healthy one gets none. Only proofs use this.
+
+part of clocks
+
+// Two stale markers have no trusted one between them.
+pub spec fn Timeline.has_stale_pair(self) -> Bool {
+  any j in 0..@changes.size {
+    @changes[j].kind is :loss(:stale_marker) and @follows_stale(j)
+  }
+}
+
+spec fn Timeline.follows_stale(self, j: Int) -> Bool {
+  any i, change in @changes {
+    i < j and change.kind is :loss(:stale_marker) and every k in i..j { not @is_marker(k) }
+  }
+}
+
+// It has markers, and a steady interval of the other's ends more than the holdover after them all.
+pub spec fn Timeline.ends_long_before(self, other: Timeline) -> Bool {
+  not @marker_times.is_empty() and any i in 0..other.changes.size {
+    other.is_steady(i)
+      and every time in @marker_times { time + @tolerance.holdover < other.time_of(i + 1) }
+  }
+}
+
+// The difference in rate, times the shorter length, is more than the window and two ticks. Both
+// sides are multiplied by the two lengths, so that nothing is rounded.
+spec fn rates_differ(first: (Int, Int), second: (Int, Int), window: Int) -> Bool {
+  ((ticks, length), (other_ticks, other_length)) = (first, second)
+  (ticks * other_length - other_ticks * length).abs() * min(length, other_length)
+    > (window + 2) * length * other_length
+}
+
+spec fn Timeline.lengths_after(self, i: Int) -> (Int, Int) {
+  (@ticks_after(i), @shared_ticks_after(i))
+}
+
+// Whether steady interval number `n` differs in rate from the one before it.
+spec fn Timeline.changes_rate_at(self, n: Int, window: Int) -> Bool {
+  0 < n < @steady_starts.size
+    and rates_differ(
+      @lengths_after(@steady_starts[n]),
+      @lengths_after(@steady_starts[n - 1]),
+      window,
+    )
+}
+
+spec fn records_marker(spans: [Span], change: Change) -> Bool {
+  change.kind is :marker(_) and records(spans, change)
+}
+
+spec fn has_markers_in_order(spans: [Span]) -> Bool {
+  every early: Change {
+    every late: Change {
+      if records_marker(spans, early) and records_marker(spans, late) and early.tick < late.tick {
+        early.time() < late.time()
+      }
+    }
+  }
+}
+
+pub proof fn ordered_markers_never_go_back(
+  timeline: Timeline,
+  spans: [Span],
+  tolerance: Tolerance,
+) {
+  require timeline.is_built_from(spans, tolerance), has_markers_in_order(spans)
+
+  claim not timeline.has_stale_pair()
+}
+
+// A board that records every marker that another does, in order, never looks stopped beside it.
+pub proof fn no_stop_without_a_missed_marker(
+  timeline: Timeline,
+  spans: [Span],
+  other: Timeline,
+  other_spans: [Span],
+  tolerance: Tolerance,
+) {
+  require timeline.is_built_from(spans, tolerance), has_markers_in_order(spans)
+  require other.is_built_from(other_spans, tolerance)
+  require every marker: Change {
+    if records_marker(other_spans, marker) {
+      any own: Change { records(spans, own) and own.kind == marker.kind }
+    }
+  }
+
+  claim not timeline.ends_long_before(other)
+
+  prove every own: Change {
+    if records_marker(spans, own) { meaning(spans, tolerance, own) == own }
+  }
+
+  prove every own: Change {
+    if records_marker(spans, own) { timeline.changes.has(own) }
+  }
+
+  prove every marker in other.changes {
+    if marker.kind is :marker(_) { records_marker(other_spans, marker) }
+  }
+
+  prove every marker in other.changes {
+    if marker.kind is :marker(time) { timeline.marker_times.has(time) }
+  }
+}
+
+// A clock that counts `ticks` in every `shared_ticks`, and reads `start / shared_ticks` at time 0.
+pub spec data SteadyClock { ticks: Int, shared_ticks: Int, start: Int }
+
+spec fn SteadyClock.is_on_tick(self, tick: Int, time: Int) -> Bool {
+  0 <= @start + time * @ticks - tick * @shared_ticks < @shared_ticks
+}
+
+pub proof fn one_rate_is_no_change(
+  timeline: Timeline,
+  spans: [Span],
+  tolerance: Tolerance,
+  clock: SteadyClock,
+  window: Ticks,
+  n: Int,
+) {
+  require timeline.is_built_from(spans, tolerance)
+  require every marker: Change {
+    if records_marker(spans, marker) { clock.is_on_tick(marker.tick, marker.time()) }
+  }
+
+  claim not timeline.changes_rate_at(n, window)
+
+  if 0 < n < timeline.steady_starts.size {
+    (first, second) = (timeline.steady_starts[n], timeline.steady_starts[n - 1])
+    rounding_is_no_change(
+      clock,
+      timeline.lengths_after(first),
+      timeline.lengths_after(second),
+      window,
+    )
+  }
+}
+
+// Two intervals that are each within a tick of one rate never differ in rate.
+proof fn rounding_is_no_change(
+  clock: SteadyClock,
+  first: (Int, Int),
+  second: (Int, Int),
+  window: Ticks,
+) {
+  require first.1 > 0,
+    (first.0 * clock.shared_ticks - first.1 * clock.ticks).abs() < clock.shared_ticks
+  require second.1 > 0,
+    (second.0 * clock.shared_ticks - second.1 * clock.ticks).abs() < clock.shared_ticks
+
+  claim not rates_differ(first, second, window)
+
+  cross = (first.0 * second.1 - second.0 * first.1).abs()
+  prove cross * clock.shared_ticks <= (first.1 + second.1) * clock.shared_ticks
+  prove cross <= first.1 + second.1
+}
