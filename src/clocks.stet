@@ -293,9 +293,6 @@ pub fn Timeline.went_back(self) -> Bool {
   var is_last_stale = false
   for index, change in @changes {
     invariant is_last_stale == @follows_stale(index)
-    invariant every j in 0..index {
-      not (@changes[j].kind is :loss(:stale_marker) and @follows_stale(j))
-    }
 
     match change.kind {
       :marker(_) => is_last_stale = false

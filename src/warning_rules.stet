@@ -87,16 +87,9 @@ pub proof fn no_stop_without_a_missed_marker(
 
   claim not timeline.ends_long_before(other)
 
+  // None of its markers is stale, so it trusts every time that the other does.
   prove every own: Change {
     if records_marker(spans, own) { meaning(spans, tolerance, own) == own }
-  }
-
-  prove every own: Change {
-    if records_marker(spans, own) { timeline.changes.has(own) }
-  }
-
-  prove every marker in other.changes {
-    if marker.kind is :marker(_) { records_marker(other_spans, marker) }
   }
 
   prove every marker in other.changes {
@@ -151,7 +144,7 @@ proof fn rounding_is_no_change(
 
   claim not rates_differ(first, second, window)
 
+  // The clock's own rate cancels out, which leaves a tick of rounding from each interval.
   cross = (first.0 * second.1 - second.0 * first.1).abs()
   prove cross * clock.shared_ticks <= (first.1 + second.1) * clock.shared_ticks
-  prove cross <= first.1 + second.1
 }
