@@ -328,6 +328,16 @@ test "time didn't go back if a trusted marker comes between two stale ones" {
   expect Stdout.out == unmatched_json("alone", pulse_json(0, 5_242_980, 5_242_980, 11))
 }
 
+test "time going back gives way to a missing file, and to the old reader disagreeing" {
+  Fs.files["run"] = long_block(Setup {}, [0, 1, 0, 1], [(100, 11)])
+  expect run_with("run absent") == 2
+
+  wrong = Batch { board: 0, channels: [0], clocks: [100], values: [7] }
+  OldReader.next_batch.answer_next(some(wrong))
+  expect run_with("run") == 4 and Stdout.out == "" and Stderr.out == ""
+  expect run_with("run") == 5
+}
+
 type MarkerCount = Int where 2 <= it <= 6
 
 test "any restart with two markers on each side exits with 5" (

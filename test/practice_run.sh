@@ -53,3 +53,18 @@ code=0
 "$PROGRAM" wide.drb > /dev/full 2> error || code=$?
 test "$code" = 3
 grep -q 'the output is incomplete' error
+
+# Time going back exits with 5, unless output was lost too.
+./drb_simulate 2 2 > short.drb
+code=0
+"$PROGRAM" short.drb short.drb > lines 2> health || code=$?
+test "$code" = 5
+test "$(head -n 2 health | grep -c '^readout: board [01]: shared time went back: ')" = 2
+
+code=0
+"$PROGRAM" short.drb short.drb > /dev/full 2> health || code=$?
+test "$code" = 3
+
+code=0
+"$PROGRAM" short.drb short.drb > lines 2> /dev/full || code=$?
+test "$code" = 3
