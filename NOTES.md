@@ -8,16 +8,20 @@ None.
 2. A board that has lost synchronization contributes to no event until its next marker.
 3. The way different boards' blocks are interleaved never changes the events.
 4. No pulse is printed unless every sample agrees with the old reader.
-5. An event holds only hits that happened together on separate boards, and two such hits are never both left unmatched.
+5. An event holds only hits that happened together on separate boards, and two such hits are never both left unmatched, unless one is masked.
 6. A pulse comes out whole wherever the blocks were cut, and is never joined across missing data.
 7. Damage is always reported, and loses only the samples of the blocks that it touches.
-8. A board's times never go back.
+8. A board's times never go back, before delays are subtracted.
 9. A run in which a board's shared time went back never exits with 0 or 1.
 10. Boards whose clocks each keep one rate, and which all record every marker correctly and in order, get no warning that time went back, no `stopped_early` and no `rate_change`.
 11. Those three warnings never change standard output.
+12. A setup never changes which pulses there are, their samples, or which have a time.
+13. No masked pulse is in an event.
+14. Measuring again, with only the setup replaced by the one just printed, prints exactly the same setup.
+15. Without `--setup` and `--measure`, no pulse is delayed or masked, and the report has no column `masked`.
 
 ## Other rules
-- The earliest free hit opens a window. If another board has a hit in it, everything in it is one event. Otherwise just that hit is `alone`. A window never stretches, so a hit just past an event's can be `alone`.
+- The earliest free hit opens a window. If another board has a hit in it, everything in it is one event, apart from masked pulses. Otherwise just that hit is `alone`. A window never stretches, so a hit just past an event's can be `alone`.
 - Only a pulse's first sample decides its time and whether it's in sync. A cut pulse can be in an event. A marker counts from its own tick.
 - Between two markers, drift is spread evenly. Where no next marker can be used, the board's last measured rate is used, or else its first, for at most the length of the interval that measured it. If its rate was never measured, the clock is taken to be exact, so its times may be off by its drift.
 - A slip puts in doubt all of the interval before the marker that shows it. That marker starts a new synchronization, unless it's stale. A stale marker counts as showing a slip, since it can't vouch for the marker before it.
@@ -28,3 +32,7 @@ None.
 - A break's length is unknown, so `tick` goes on by the least amount that fits the board's clock.
 - Lost synchronization and missing blocks show in the health report, and don't change the exit code unless a board's shared time went back. A board that has no intact block has no row there.
 - The lines about shared time going back are written with the health report, so a run that ends before its report has none.
+- A setup is read before the run's files, so a mistake in it is the only thing that's reported.
+- A number in a setup may have leading zeros, and a delay may have a `+`. So `01.3` and `1.3` are one place. A place may be masked twice.
+- A comment may hold any bytes, and `--measure` prints them back as they are. A byte-order mark makes line 1 a bad line.
+- `--reach` does nothing without `--measure`.
