@@ -10,6 +10,7 @@ import ./cross_check { Disagreement, Sample }
 import ./health
 import ./output
 import ./readout { Rules }
+import ./setups { BadLine }
 
 // Groups the pulses in one run's readout blocks into events, and prints them as lines of JSON.
 // A report on each board's health goes to standard error.
@@ -18,6 +19,7 @@ data Options {
   window: Ticks = 10,                // how long after an event's first hit its last may be
   holdover: Ticks = 1_100_000,       // how long a board stays in sync with no new marker
   max_drift: PartsPerMillion = 100,  // how fast or slow a healthy clock may run
+  setup: cli.File?,                  // the cables' delays, and the channels to mask
 }
 
 type Files = List<cli.File> where it.size > 0
@@ -26,16 +28,30 @@ Options is cli.Cli {
   files as "FILE",
   window as "--window TICKS",
   holdover as "--holdover TICKS",
-  max_drift as "--max-drift PPM"
+  max_drift as "--max-drift PPM",
+  setup as "--setup FILE"
 }
 
 // What decides the exit code of a run that was printed in full.
 data Findings { is_intact: Bool, went_back: Bool }
 
-type Failure = read_failed(io.Error) | write_failed(io.Error) | readers_differ(Disagreement)
+type Failure =
+  | read_failed(io.Error)
+  | bad_setup(cli.File, BadLine)
+  | write_failed(io.Error)
+  | readers_differ(Disagreement)
 
-fn Options.rules(self) -> Rules {
-  Rules { window: @window, tolerance: Tolerance { holdover: @holdover, max_drift: @max_drift } }
+fn Options.read_rules(self) -> Rules {
+  Rules {
+    window: @window,
+    tolerance: Tolerance { holdover: @holdover, max_drift: @max_drift },
+    setup: if @setup is some(file) { read_setup(file) } else { setups.Setup {} },
+  }
+}
+
+fn read_setup(file: cli.File) -> setups.Setup {
+  bytes = io.reader(file.path()).read_all() catch e { fail Failure.read_failed(e) }
+  setups.parse(bytes) catch line { fail Failure.bad_setup(file, line) }
 }
 
 fn run(options: Options) -> Findings {
@@ -70,6 +86,7 @@ fn run(options: Options) -> Findings {
     }
   }
 
+  rules = options.read_rules()
   var contents = List<List<u8>>(), all_blocks = List<Block>(), damaged_bytes = 0
   for file in options.files {
     invariant damaged_bytes >= 0
@@ -94,7 +111,7 @@ fn run(options: Options) -> Findings {
     contents.push(bytes)
   }
 
-  built = readout.build(all_blocks, options.rules())
+  built = readout.build(all_blocks, rules)
   sample_count = cross_check.check(contents, built.pulses) catch e {
     fail Failure.readers_differ(e)
   }
@@ -122,6 +139,8 @@ fn describe(sample: Sample?) -> LogLine {
 fn Failure.report(self) -> u8 {
   match self {
     :read_failed(e) => io.report(2, "readout: {e}")
+    :bad_setup(file, line) =>
+      io.report(2, "readout: {file}: line {line.number}: {line.problem.message}")
     :write_failed(e) => io.report(3, "readout: the output is incomplete: {e}")
     :readers_differ(e) => {
       place: LogLine = "board {e.board}, channel {e.channel}"

@@ -266,9 +266,9 @@ fn save_with_any_damage(name: Str, saved: [List<u8>]) -> u8 {
   if is_damaged { 1 } else { 0 }
 }
 
-fn pulse_json(board: Int, time: Int?, tick: Int, value: Int) -> Text {
+fn pulse_json(board: Int, time: Int?, tick: Int, value: Int, channel: Int = 0) -> Text {
   time_field = if time is some(known) { "\"time\":{known}," } else { "" }
-  "\{\"board\":{board},\"channel\":0,{time_field}\"tick\":{tick},"
+  "\{\"board\":{board},\"channel\":{channel},{time_field}\"tick\":{tick},"
     + "\"is_cut\":false,\"samples\":[{value}]}"
 }
 
@@ -521,4 +521,75 @@ test "healthy boards get no warning, at any spacing of markers and the strictest
   for warning in ["went back", "STOPPED", "stopped_early", "rate_change"] {
     expect not Stderr.out.contains(warning)
   }
+}
+
+// Returns a board's one block. Each hit is a tick, a channel and the pulse's one sample.
+fn short_block(board: u8, signals: [(Int, Input)], hits: [(Int, Int, Int)]) -> List<u8> {
+  pulses = hits.map(((tick, channel, value)) => {
+    (tick, Input.pulse(old_writer.Channel(channel), [u16(value)]))
+  })
+
+  quiet_end = (8191, Input.pulse(0, [0]))
+  joined(record(Setup { board, block_ticks: 8192 }, signals + pulses + [quiet_end]))
+}
+
+fn save_setup(text: [u8]) { Fs.files["setup"] = copy text }
+
+test "events are formed and ordered by times less their delays" {
+  exit_code = save_with_any_damage("run", [
+    short_block(0, [(0, :marker(0))], [(20, 0, 40), (300, 0, 41)]),
+    short_block(1, [(0, :marker(0))], [(18, 3, 40), (50, 0, 41), (340, 0, 42)]),
+    short_block(2, [(0, :marker(0))], [(15, 0, 40), (306, 0, 41)]),
+  ])
+
+  save_setup(
+    "# cables\r\ndelay 1 30\r\n\r\n\tdelay  1.3\t-2  # short cable\r\n"
+      + "delay 2 -5\r\ndelay 255.15 1000000"
+  )
+
+  expect run_with("run --setup setup") == exit_code and Stderr.out.contains("events: 2,")
+  tied = [
+    pulse_json(0, 20, 20, 40),
+    pulse_json(1, 20, 18, 40, channel: 3),
+    pulse_json(1, 20, 50, 41),
+  ]
+
+  expect Stdout.out
+    == event_json(20, tied.join(","), pulse_json(2, 20, 15, 40))
+      + event_json(300, pulse_json(0, 300, 300, 41), pulse_json(1, 310, 340, 42))
+      + unmatched_json("alone", pulse_json(2, 311, 306, 41))
+}
+
+test "a delay can make a time negative, but never moves a pulse into or out of sync" {
+  signals: List<(Int, Input)> = [(30, :marker(0)), (100, :unlock)]
+  exit_code = save_with_any_damage("run", [
+    short_block(0, signals, [(28, 1, 40), (32, 0, 41), (95, 1, 42), (105, 0, 43)]),
+    short_block(1, signals, [(31, 0, 40), (90, 0, 41)]),
+  ])
+
+  save_setup("delay 0.0 20\ndelay 0.1 -10\ndelay 1.0 15\ndelay 1 7\n")
+  expect run_with("run --setup setup") == exit_code and Stderr.out.contains("1 unlock")
+  expect Stdout.out
+    == event_json(-18, pulse_json(0, -18, 32, 41), pulse_json(1, -14, 31, 40))
+      + unmatched_json("no_marker_yet", pulse_json(0, none, 28, 40, channel: 1))
+      + unmatched_json("alone", pulse_json(0, 75, 95, 42, channel: 1))
+      + unmatched_json("unlock", pulse_json(0, none, 105, 43))
+      + unmatched_json("alone", pulse_json(1, 45, 90, 41))
+}
+
+test "a bad setup exits with 2, and names its first bad line" {
+  _ = save_with_any_damage("run", [
+    short_block(0, [(0, :marker(0))], [(20, 0, 40)]),
+    short_block(1, [(0, :marker(0))], [(26, 0, 40)]),
+  ])
+
+  save_setup("delay 1 6\n# spare\ndelay 1.0 6\n\ndelay 1 6\nmask 1.16\n")
+  expect run_with("run --setup setup") == 2 and Stdout.out == "" and Stderr.out == ""
+  expect Log.lines == ["readout: setup: line 5: this place already has a delay"]
+}
+
+test "a setup that can't be read exits with 2" {
+  save_run()
+  expect run_with("first second --setup absent") == 2 and Stdout.out == ""
+  expect Log.lines.size == 1 and Log.lines[0].contains("absent")
 }

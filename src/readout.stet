@@ -6,9 +6,10 @@ import ./blocks { Block, board_count, is_well_formed }
 import ./clocks { Loss, Placement, Ticks, Timeline, Tolerance }
 import ./events { Event, Hit, is_coincidence, times_in_events }
 import ./pulses { Pulse, are_rejoined_from }
+import ./setups
 import ./spans { Span, is_layout_of }
 
-pub data Rules { window: Ticks, tolerance: Tolerance }
+pub data Rules { window: Ticks, tolerance: Tolerance, setup: setups.Setup = setups.Setup {} }
 
 // A pulse that's in no event. If it has a time, it was in sync but had no partner.
 pub data Unmatched { pulse_id: Int, placement: Placement }
@@ -24,6 +25,7 @@ pub data Readout {
   pulses: List<Pulse>,  // in order of board, tick and channel. A pulse's id is its position here
   events: List<Event>,  // in order of time
   unmatched: List<Unmatched>,  // in order of id
+  setup: setups.Setup,  // its delays have been subtracted from the times in those two lists
 }
 
 pub fn build(take blocks: List<Block>, rules: Rules) -> Readout {
@@ -34,6 +36,7 @@ pub fn build(take blocks: List<Block>, rules: Rules) -> Readout {
   claim misses_no_coincidence(result, rules.window)
   claim has_whole_events(result, rules.window)
   claim keeps_times_in_order(result)
+  claim result.setup == rules.setup
   claim every number in 0..board_count {
     follows_from(result, number, blocks_from(old blocks, number), rules.tolerance)
   }
@@ -84,6 +87,7 @@ fn build_from_boards(take by_board: List<List<Block>>, rules: Rules) -> Readout 
   claim misses_no_coincidence(result, rules.window)
   claim has_whole_events(result, rules.window)
   claim keeps_times_in_order(result)
+  claim result.setup == rules.setup
   claim every number in 0..board_count {
     follows_from(result, number, (old by_board)[number], rules.tolerance)
   }
@@ -116,7 +120,7 @@ fn build_from_boards(take by_board: List<List<Block>>, rules: Rules) -> Readout 
     })
   }
 
-  readout = match_pulses(all_pulses, boards, rules.window)
+  readout = match_pulses(all_pulses, boards, rules.window, rules.setup)
   proof own_placements_keep_order(readout)
   prove every number in 0..board_count {
     follows_from(readout, number, (old by_board)[number], rules.tolerance)
@@ -127,8 +131,13 @@ fn build_from_boards(take by_board: List<List<Block>>, rules: Rules) -> Readout 
   readout
 }
 
-fn match_pulses(take all_pulses: List<Pulse>, take boards: List<Board>, window: Ticks) -> Readout {
-  claim result.pulses == old all_pulses and result.boards == old boards
+fn match_pulses(
+  take all_pulses: List<Pulse>,
+  take boards: List<Board>,
+  window: Ticks,
+  setup: setups.Setup,
+) -> Readout {
+  claim result.pulses == old all_pulses and result.boards == old boards and result.setup == setup
   claim accounts_for_every_pulse(result)
   claim has_only_synchronized_hits(result)
   claim every event in result.events { is_coincidence(event.hits, window) }
@@ -138,10 +147,10 @@ fn match_pulses(take all_pulses: List<Pulse>, take boards: List<Board>, window: 
 
   var hits = List<Hit>(), unmatched = List<Unmatched>()
   for pulse_id, pulse in all_pulses {
-    invariant every hit in hits { is_synchronized(hit, all_pulses, boards) }
+    invariant every hit in hits { is_synchronized(hit, all_pulses, boards, setup) }
     invariant every each in unmatched {
       each.placement is :lost(_)
-        and is_own_placement(each.pulse_id, each.placement, all_pulses, boards)
+        and is_own_placement(each.pulse_id, each.placement, all_pulses, boards, setup)
     }
 
     invariant every id: Int {
@@ -151,7 +160,10 @@ fn match_pulses(take all_pulses: List<Pulse>, take boards: List<Board>, window: 
 
     placement = boards[pulse.board].timeline.place(pulse.tick)
     match placement {
-      :at(time) => hits.push(Hit { time, board: pulse.board, pulse_id })
+      :at(arrival) => {
+        time = arrival - setup.delay(pulse.board, pulse.channel)
+        hits.push(Hit { time, board: pulse.board, pulse_id })
+      }
       :lost(_) => unmatched.push(Unmatched { pulse_id, placement })
     }
   }
@@ -160,7 +172,7 @@ fn match_pulses(take all_pulses: List<Pulse>, take boards: List<Board>, window: 
   spec unsynced = unmatched
   for at, hit in grouping.alone {
     invariant every each in unmatched {
-      is_own_placement(each.pulse_id, each.placement, all_pulses, boards)
+      is_own_placement(each.pulse_id, each.placement, all_pulses, boards, setup)
         and if each.placement is :at(time) {
           any alone in grouping.alone { alone.pulse_id == each.pulse_id and alone.time == time }
         }
@@ -176,5 +188,5 @@ fn match_pulses(take all_pulses: List<Pulse>, take boards: List<Board>, window: 
   }
 
   unmatched.sort_by_int(each => each.pulse_id)
-  Readout { boards, pulses: all_pulses, events: grouping.events, unmatched }
+  Readout { boards, pulses: all_pulses, events: grouping.events, unmatched, setup }
 }

@@ -9,16 +9,23 @@ pub spec fn accounts_for_every_pulse(readout: Readout) -> Bool {
   }
 }
 
-// Each hit is a real pulse, at the time that its own board's timeline gives it.
+// Each hit is a real pulse, at the time that its own board's timeline gives it, less its delay.
 spec fn has_only_synchronized_hits(readout: Readout) -> Bool {
   every event in readout.events {
-    every hit in event.hits { is_synchronized(hit, readout.pulses, readout.boards) }
+    every hit in event.hits {
+      is_synchronized(hit, readout.pulses, readout.boards, readout.setup)
+    }
   }
 }
 
-spec fn is_synchronized(hit: Hit, all_pulses: [Pulse], boards: [Board]) -> Bool {
+spec fn is_synchronized(
+  hit: Hit,
+  all_pulses: [Pulse],
+  boards: [Board],
+  setup: setups.Setup,
+) -> Bool {
   all_pulses.get(hit.pulse_id)?.board == hit.board
-    and is_own_placement(hit.pulse_id, :at(hit.time), all_pulses, boards)
+    and is_own_placement(hit.pulse_id, :at(hit.time), all_pulses, boards, setup)
 }
 
 // Two pulses that could have made an event are never both left unmatched.
@@ -46,15 +53,30 @@ spec fn board_of(readout: Readout, id: Int) -> Int {
 
 spec fn tick_of(readout: Readout, id: Int) -> Int { readout.pulses.get(id)?.tick else -1 }
 
-// Whether an event or the unmatched list gives a pulse this time, or this reason for having none.
+// Whether `shown` is `own` less the delay. A reason for having no time stays as it is.
+spec fn is_corrected(shown: Placement, own: Placement, delay: Int) -> Bool {
+  match own {
+    :at(arrival) => shown is :at(time) and time == arrival - delay
+    :lost(_) => shown == own
+  }
+}
+
+// Whether an event or the unmatched list gives a pulse this time less its delay, or this reason for
+// having none.
 spec fn reports(readout: Readout, id: Int, placement: Placement) -> Bool {
-  (any each in readout.unmatched { each.pulse_id == id and each.placement == placement })
+  pulse = readout.pulses.get(id) else return false
+  delay = readout.setup.delay(pulse.board, pulse.channel)
+  (any each in readout.unmatched {
+    each.pulse_id == id and is_corrected(each.placement, placement, delay)
+  })
     or any event in readout.events {
-      any hit in event.hits { hit.pulse_id == id and placement == :at(hit.time) }
+      any hit in event.hits {
+        hit.pulse_id == id and is_corrected(:at(hit.time), placement, delay)
+      }
     }
 }
 
-// Of two pulses from one board, the later never has the earlier time.
+// Of two pulses from one board, the later never has the earlier time, before their delays.
 spec fn keeps_times_in_order(readout: Readout) -> Bool {
   every a: Int {
     every b: Int {
@@ -108,17 +130,25 @@ spec fn is_own_placement(
   placement: Placement,
   all_pulses: [Pulse],
   boards: [Board],
+  setup: setups.Setup,
 ) -> Bool {
   pulse = all_pulses.get(id) else return false
   board = boards.get(pulse.board) else return false
-  (board.timeline.place(pulse.tick) returns _) and board.timeline.place(pulse.tick) == placement
+  (board.timeline.place(pulse.tick) returns _)
+    and is_corrected(
+      placement,
+      board.timeline.place(pulse.tick),
+      setup.delay(pulse.board, pulse.channel),
+    )
 }
 
 spec fn reports_own_placements(readout: Readout) -> Bool {
-  every id: Int {
+  every id, pulse in readout.pulses {
     every placement: Placement {
       if reports(readout, id, placement) {
-        is_own_placement(id, placement, readout.pulses, readout.boards)
+        readout.boards.get(pulse.board) is some(board)
+          and (board.timeline.place(pulse.tick) returns _)
+          and board.timeline.place(pulse.tick) == placement
       }
     }
   }
