@@ -11,6 +11,7 @@ data Tally {
   in_events: Int = 0,
   alone: Int = 0,
   unsynced: Int = 0,
+  masked: Int = 0,
 }
 
 // How a board's recording ends.
@@ -28,6 +29,7 @@ table Column | title: Str    | align: Align {
   in_events  | "in events"   | :right
   alone      | "alone"       | :right
   unsynced   | "unsynced"    | :right
+  masked     | "masked"      | :right
   rejoined   | "rejoined"    | :right
   cut        | "cut"         | :right
   markers    | "markers"     | :right
@@ -49,16 +51,23 @@ pub fn warnings(readout: Readout) -> Text {
   lines
 }
 
-pub fn report(readout: Readout, window: Ticks, checked_samples: Int, damaged_bytes: Int) -> Text {
-  var rows: List<List<Text>> = [Column.all.map(column => Text(column.title))]
+pub fn report(
+  readout: Readout,
+  window: Ticks,
+  checked_samples: Int,
+  damaged_bytes: Int,
+  has_setup: Bool = false,
+) -> Text {
+  columns = Column.all.filter(column => has_setup or column is not :masked)
+  var rows: List<List<Text>> = [columns.map(column => Text(column.title))]
   for number, tally in tally_boards(readout) {
     board = readout.boards[number]
     if board.block_count == 0 { continue }
     state = state_at_end(board, readout.boards)
-    rows.push(Column.all.map(column => column.cell(number, board, tally, state, window)))
+    rows.push(columns.map(column => column.cell(number, board, tally, state, window)))
   }
 
-  unicode.format_table(rows, Column.all.map(column => column.align))
+  unicode.format_table(rows, columns.map(column => column.align))
     + "events: {readout.events.size}, unmatched pulses: {readout.unmatched.size}, "
     + "samples that agree with the old reader: {checked_samples}, damaged bytes: {damaged_bytes}"
 }
@@ -77,6 +86,7 @@ fn tally_boards(readout: Readout) -> List<Tally> {
   for unmatched in readout.unmatched {
     edit tally = tallies[readout.pulses[unmatched.pulse_id].board]
     match unmatched.placement {
+      :at(_) if unmatched.is_masked => tally.masked += 1
       :at(_) => tally.alone += 1
       :lost(_) => tally.unsynced += 1
     }
@@ -104,10 +114,11 @@ fn Column.cell(self, number: Int, board: Board, tally: Tally, state: State, wind
     :board => "{number}"
     :state => state.label
     :blocks => "{board.block_count}"
-    :pulses => "{tally.in_events + tally.alone + tally.unsynced}"
+    :pulses => "{tally.in_events + tally.alone + tally.unsynced + tally.masked}"
     :in_events => "{tally.in_events}"
     :alone => "{tally.alone}"
     :unsynced => "{tally.unsynced}"
+    :masked => "{tally.masked}"
     :rejoined => "{tally.rejoined}"
     :cut => "{tally.cut}"
     :markers => "{timeline.marker_times.size}"

@@ -117,8 +117,9 @@ fn run(options: Options) -> Findings {
   }
 
   output.print(built) catch e { fail Failure.write_failed(e) }
-  report =
-    health.warnings(built) + health.report(built, options.window, sample_count, damaged_bytes)
+  has_setup = options.setup is not none
+  report = health.warnings(built)
+    + health.report(built, options.window, sample_count, damaged_bytes, has_setup)
   if Stderr.write(report + "\n") is :failed(reason) {
     fail Failure.write_failed(io.Error { path: "standard error", reason })
   }

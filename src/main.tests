@@ -593,3 +593,48 @@ test "a setup that can't be read exits with 2" {
   expect run_with("first second --setup absent") == 2 and Stdout.out == ""
   expect Log.lines.size == 1 and Log.lines[0].contains("absent")
 }
+
+test "a masked pulse is in no event, and is counted as masked if it has a time" {
+  signals: List<(Int, Input)> = [(10, :marker(0))]
+  exit_code = save_with_any_damage("run", [
+    short_block(0, signals, [(30, 0, 40), (100, 0, 41)]),
+    short_block(1, signals, [(5, 15, 40), (25, 15, 41), (39, 0, 42), (104, 15, 43)]),
+    short_block(2, signals, [(34, 7, 40)]),
+  ])
+
+  save_setup("mask 1.15\ndelay 1.15 3\nmask 2\nmask 1.15\n")
+  expect run_with("run --setup setup") == exit_code
+  expect Stdout.out
+    == event_json(20, pulse_json(0, 20, 30, 40), pulse_json(1, 29, 39, 42))
+      + unmatched_json("alone", pulse_json(0, 90, 100, 41))
+      + unmatched_json("no_marker_yet", pulse_json(1, none, 5, 40, channel: 15))
+      + unmatched_json("masked", pulse_json(1, 12, 25, 41, channel: 15))
+      + unmatched_json("masked", pulse_json(1, 91, 104, 43, channel: 15))
+      + unmatched_json("masked", pulse_json(2, 24, 34, 40, channel: 7))
+
+  expect Stderr.out.starts_with(
+    "board  at end   blocks  pulses  in events  alone  unsynced  masked  rejoined  cut  markers"
+      + "  last marker  drift ppm  faults\n"
+      + "0      in sync       1       2          1      1         0       0         0    0        1"
+      + "            0          -  none\n"
+      + "1      in sync       1       4          1      0         1       2         0    0        1"
+      + "            0          -  none\n"
+  )
+}
+
+test "an empty setup changes nothing but the report's columns" {
+  save_run()
+  save_setup("")
+  option = each("", "--setup setup")
+  expect run_with("first second {option}") == 0 and Stdout.out == expected_output()
+  expect Stderr.out.contains("masked") == (option != "")
+}
+
+test "a masked board's markers still show that another stopped, or that time went back" {
+  Fs.files["run"] = long_block(Setup { board: 0 }, [0, 1, 2, 3, 0, 1], [])
+    + long_block(Setup { board: 1 }, [0, 1], [])
+
+  save_setup("mask 0")
+  expect run_with("run --setup setup") == 5 and Stderr.out.contains("STOPPED")
+  expect_went_back([0])
+}

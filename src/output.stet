@@ -40,6 +40,10 @@ fn unmatched_line(all_pulses: [Pulse], unmatched: Unmatched) -> Line {
 
   pulse = all_pulses[unmatched.pulse_id]
   :unmatched(match unmatched.placement {
+    :at(time) if unmatched.is_masked => UnmatchedLine {
+      reason: "masked",
+      pulse: entry(pulse, time),
+    }
     :at(time) => UnmatchedLine { reason: "alone", pulse: entry(pulse, time) }
     :lost(loss) => UnmatchedLine { reason: loss.name, pulse: entry(pulse, none) }
   })

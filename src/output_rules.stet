@@ -50,6 +50,7 @@ spec fn shows_event(line: Line, all_pulses: [Pulse], event: Event) -> Bool {
 spec fn shows_unmatched(line: Line, all_pulses: [Pulse], unmatched: Unmatched) -> Bool {
   :unmatched(shown) = line else return false
   shows_pulse(shown.pulse, all_pulses, unmatched.pulse_id) and match unmatched.placement {
+    :at(time) if unmatched.is_masked => shown.reason == "masked" and shown.pulse.time == time
     :at(time) => shown.reason == "alone" and shown.pulse.time == time
     :lost(loss) => shown.reason == loss.name and shown.pulse.time is none
   }

@@ -11,8 +11,8 @@ import ./spans { Span, is_layout_of }
 
 pub data Rules { window: Ticks, tolerance: Tolerance, setup: setups.Setup = setups.Setup {} }
 
-// A pulse that's in no event. If it has a time, it was in sync but had no partner.
-pub data Unmatched { pulse_id: Int, placement: Placement }
+// A pulse that's in no event. If it has a time, it was in sync, but was masked or had no partner.
+pub data Unmatched { pulse_id: Int, placement: Placement, is_masked: Bool = false }
 
 pub data Board {
   block_count: Int,
@@ -32,6 +32,7 @@ pub fn build(take blocks: List<Block>, rules: Rules) -> Readout {
   proved require every block in blocks { is_well_formed(block) }
   claim accounts_for_every_pulse(result)
   claim has_only_synchronized_hits(result)
+  claim respects_masks(result)
   claim every event in result.events { is_coincidence(event.hits, rules.window) }
   claim misses_no_coincidence(result, rules.window)
   claim has_whole_events(result, rules.window)
@@ -83,6 +84,7 @@ fn build_from_boards(take by_board: List<List<Block>>, rules: Rules) -> Readout 
 
   claim accounts_for_every_pulse(result)
   claim has_only_synchronized_hits(result)
+  claim respects_masks(result)
   claim every event in result.events { is_coincidence(event.hits, rules.window) }
   claim misses_no_coincidence(result, rules.window)
   claim has_whole_events(result, rules.window)
@@ -140,6 +142,7 @@ fn match_pulses(
   claim result.pulses == old all_pulses and result.boards == old boards and result.setup == setup
   claim accounts_for_every_pulse(result)
   claim has_only_synchronized_hits(result)
+  claim respects_masks(result)
   claim every event in result.events { is_coincidence(event.hits, window) }
   claim misses_no_coincidence(result, window)
   claim has_whole_events(result, window)
@@ -148,8 +151,10 @@ fn match_pulses(
   var hits = List<Hit>(), unmatched = List<Unmatched>()
   for pulse_id, pulse in all_pulses {
     invariant every hit in hits { is_synchronized(hit, all_pulses, boards, setup) }
+    invariant every hit in hits { not has_mask(hit.pulse_id, all_pulses, setup) }
     invariant every each in unmatched {
-      each.placement is :lost(_)
+      (each.placement is :lost(_) or each.is_masked)
+        and each.is_masked == has_mask(each.pulse_id, all_pulses, setup)
         and is_own_placement(each.pulse_id, each.placement, all_pulses, boards, setup)
     }
 
@@ -159,28 +164,34 @@ fn match_pulses(
     }
 
     placement = boards[pulse.board].timeline.place(pulse.tick)
+    is_masked = setup.is_masked(pulse.board, pulse.channel)
     match placement {
       :at(arrival) => {
         time = arrival - setup.delay(pulse.board, pulse.channel)
-        hits.push(Hit { time, board: pulse.board, pulse_id })
+        if is_masked {
+          unmatched.push(Unmatched { pulse_id, placement: :at(time), is_masked })
+        } else {
+          hits.push(Hit { time, board: pulse.board, pulse_id })
+        }
       }
-      :lost(_) => unmatched.push(Unmatched { pulse_id, placement })
+      :lost(_) => unmatched.push(Unmatched { pulse_id, placement, is_masked })
     }
   }
 
   grouping = events.group(hits, window)
-  spec unsynced = unmatched
+  spec left_out = unmatched
   for at, hit in grouping.alone {
     invariant every each in unmatched {
       is_own_placement(each.pulse_id, each.placement, all_pulses, boards, setup)
-        and if each.placement is :at(time) {
+        and each.is_masked == has_mask(each.pulse_id, all_pulses, setup)
+        and if each.placement is :at(time) and not each.is_masked {
           any alone in grouping.alone { alone.pulse_id == each.pulse_id and alone.time == time }
         }
     }
 
     invariant every id: Int {
       unmatched.count(each => each.pulse_id == id)
-        == unsynced.count(each => each.pulse_id == id)
+        == left_out.count(each => each.pulse_id == id)
           + grouping.alone[..at].count(alone => alone.pulse_id == id)
     }
 

@@ -28,11 +28,29 @@ spec fn is_synchronized(
     and is_own_placement(hit.pulse_id, :at(hit.time), all_pulses, boards, setup)
 }
 
-// Two pulses that could have made an event are never both left unmatched.
+// No masked pulse is in an event, and the unmatched list says exactly which of its pulses are
+// masked.
+spec fn respects_masks(readout: Readout) -> Bool {
+  (every event in readout.events {
+    every hit in event.hits { not has_mask(hit.pulse_id, readout.pulses, readout.setup) }
+  })
+    and every each in readout.unmatched {
+      each.is_masked == has_mask(each.pulse_id, readout.pulses, readout.setup)
+    }
+}
+
+spec fn has_mask(id: Int, all_pulses: [Pulse], setup: setups.Setup) -> Bool {
+  all_pulses.get(id) is some(pulse) and setup.is_masked(pulse.board, pulse.channel)
+}
+
+// Two unmasked pulses that could have made an event are never both left unmatched.
 spec fn misses_no_coincidence(readout: Readout, window: Int) -> Bool {
   every a in readout.unmatched {
     every b in readout.unmatched {
-      if a.placement is :at(first) and b.placement is :at(second) {
+      if a.placement is :at(first)
+          and b.placement is :at(second)
+          and not a.is_masked
+          and not b.is_masked {
         board_of(readout, a.pulse_id) == board_of(readout, b.pulse_id)
           or (first - second).abs() > window
       }
@@ -40,10 +58,12 @@ spec fn misses_no_coincidence(readout: Readout, window: Int) -> Bool {
   }
 }
 
-// No event is split in two, or leaves out a pulse whose time is in its window.
+// No event is split in two, or leaves out an unmasked pulse whose time is in its window.
 spec fn has_whole_events(readout: Readout, window: Int) -> Bool {
   events.are_apart(readout.events, window) and every each in readout.unmatched {
-    if each.placement is :at(time) { events.is_in_no_window(readout.events, window, time) }
+    if each.placement is :at(time) and not each.is_masked {
+      events.is_in_no_window(readout.events, window, time)
+    }
   }
 }
 
