@@ -1,10 +1,12 @@
 // These tests run the real main, with the real C code, on a fake disk.
+import random
 import system { FakeDisk, FakeEnv, FakeLog, FakeStdout }
 import ./clocks { Loss }
 import ./lab_runs { BoardClocks, Marker, marker_period, regular_markers }
 import ./old_reader { Batch, OldReader }
 import ./old_writer { Setup }
 import ./random_runs
+import ./random_setups { Entry, random_entries, setup_text }
 import ./recording { Input, interleaved, joined, record }
 
 shared type FakeStderr { out: List<u8> = [] }
@@ -198,15 +200,17 @@ test "an empty file has no events" {
 }
 
 // Runs the command on a random run, compares it with the model, and returns the lines.
-fn check_random_run(seed: u64, picks: [u8]) -> List<Text> {
+fn check_random_run(seed: u64, picks: [u8], entries: List<Entry>? = none) -> List<Text> {
   histories = random_runs.random_histories(seed)
   Fs.files["run"] = interleaved(histories.map(history => history.arriving_blocks()), picks)
   Stdout.out.clear()
   Stderr.out.clear()
 
-  exit_code = run_with("run {random_runs.options()}")
+  if entries is some(given) { save_setup(setup_text(given)) }
+  option = if entries is none { "" } else { "--setup setup" }
+  exit_code = run_with("run {random_runs.options()} {option}")
   lines = Stdout.out.utf8_lossy().lines().map(line => Text(line))
-  expect lines == random_runs.expected_lines(histories)
+  expect lines == random_runs.expected_lines(histories, entries else [])
 
   went_back = random_runs.boards_that_went_back(histories)
   has_damage = histories.any(history => history.has_damage())
@@ -215,7 +219,7 @@ fn check_random_run(seed: u64, picks: [u8]) -> List<Text> {
 
   report = Stderr.out.utf8_lossy().lines().map(line => line.words().list().join(" "))
   expect report[went_back.size + 1..report.size - 1]
-    == histories.filter_map(history => history.health_row(histories, lines))
+    == histories.filter_map(history => history.health_row(histories, lines, entries is not none))
   lines
 }
 
@@ -243,6 +247,26 @@ test "the random runs reach every kind of line" {
   for part in [`"event"`, "alone", `"channel":1`, `"is_cut":true`] {
     expect printed.count(part) >= 10
   }
+}
+
+test "faulty boards give the model's lines and health with any setup" (
+  seed: u64,
+  setup_seed: u64,
+  picks: List<u8>,
+) {
+  set_time_limit(120s)
+  var rng = random.new(setup_seed)
+  _ = check_random_run(seed, picks, random_entries(edit rng))
+}
+
+test "the random setups reach events, masked pulses and negative times" {
+  set_time_limit(120s)
+  var printed = "", rng = random.new(0)
+  for seed in 0..60 {
+    printed += check_random_run(u64(seed), [], random_entries(edit rng)).join("\n")
+  }
+
+  for part in [`"event"`, "masked", `"time":-`] { expect printed.count(part) >= 5 }
 }
 
 const long_period = 1 << 20

@@ -5,6 +5,7 @@
 
 import random { Rng }
 import ./old_writer { MarkerTime, Setup }
+import ./random_setups { Entry, delay_of, is_masked }
 import ./recording { Input, record }
 
 const marker_period = 50
@@ -209,10 +210,17 @@ fn verdict_at(points: [(Int, Verdict)], at: Int) -> Verdict {
   :time(time)
 }
 
-data Pulse { board: u8, verdict: Verdict, is_split: Bool, is_cut: Bool, json: Text }
+data Pulse {
+  board: u8,
+  verdict: Verdict,
+  is_masked: Bool,
+  is_split: Bool,
+  is_cut: Bool,
+  json: Text,
+}
 
 // Returns each stretch of loud ticks that arrived.
-fn History.pulses(self) -> List<Pulse> {
+fn History.pulses(self, entries: [Entry]) -> List<Pulse> {
   var found = List<Pulse>(), first_tick: Int? = none
   for start in 0..@ticks.size {
     if first_tick is none and @has_arrived(start) {
@@ -224,7 +232,8 @@ fn History.pulses(self) -> List<Pulse> {
       var end = start
       while @is_loud(end, channel) { end += 1 }
 
-      verdict = verdict_at(@turning_points(), start)
+      var verdict = verdict_at(@turning_points(), start)
+      if edit verdict is :time(known) { known -= delay_of(entries, @setup.board, channel) }
       time = if verdict is :time(known) { "\"time\":{known}," } else { "" }
       tick = start + (first_tick else panic("a loud tick has arrived"))
       is_cut = not @has_arrived(start - 1) or not @has_arrived(end)
@@ -232,7 +241,14 @@ fn History.pulses(self) -> List<Pulse> {
       json = "\{\"board\":{@setup.board},\"channel\":{channel},{time}\"tick\":{tick},"
         + "\"is_cut\":{is_cut},\"samples\":[{samples}]}"
       is_split = start / @setup.block_ticks != (end - 1) / @setup.block_ticks
-      found.push(Pulse { board: @setup.board, verdict, is_split, is_cut, json })
+      found.push(Pulse {
+        board: @setup.board,
+        verdict,
+        is_masked: is_masked(entries, @setup.board, channel),
+        is_split,
+        is_cut,
+        json,
+      })
     }
   }
 
@@ -243,12 +259,12 @@ fn Pulse.time(self) -> Int {
   if @verdict is :time(time) { time } else { panic("it has no time") }
 }
 
-pub fn expected_lines(histories: [History]) -> List<Text> {
-  var lines = List<Text>(), left = histories.flat_map(history => history.pulses())
+pub fn expected_lines(histories: [History], entries: [Entry]) -> List<Text> {
+  var lines = List<Text>(), left = histories.flat_map(history => history.pulses(entries))
   var alone = List<Pulse>()
   loop {
     free = left
-      .filter(pulse => pulse.verdict is :time(_) and not alone.has(pulse))
+      .filter(pulse => pulse.verdict is :time(_) and not pulse.is_masked and not alone.has(pulse))
       .sorted_by(pulse => pulse.time())
     first = free.first() else break
     time = first.time()
@@ -264,7 +280,14 @@ pub fn expected_lines(histories: [History]) -> List<Text> {
   }
 
   lines + left.map(pulse => {
-    reason = if pulse.verdict is :reason(why) { why } else { "alone" }
+    reason = if pulse.verdict is :reason(why) {
+      why
+    } else if pulse.is_masked {
+      "masked"
+    } else {
+      "alone"
+    }
+
     "\{\"type\":\"unmatched\",\"reason\":\"{reason}\",\"pulse\":{pulse.json}}"
   })
 }
@@ -280,15 +303,15 @@ fn History.went_back(self) -> Bool {
 }
 
 // Returns the board's row of the health report, with one space between cells, if it has a row.
-pub fn History.health_row(self, histories: [History], lines: [Text]) -> Text? {
+pub fn History.health_row(self, histories: [History], lines: [Text], has_setup: Bool) -> Text? {
   last_block = try @fates.find_last_where(fate => fate is :arrives)
   end = min((last_block + 1) * @setup.block_ticks, @ticks.size)
   is_in_sync = verdict_at(@turning_points(), end - 1) is :time(_)
 
-  pulses = @pulses()
+  pulses = @pulses([])
   own = "\"board\":{@setup.board},"
   times = @turning_points().filter_map(point => if point.1 is :time(t) { some(t) } else { none })
-  counts = [
+  var counts: List<Int> = [
     @fates.count(fate => fate is :arrives),
     pulses.size,
     lines.filter(line => line.contains("event")).sum(line => line.count(own)),
@@ -298,8 +321,12 @@ pub fn History.health_row(self, histories: [History], lines: [Text]) -> Text? {
     pulses.count(pulse => pulse.is_cut),
     times.size,
   ]
-    .map(count => "{count}")
-    .join(" ")
+
+  if has_setup {
+    counts.insert(5, lines.count(line => line.contains("masked") and line.contains(own)))
+  }
+
+  cells = counts.map(count => "{count}").join(" ")
 
   has_stopped = is_in_sync and histories.any(other => {
     other.setup.board != @setup.board
@@ -308,7 +335,7 @@ pub fn History.health_row(self, histories: [History], lines: [Text]) -> Text? {
 
   state = if has_stopped { "STOPPED" } else if is_in_sync { "in sync" } else { "OUT OF SYNC" }
   last_marker = if times.last() is some(time) { "{time}" } else { "-" }
-  "{@setup.board} {state} {counts} {last_marker} {@drift()} {@faults(end, has_stopped)}"
+  "{@setup.board} {state} {cells} {last_marker} {@drift()} {@faults(end, has_stopped)}"
 }
 
 // Returns the shared time at which each measured interval ends.

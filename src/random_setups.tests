@@ -1,0 +1,52 @@
+// Makes random setups for three boards of two channels, and works out what they mean. Like the
+// model in random_runs.tests, it follows README.md and shares no code with the command.
+
+import random { Rng }
+
+// A mask is an entry that has no delay.
+pub data Entry { place: Text, delay: Int? }
+
+pub const places: List<Text> = ["0", "0.0", "0.1", "1", "1.0", "1.1", "2", "2.0", "2.1"]
+
+pub fn random_entries(edit rng: Rng) -> List<Entry> {
+  var entries = List<Entry>()
+  for place in places {
+    // Most delays are about as long as the window, and some reorder a board's pulses.
+    limit = if rng.below(4) == 0 { 200 } else { 3 }
+    if rng.below(3) == 0 {
+      entries.push(Entry { place, delay: rng.below(2 * limit + 1) - limit })
+    }
+
+    if rng.below(12) == 0 { entries.push(Entry { place, delay: none }) }
+  }
+
+  rng.shuffle(edit entries)
+  entries
+}
+
+fn Entry.text(self) -> Text {
+  if @delay is some(ticks) { "delay {@place}\t{ticks}" } else { "mask  {@place} # sparks" }
+}
+
+pub fn setup_text(entries: [Entry]) -> Text {
+  "# A random setup\n" + entries.map(entry => " {entry.text()}\t\r\n").join("\n")
+}
+
+pub fn delay_of(entries: [Entry], board: Int, channel: Int) -> Int {
+  var delay = 0
+  for place in ["{board}", "{board}.{channel}"] {
+    for entry in entries {
+      if entry.place == place and entry.delay is some(ticks) { delay = ticks }
+    }
+  }
+
+  delay
+}
+
+pub fn is_masked(entries: [Entry], board: Int, channel: Int) -> Bool {
+  entries.any(entry => entry.delay is none and covers(entry.place, board, channel))
+}
+
+fn covers(place: Str, board: Int, channel: Int) -> Bool {
+  place == "{board}" or place == "{board}.{channel}"
+}
