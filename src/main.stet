@@ -1,25 +1,29 @@
 // readout [OPTIONS] FILE...
 //
-// Reads the boards' blocks, checks them against the old reader, and prints the events and a
-// health report.
+// Reads the boards' blocks, checks them against the old reader, and prints a health report
+// and either the events or the cables' measured delays.
 import cli
 import io
 import ./blocks { Block }
 import ./clocks { PartsPerMillion, Ticks, Tolerance }
 import ./cross_check { Disagreement, Sample }
 import ./health
+import ./measuring { Plan }
 import ./output
+import ./peaks { Reach }
 import ./readout { Rules }
-import ./setups { BadLine }
+import ./setups { BadLine, Place }
 
 // Groups the pulses in one run's readout blocks into events, and prints them as lines of JSON.
 // A report on each board's health goes to standard error.
 data Options {
-  files: Files,                      // the run's files, with each board's blocks in order
-  window: Ticks = 10,                // how long after an event's first hit its last may be
-  holdover: Ticks = 1_100_000,       // how long a board stays in sync with no new marker
+  files: Files,  // the run's files, with each board's blocks in order
+  window: Ticks = 10,  // how long after an event's first hit its last may be
+  holdover: Ticks = 1_100_000,  // how long a board stays in sync with no new marker
   max_drift: PartsPerMillion = 100,  // how fast or slow a healthy clock may run
-  setup: cli.File?,                  // the cables' delays, and the channels to mask
+  setup: cli.File?,  // the cables' delays, and the channels to mask
+  measure: Place?,  // print a new setup instead, with delays measured against this board or channel
+  reach: Reach = 500,  // the longest delay to look for, either way
 }
 
 type Files = List<cli.File> where it.size > 0
@@ -29,7 +33,9 @@ Options is cli.Cli {
   window as "--window TICKS",
   holdover as "--holdover TICKS",
   max_drift as "--max-drift PPM",
-  setup as "--setup FILE"
+  setup as "--setup FILE",
+  measure as "--measure PLACE",
+  reach as "--reach TICKS"
 }
 
 // What decides the exit code of a run that was printed in full.
@@ -57,10 +63,18 @@ fn read_setup(file: cli.File) -> setups.Setup {
 fn run(options: Options) -> Findings {
   // Pulses are printed only after those very pulses have passed the old reader's check.
   claim before output.print(printed) { cross_check.check(pulses: printed.pulses) returned _ }
-  claim never uses Stdout except [output.print]
+  claim never uses Stdout except [output.print, output.print_setup]
+
+  // So is a new setup, which comes from those pulses too.
+  claim before output.print_setup(file) {
+    any measuring.measure(measured, _) returned measurements {
+      (cross_check.check(pulses: measured.pulses) returned _)
+        and measuring.new_setup(measured.setup, measurements) returned file
+    }
+  }
 
   // Each pulse is printed once.
-  claim if succeeds {
+  claim if succeeds and options.measure is none {
     any readout.build(_, _) returned built {
       readout.accounts_for_every_pulse(built)
         and io.printed() is some(out)
@@ -116,7 +130,16 @@ fn run(options: Options) -> Findings {
     fail Failure.readers_differ(e)
   }
 
-  output.print(built) catch e { fail Failure.write_failed(e) }
+  if options.measure is some(reference) {
+    measurements =
+      measuring.measure(built, Plan { reference, reach: options.reach, window: options.window })
+    output.print_setup(measuring.new_setup(built.setup, measurements)) catch e {
+      fail Failure.write_failed(e)
+    }
+  } else {
+    output.print(built) catch e { fail Failure.write_failed(e) }
+  }
+
   has_setup = options.setup is not none
   report = health.warnings(built)
     + health.report(built, options.window, sample_count, damaged_bytes, has_setup)

@@ -662,3 +662,91 @@ test "a masked board's markers still show that another stopped, or that time wen
   expect run_with("run --setup setup") == 5 and Stderr.out.contains("STOPPED")
   expect_went_back([0])
 }
+
+// Returns hits whose samples count up from 40. Each is given as a tick and a channel.
+fn numbered(hits: [(Int, Int)]) -> List<(Int, Int, Int)> {
+  List.filled_by(hits.size, i => (hits[i].0, hits[i].1, 40 + i))
+}
+
+fn on_channel(channel: Int, ticks: [Int]) -> List<(Int, Int)> { ticks.map(tick => (tick, channel)) }
+
+// Returns the block of a board whose ticks are the shared time.
+fn exact_block(board: u8, hits: [(Int, Int)]) -> List<u8> {
+  short_block(board, [(0, :marker(0))], numbered(hits.sorted()))
+}
+
+test "measuring prints a line for each channel outside the reference" {
+  exit_code = save_with_any_damage("run", [
+    exact_block(0, on_channel(0, [276, 788, 1300, 1812]) + on_channel(1, [532, 1044, 1556])),
+    exact_block(
+      1,
+      on_channel(3, [269, 525, 781, 1037]) + on_channel(0, [306, 563, 820, 1078, 1335, 1596, 1853]),
+    ),
+    exact_block(2, [(4096, 5)]),
+  ])
+
+  expect run_with("run --measure 0") == exit_code and Stderr.out.contains("events: 4,")
+  expect Stdout.out == "delay 1.0 32 # 6 of 7\n# 1.3 unmeasured: 4 of 4\n# 2.5 unmeasured: 0 of 0\n"
+}
+
+test "measuring keeps the given entries, but for a measured channel's own delay" {
+  exit_code = save_with_any_damage("run", [
+    exact_block(
+      1,
+      on_channel(0, [264, 520, 776, 1032, 1288])
+        + on_channel(15, [279, 535, 791, 1047, 1303])
+        + on_channel(1, [326]),
+    ),
+    exact_block(
+      0,
+      on_channel(2, [276, 532, 788, 1044, 1300]) + on_channel(4, [285, 541, 797, 1053, 1309]),
+    ),
+  ])
+
+  given = "# last week\ndelay 1.0 99\n  mask 1.15   # sparks \ndelay 1 4\n\n"
+    + "delay 0.2 5\ndelay 1.1 50 # 9 of 9\n"
+  printed = "mask 1.15   # sparks\ndelay 1 4\ndelay 0.2 5\ndelay 1.1 50 # 9 of 9\n"
+    + "delay 0.4 14 # 5 of 5\ndelay 1.0 -7 # 5 of 5\n# 1.1 unmeasured: 1 of 1\n"
+
+  save_setup(if each(true, false) { given } else { printed })
+  expect run_with("run --setup setup --measure 0.2") == exit_code and Stderr.out.contains("masked")
+  expect Stdout.out == printed
+}
+
+test "the reach and the window decide what's measured" {
+  exit_code = save_with_any_damage("run", [
+    exact_block(0, on_channel(0, [20, 60, 296, 552, 808, 1064, 1320, 1576, 1832, 2088])),
+    exact_block(1, on_channel(0, [0, 40, 316, 572, 828, 1084, 1341, 1556, 1812])),
+    exact_block(2, on_channel(1, [22, 62, 298, 554, 810, 1066, 1325, 1581, 1837])),
+  ])
+
+  expect run_with("run --measure 0 --reach 20 --window 2") == exit_code
+  expect Stdout.out == "delay 1.0 20 # 5 of 7\n# 2.1 unmeasured: 6 of 9\n"
+  expect Stderr.out.contains("in sync")
+}
+
+test "the reach is 500 ticks by default" {
+  Fs.files["run"] =
+    exact_block(0, [(1000, 0)]) + exact_block(1, [(499, 0), (500, 1), (1500, 1), (1501, 0)])
+  expect run_with("run --measure 0") == 0
+  expect Stdout.out == "# 1.0 unmeasured: 0 of 0\n# 1.1 unmeasured: 1 of 2\n"
+}
+
+test "a reference that isn't in the run measures nothing" {
+  save_run()
+  expect run_with("first second --measure 255.15 --reach 1000000") == 0
+  expect Stdout.out == "# 1.0 unmeasured: 0 of 0\n# 2.9 unmeasured: 0 of 0\n"
+}
+
+test "a bad place or reach exits with 2" {
+  save_run()
+  option = each("--measure 256", "--measure 0.16", "--measure", "--reach -1", "--reach 1000001")
+  expect run_with("first second {option}") == 2 and Stdout.out == ""
+}
+
+test "no setup is printed if the old reader disagrees" {
+  save_run()
+  wrong = Batch { board: 1, channels: [0], clocks: [0xffffffff], values: [7] }
+  OldReader.next_batch.answer_next(some(wrong))
+  expect run_with("first second --measure 1") == 4 and Stdout.out == ""
+}

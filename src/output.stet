@@ -1,4 +1,4 @@
-// Writes the events and the unmatched list as JSON, one to a line.
+// Writes the events and the unmatched list as JSON, one to a line, or else a new setup.
 
 part output_rules
 
@@ -82,6 +82,12 @@ pub fn print(readout: Readout) fails io.Error {
     == readout.events.flat_map(event => event_text(readout.pulses, event).bytes)
   prove texts.unmatched.flat_map(text => text.bytes)
     == readout.unmatched.flat_map(each => unmatched_text(readout.pulses, each).bytes)
+}
+
+pub fn print_setup(file: [u8]) fails io.Error {
+  claim if succeeds { io.printed() == file }
+
+  io.with_stdout(add => add(file))
 }
 
 fn print_events(all_pulses: [Pulse], events: [Event]) fails io.Error {

@@ -28,9 +28,20 @@ pub Place is FromText {
   }
 }
 
-type Entry = delay(Place, Delay) | mask(Place)
+pub fn Place.covers(self, board: u8, channel: Channel) -> Bool {
+  @board == board and (@channel is none or @channel == channel)
+}
 
-pub data Setup { delays: Map<Place, Delay> = Map(), masks: Set<Place> = Set() }
+pub type Entry = delay(Place, Delay) | mask(Place)
+
+// A line that holds an entry. Its text is trimmed at both ends.
+pub data Line { entry: Entry, text: List<u8> }
+
+pub data Setup {
+  lines: List<Line> = [],
+  delays: Map<Place, Delay> = Map(),
+  masks: Set<Place> = Set(),
+}
 
 pub table Problem | message: LogLine {
   not_an_entry    | "expected `delay PLACE TICKS` or `mask PLACE`"
@@ -68,6 +79,8 @@ fn Setup.add_line(edit self, line: [u8]) {
     :delay(place, delay) => @delays[place] = delay
     :mask(place) => _ = @masks.add(place)
   }
+
+  @lines.push(Line { entry, text: line.trim() })
 }
 
 // Returns none if the line is blank, or just a comment.

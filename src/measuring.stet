@@ -1,0 +1,84 @@
+// Measures each channel's delay against a reference, and writes the setup that results.
+
+import ./blocks { Channel, board_count, channel_count }
+import ./clocks { Ticks }
+import ./peaks { Estimate, Reach }
+import ./pulses { Pulse }
+import ./readout { Readout }
+import ./setups { Place, Setup }
+
+pub data Plan { reference: Place, reach: Reach, window: Ticks }
+
+pub data Measurement { place: Place, estimate: Estimate }
+
+// A usable pulse, at its time before any delay.
+data Arrival { board: u8, channel: Channel, time: Int }
+
+// Has an item for each channel outside the reference that has a usable pulse, by board and channel.
+pub fn measure(readout: Readout, plan: Plan) -> List<Measurement> {
+  arrivals = readout.pulses.filter_map(pulse => usable_arrival(readout, pulse))
+  compare(arrivals, reference_times(arrivals, plan.reference, readout.setup), plan)
+}
+
+fn usable_arrival(readout: Readout, pulse: Pulse) -> Arrival? {
+  if pulse.is_cut or readout.setup.is_masked(pulse.board, pulse.channel) { return none }
+  :at(time) = readout.boards[pulse.board].timeline.place(pulse.tick) else return none
+  Arrival { board: pulse.board, channel: pulse.channel, time }
+}
+
+fn reference_times(arrivals: [Arrival], reference: Place, setup: Setup) -> List<Int> {
+  arrivals
+    .filter(arrival => reference.covers(arrival.board, arrival.channel))
+    .map(arrival => arrival.time - setup.delay(arrival.board, arrival.channel))
+    .sorted()
+}
+
+// This can't see the setup, so a channel's old delay has no part in its new one.
+fn compare(arrivals: [Arrival], references: [Int], plan: Plan) -> List<Measurement> {
+  proved require references.is_sorted()
+
+  var by_channel = List.filled(board_count, List.filled(channel_count, List<Int>()))
+  for arrival in arrivals {
+    by_channel[arrival.board][arrival.channel].push(arrival.time)
+  }
+
+  var measurements = List<Measurement>()
+  for board in 0..board_count {
+    for channel in 0..channel_count {
+      times = by_channel[board][channel]
+      if times.is_empty() or plan.reference.covers(u8(board), Channel(channel)) { continue }
+
+      differences = peaks.kept_differences(times, references, plan.reach)
+      measurements.push(Measurement {
+        place: Place { board: u8(board), channel: Channel(channel) },
+        estimate: peaks.estimate(differences, plan.window),
+      })
+    }
+  }
+
+  measurements
+}
+
+// Returns the given setup's entries that still stand, and then a line for each measurement.
+pub fn new_setup(given: Setup, measurements: [Measurement]) -> List<u8> {
+  measured =
+    Set.of(measurements.filter(each => each.estimate.delay is not none).map(each => each.place))
+  var file = List<u8>()
+  for line in given.lines {
+    if line.entry is :delay(place, _) and measured.has(place) { continue }
+    file.extend(line.text)
+    file.push('\n')
+  }
+
+  for measurement in measurements { file.extend(measurement.line()) }
+
+  file
+}
+
+fn Measurement.line(self) -> Text {
+  counts = "{@estimate.peak_size} of {@estimate.kept}"
+  match @estimate.delay {
+    some(delay) => "delay {@place} {delay} # {counts}\n"
+    none => "# {@place} unmeasured: {counts}\n"
+  }
+}
