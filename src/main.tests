@@ -6,7 +6,7 @@ import ./lab_runs { BoardClocks, Marker, marker_period, regular_markers }
 import ./old_reader { Batch, OldReader }
 import ./old_writer { Setup }
 import ./random_runs
-import ./random_setups { Entry, random_entries, setup_text }
+import ./random_setups { Entry, Sighting, places, random_entries, setup_text }
 import ./recording { Input, interleaved, joined, record }
 
 shared type FakeStderr { out: List<u8> = [] }
@@ -749,4 +749,102 @@ test "no setup is printed if the old reader disagrees" {
   wrong = Batch { board: 1, channels: [0], clocks: [0xffffffff], values: [7] }
   OldReader.next_batch.answer_next(some(wrong))
   expect run_with("first second --measure 1") == 4 and Stdout.out == ""
+}
+
+// Returns the exit code, standard output and standard error of one run.
+fn outcome_of(arguments: Str) -> (u8, List<u8>, List<u8>) {
+  Stdout.out.clear()
+  Stderr.out.clear()
+  exit_code = run_with(arguments)
+  (exit_code, Stdout.out, Stderr.out)
+}
+
+// Measures with the saved setup and then with the printed one, and returns what both printed.
+fn measure_twice(options: Str, reference: Str) -> List<u8> {
+  (plain_code, _, plain_report) = outcome_of("run --setup setup {options}")
+  (exit_code, printed, report) = outcome_of("run --setup setup {options} --measure {reference}")
+  expect exit_code == plain_code and report == plain_report
+
+  save_setup(printed)
+  (second_code, reprinted, _) = outcome_of("run --setup setup {options} --measure {reference}")
+  expect second_code == exit_code and reprinted == printed
+  printed
+}
+
+test "measuring faulty boards gives the model's setup, and the usual report and exit code" (
+  seed: u64,
+  picks: List<u8>,
+) {
+  set_time_limit(120s)
+  histories = random_runs.random_histories(seed)
+  Fs.files["run"] = interleaved(histories.map(history => history.arriving_blocks()), picks)
+
+  var rng = random.new(~seed)
+  entries = random_entries(edit rng)
+  (reference, reach) = (places[rng.below(places.size)], rng.below(60))
+  save_setup(setup_text(entries))
+  expect measure_twice("{random_runs.options()} --reach {reach}", reference)
+    == random_runs.expected_setup(histories, entries, reference, reach).bytes
+}
+
+// Saves a run with enough particles to measure, close enough together to make ties and second
+// peaks.
+fn save_busy_run(edit rng: random.Rng) -> List<Sighting> {
+  particles = List.filled_by(rng.below(25), _ => 10 + rng.below(400))
+  var sightings = List<Sighting>(), file = List<u8>()
+  for board in 0..3 {
+    var hits = List<(Int, Int)>()
+    for channel in 0..2 {
+      (cable, jitter) = (rng.below(9) - 4, 1 + rng.below(4))
+
+      // Hits on even ticks never run together into one pulse.
+      var times = Set<Int>()
+      for particle in particles { times.add(2 * (particle + cable + rng.below(jitter))) }
+      for time in times {
+        hits.push((time, channel))
+        sightings.push(Sighting { board, channel, time })
+      }
+    }
+
+    file.append(exact_block(u8(board), hits))
+  }
+
+  Fs.files["run"] = file
+  sightings
+}
+
+fn check_busy_run(seed: u64) -> Text {
+  var rng = random.new(seed)
+  sightings = save_busy_run(edit rng)
+  entries = random_entries(edit rng)
+  (reference, reach, window) = (places[rng.below(places.size)], rng.below(40), rng.below(9))
+  save_setup(setup_text(entries))
+
+  expected = random_setups.expected_setup(sightings, entries, reference, reach, window)
+  expect measure_twice("--reach {reach} --window {window}", reference) == expected.bytes
+  expected
+}
+
+test "measuring a busy run gives the model's setup, and gives it again" (seed: u64) {
+  set_time_limit(120s)
+  _ = check_busy_run(seed)
+}
+
+test "the busy runs reach measured and unmeasured channels" {
+  printed = List.filled_by(40, seed => check_busy_run(u64(seed))).join("")
+  unmeasured = printed.count("unmeasured")
+  expect unmeasured >= 20 and printed.count(" of ") - unmeasured >= 20
+}
+
+test "measuring again prints the same setup, whatever bytes a comment holds" (
+  comment: List<u8>,
+  ending: [u8; 2],
+) {
+  set_time_limit(120s)
+  save_run()
+  Fs.files["run"] = Fs.files["first"] + Fs.files["second"]
+  awkward: [u8; 6] = [' ', '\t', '\r', 0x0b, 0x0c, 0xa0]
+  line = concat(["mask 3 #", comment.filter(byte => byte != '\n')])
+  save_setup(line + ending.map(pick => awkward[pick % 6]))
+  expect measure_twice("", "1").starts_with(line.trim())
 }

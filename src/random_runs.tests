@@ -5,7 +5,7 @@
 
 import random { Rng }
 import ./old_writer { MarkerTime, Setup }
-import ./random_setups { Entry, delay_of, is_masked }
+import ./random_setups { Entry, Sighting, delay_of, is_masked }
 import ./recording { Input, record }
 
 const marker_period = 50
@@ -212,6 +212,7 @@ fn verdict_at(points: [(Int, Verdict)], at: Int) -> Verdict {
 
 data Pulse {
   board: u8,
+  channel: Int,
   verdict: Verdict,
   is_masked: Bool,
   is_split: Bool,
@@ -243,6 +244,7 @@ fn History.pulses(self, entries: [Entry]) -> List<Pulse> {
       is_split = start / @setup.block_ticks != (end - 1) / @setup.block_ticks
       found.push(Pulse {
         board: @setup.board,
+        channel,
         verdict,
         is_masked: is_masked(entries, @setup.board, channel),
         is_split,
@@ -290,6 +292,15 @@ pub fn expected_lines(histories: [History], entries: [Entry]) -> List<Text> {
 
     "\{\"type\":\"unmatched\",\"reason\":\"{reason}\",\"pulse\":{pulse.json}}"
   })
+}
+
+pub fn expected_setup(histories: [History], entries: [Entry], reference: Str, reach: Int) -> Text {
+  sightings = histories
+    .flat_map(history => history.pulses([]))
+    .filter(pulse => pulse.verdict is :time(_) and not pulse.is_cut)
+    .map(pulse => Sighting { board: pulse.board, channel: pulse.channel, time: pulse.time() })
+
+  random_setups.expected_setup(sightings, entries, reference, reach, window)
 }
 
 pub fn boards_that_went_back(histories: [History]) -> List<Int> {

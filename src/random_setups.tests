@@ -50,3 +50,55 @@ pub fn is_masked(entries: [Entry], board: Int, channel: Int) -> Bool {
 fn covers(place: Str, board: Int, channel: Int) -> Bool {
   place == "{board}" or place == "{board}.{channel}"
 }
+
+// A pulse that has a time and isn't cut. The time is from before its delay.
+pub data Sighting { board: Int, channel: Int, time: Int }
+
+// Returns what measuring should print, by trying every reference and every group.
+pub fn expected_setup(
+  sightings: [Sighting],
+  entries: [Entry],
+  reference: Str,
+  reach: Int,
+  window: Int,
+) -> Text {
+  usable = sightings.filter(each => not is_masked(entries, each.board, each.channel))
+  references = usable
+    .filter(each => covers(reference, each.board, each.channel))
+    .map(each => each.time - delay_of(entries, each.board, each.channel))
+
+  var standing = copy entries, results = ""
+  for (board, channel) in Set.of(usable.map(each => (each.board, each.channel))).keys().sorted() {
+    if covers(reference, board, channel) { continue }
+    kept = usable
+      .filter(each => each.board == board and each.channel == channel)
+      .filter_map(each => {
+        nearest = try references.min_by(time => ((each.time - time).abs(), time))
+        each.time - nearest
+      })
+      .filter(difference => difference.abs() <= reach)
+
+    peak = peak_of(kept, window)
+    next_peak = peak_of(kept.filter(difference => not peak.has(difference)), window)
+    place = "{board}.{channel}"
+    if peak.size >= 5 and peak.size > 2 * next_peak.size {
+      median = peak[peak.size.ceil_div(2) - 1]
+      results.add("delay {place} {median} # {peak.size} of {kept.size}\n")
+      standing.retain(entry => entry.place != place or entry.delay is none)
+    } else {
+      results.add("# {place} unmeasured: {peak.size} of {kept.size}\n")
+    }
+  }
+
+  standing.map(entry => "{entry.text()}\n").join("") + results
+}
+
+fn peak_of(differences: [Int], window: Int) -> List<Int> {
+  var peak = List<Int>()
+  for lowest in differences.sorted() {
+    group = differences.filter(difference => lowest <= difference <= lowest + window)
+    if group.size > peak.size { peak = group.sorted() }
+  }
+
+  peak
+}
