@@ -1,12 +1,12 @@
 // Plays boards at the laboratory's own scale, whose clocks each keep one rate, so that a test can
 // spoil a run in one known way.
 
-import ./old_writer { Setup }
+import ./old_writer { Channel, Setup }
 import ./recording { Input, record }
 
 pub const marker_period = 1_000_000
 
-type Drift = Int where -100_000 <= it <= 100_000
+pub type Drift = Int where -100_000 <= it <= 100_000
 type Phase = Int where 0 <= it < 1_000_000_000
 
 pub data BoardClock {
@@ -31,13 +31,20 @@ pub fn regular_markers(count: Size) -> List<Marker> {
   List.filled_by(count, i => Marker { true_time: i * marker_period, reading: i * marker_period })
 }
 
-// Returns the blocks of a board that gets these markers, and stops after the last.
-pub fn BoardClock.blocks(self, board: Int, markers: [Marker]) -> List<List<u8>> {
+// Returns the blocks of a board that gets these markers, and stops after the last. Each hit is a
+// true time and a channel.
+pub fn BoardClock.blocks(
+  self,
+  board: Int,
+  markers: [Marker],
+  hits: [(Int, Channel)] = [],
+) -> List<List<u8>> {
   setup = Setup { board: u8(board), clock: @start, block_ticks: marker_period / 4 }
+  signals = markers.map(
+    marker => (@tick_at(marker.true_time) + marker.slipped, Input.marker(marker.reading))
+  )
   record(
     setup,
-    markers.map(
-      marker => (@tick_at(marker.true_time) + marker.slipped, Input.marker(marker.reading))
-    ),
+    signals + hits.map(((time, channel)) => (@tick_at(time), Input.pulse(channel, [1]))),
   )
 }

@@ -1,8 +1,9 @@
 // These tests run the real main, with the real C code, on a fake disk.
+import arrays
 import random
 import system { FakeDisk, FakeEnv, FakeLog, FakeStdout }
 import ./clocks { Loss }
-import ./lab_runs { BoardClocks, Marker, marker_period, regular_markers }
+import ./lab_runs { BoardClock, BoardClocks, Marker, marker_period, regular_markers }
 import ./old_reader { Batch, OldReader }
 import ./old_writer { Setup }
 import ./random_runs
@@ -847,4 +848,60 @@ test "measuring again prints the same setup, whatever bytes a comment holds" (
   line = concat(["mask 3 #", comment.filter(byte => byte != '\n')])
   save_setup(line + ending.map(pick => awkward[pick % 6]))
   expect measure_twice("", "1").starts_with(line.trim())
+}
+
+// The next test knows only the truth, and not the rules. Each of 2,000 particles hits one channel
+// on each of four drifting boards, and channel 3.15 sparks. Returns the channels' cable delays.
+fn save_unequal_cables(edit rng: random.Rng, board_clocks: [BoardClock; 4]) -> List<List<Int>> {
+  cables = List.filled_by(4, _ => List.filled_by(4, _ => rng.below(200)))
+  particles = List.filled_by(2000, i => 1000 + 1400 * i + rng.below(400))
+  sparks = List.filled_by(6000, i => (100 + 450 * i + rng.below(400), old_writer.Channel(15)))
+  Fs.files["run"] = joined(List.filled_by(4, board => {
+    hits = particles.map(time => {
+      channel = rng.below(4)
+      (time + cables[board][channel] + rng.below(3), old_writer.Channel(channel))
+    })
+
+    all_hits = if board == 3 { hits + sparks } else { hits }
+    joined(board_clocks[board].blocks(board, regular_markers(4), all_hits))
+  }))
+
+  cables
+}
+
+// Measures against the reference, and saves the new setup in place of the old.
+fn update_setup(reference: Str) {
+  (exit_code, printed, _) = outcome_of("run --setup setup --measure {reference}")
+  expect exit_code == 0
+  save_setup(printed)
+}
+
+test "after measuring and masking, each particle is one event of four hits" {
+  var rng = random.new(each(u64(1), 2, 3))
+  board_clocks = arrays.map([-90_000, -3000, 40_000, 100_000], drift => {
+    BoardClock { start: 0xfff00000, drift: lab_runs.Drift(drift), phase: 0 }
+  })
+
+  cables = save_unequal_cables(edit rng, board_clocks)
+
+  // The sparks have no peak. No particle hits two of board 0's channels, so board 1 measures those.
+  save_setup("")
+  update_setup("0.0")
+  expect Stdout.out.contains("# 3.15 unmeasured")
+  save_setup(concat([Stdout.out, "mask 3.15\n"]))
+  update_setup("1")
+
+  setup = setups.parse(Stdout.out)
+  for board in 0..4 {
+    for channel in 0..4 {
+      true_delay = cables[board][channel] - cables[0][0]
+      expect (setup.delay(u8(board), old_writer.Channel(channel)) - true_delay).abs() <= 2
+    }
+  }
+
+  (exit_code, printed, report) = outcome_of("run --setup setup")
+  expect exit_code == 0 and report.contains("events: 2000, unmatched pulses: 6000,")
+  text = printed.utf8_lossy()
+  for line in text.lines()[..2000] { expect line.count("board") == 4 }
+  expect text.count("masked") == 6000
 }

@@ -43,11 +43,40 @@ grep -q '^2  *in sync .* 34.0  1 unlock$' health
 test "$(grep -o '"board":' lines | wc -l)" -eq 1699990
 grep -q 'agree with the old reader: 13599920,' health
 
+# The practice run's cables are all alike, so each channel's delay is the reference's own, give or
+# take rounding. The masked channel gets no line, and the wrong delay is dropped.
+printf 'delay 0 30\ndelay 1.1 300\nmask 3.15\n' > setup
+"$PROGRAM" run.drb --setup setup --measure 0 > measured 2> health
+test "$(head -n 2 measured)" = "$(printf 'delay 0 30\nmask 3.15')"
+test "$(grep -cE '^delay [0-9]+\.[0-9]+ (29|30|31) # ' measured)" -eq 224
+test "$(wc -l < measured)" -eq 241
+
+# The noise on each channel 0 comes halfway between two particles, which makes a second peak unless
+# it's out of reach.
+test "$(grep -cE '^# [0-9]+\.0 unmeasured: ' measured)" -eq 15
+"$PROGRAM" run.drb --setup setup --measure 0 --reach 100 > measured 2> health
+test "$(grep -cE '^delay [0-9]+\.[0-9]+ (29|30|31) # ' measured)" -eq 239
+
 # The most boards that the format allows.
 ./drb_simulate 256 1 > wide.drb
 "$PROGRAM" wide.drb --window 100 > lines 2> health
 grep -q '^255  *in sync' health
 grep -q '^events: 1000, unmatched pulses: 1000,' health
+
+# Every place can have a delay, and the setup can come from a pipe.
+awk 'BEGIN {
+  for (board = 0; board < 256; board++) {
+    print "delay", board, -1000000
+    for (channel = 0; channel < 16; channel++) print "delay", board "." channel, 1000000
+  }
+}' | "$PROGRAM" wide.drb --window 100 --setup /dev/stdin > lines 2> health
+grep -q '^events: 1000, unmatched pulses: 1000,' health
+head -n 1 lines | grep -q '^{"type":"event","time":-999899,'
+
+code=0
+"$PROGRAM" wide.drb --measure 0 > /dev/full 2> error || code=$?
+test "$code" = 3
+grep -q 'the output is incomplete' error
 
 code=0
 "$PROGRAM" wide.drb > /dev/full 2> error || code=$?
