@@ -32,6 +32,7 @@ pub fn build(take blocks: List<Block>, rules: Rules) -> Readout {
   proved require every block in blocks { is_well_formed(block) }
   claim accounts_for_every_pulse(result)
   claim has_only_synchronized_hits(result)
+  claim places_every_unmatched_pulse(result)
   claim respects_masks(result)
   claim every event in result.events { is_coincidence(event.hits, rules.window) }
   claim misses_no_coincidence(result, rules.window)
@@ -52,6 +53,18 @@ pub proof fn interleaving_changes_nothing(a: List<Block>, b: List<Block>, rules:
 
   claim if build(a, rules) returns first {
     if build(b, rules) returns second { first == second }
+  }
+}
+
+// A setup never changes which pulses there are, their samples, or the timelines that time them.
+pub proof fn setup_changes_no_pulse(blocks: List<Block>, a: Rules, b: Rules) {
+  require every block in blocks { is_well_formed(block) }
+  require a.tolerance == b.tolerance
+
+  claim if build(blocks, a) returns first {
+    if build(blocks, b) returns second {
+      first.pulses == second.pulses and first.boards == second.boards
+    }
   }
 }
 
@@ -84,6 +97,7 @@ fn build_from_boards(take by_board: List<List<Block>>, rules: Rules) -> Readout 
 
   claim accounts_for_every_pulse(result)
   claim has_only_synchronized_hits(result)
+  claim places_every_unmatched_pulse(result)
   claim respects_masks(result)
   claim every event in result.events { is_coincidence(event.hits, rules.window) }
   claim misses_no_coincidence(result, rules.window)
@@ -94,6 +108,35 @@ fn build_from_boards(take by_board: List<List<Block>>, rules: Rules) -> Readout 
     follows_from(result, number, (old by_board)[number], rules.tolerance)
   }
 
+  (all_pulses, boards) = read_boards(by_board, rules.tolerance)
+  readout = match_pulses(all_pulses, boards, rules.window, rules.setup)
+  proof own_placements_keep_order(readout)
+  prove every number in 0..board_count {
+    follows_from(readout, number, (old by_board)[number], rules.tolerance)
+  } by {
+    board_follows(readout, number, (old by_board)[number], rules.tolerance)
+  }
+
+  readout
+}
+
+// Returns the pulses and each board's timeline, which no setup has any part in.
+fn read_boards(
+  take by_board: List<List<Block>>,
+  tolerance: Tolerance,
+) -> (List<Pulse>, List<Board>) {
+  proved require by_board.size == board_count
+  proved require every number, blocks in by_board {
+    every block in blocks { block.board == number and is_well_formed(block) }
+  }
+
+  claim result.1.size == board_count
+  claim every number in 0..board_count {
+    any board_spans: List<Span> {
+      is_read_from(result.0, result.1, number, (old by_board)[number], board_spans, tolerance)
+    }
+  }
+
   var all_pulses = List<Pulse>(), boards = List<Board>()
   spec var layouts = List<List<Span>>()
   for number, board_blocks in take by_board {
@@ -101,7 +144,7 @@ fn build_from_boards(take by_board: List<List<Block>>, rules: Rules) -> Readout 
     invariant every pulse in all_pulses { pulse.board < number }
     invariant every done in 0..number {
       is_layout_of(layouts[done], (old by_board)[done])
-        and boards[done].timeline.is_built_from(layouts[done], rules.tolerance)
+        and boards[done].timeline.is_built_from(layouts[done], tolerance)
         and are_rejoined_from(pulses_from(all_pulses, done), layouts[done])
     }
 
@@ -118,19 +161,15 @@ fn build_from_boards(take by_board: List<List<Block>>, rules: Rules) -> Readout 
     boards.push(Board {
       block_count: board_spans.size,
       end: board_spans.last()?.end() else 0,
-      timeline: Timeline(board_spans, rules.tolerance),
+      timeline: Timeline(board_spans, tolerance),
     })
   }
 
-  readout = match_pulses(all_pulses, boards, rules.window, rules.setup)
-  proof own_placements_keep_order(readout)
   prove every number in 0..board_count {
-    follows_from(readout, number, (old by_board)[number], rules.tolerance)
-  } by {
-    board_follows(readout, number, (old by_board)[number], layouts[number], rules.tolerance)
+    is_read_from(all_pulses, boards, number, (old by_board)[number], layouts[number], tolerance)
   }
 
-  readout
+  (all_pulses, boards)
 }
 
 fn match_pulses(
@@ -142,6 +181,7 @@ fn match_pulses(
   claim result.pulses == old all_pulses and result.boards == old boards and result.setup == setup
   claim accounts_for_every_pulse(result)
   claim has_only_synchronized_hits(result)
+  claim places_every_unmatched_pulse(result)
   claim respects_masks(result)
   claim every event in result.events { is_coincidence(event.hits, window) }
   claim misses_no_coincidence(result, window)

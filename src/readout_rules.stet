@@ -28,6 +28,13 @@ spec fn is_synchronized(
     and is_own_placement(hit.pulse_id, :at(hit.time), all_pulses, boards, setup)
 }
 
+// So is each unmatched pulse, masked or not, unless the timeline gives it a reason instead.
+spec fn places_every_unmatched_pulse(readout: Readout) -> Bool {
+  every each in readout.unmatched {
+    is_own_placement(each.pulse_id, each.placement, readout.pulses, readout.boards, readout.setup)
+  }
+}
+
 // No masked pulse is in an event, and the unmatched list says exactly which of its pulses are
 // masked.
 spec fn respects_masks(readout: Readout) -> Bool {
@@ -117,12 +124,24 @@ spec fn keeps_times_in_order(readout: Readout) -> Bool {
 // A board's timeline, its pulses, and the time or lack of one that each is given, are what its own
 // blocks say.
 spec fn follows_from(readout: Readout, number: Int, blocks: [Block], tolerance: Tolerance) -> Bool {
-  0 <= number < readout.boards.size and any board_spans: List<Span> {
-    is_layout_of(board_spans, blocks)
-      and readout.boards[number].timeline.is_built_from(board_spans, tolerance)
-      and are_rejoined_from(pulses_from(readout.pulses, number), board_spans)
+  any board_spans: List<Span> {
+    is_read_from(readout.pulses, readout.boards, number, blocks, board_spans, tolerance)
       and is_timed_by(readout, number, board_spans, tolerance)
   }
+}
+
+spec fn is_read_from(
+  all_pulses: [Pulse],
+  boards: [Board],
+  number: Int,
+  blocks: [Block],
+  board_spans: [Span],
+  tolerance: Tolerance,
+) -> Bool {
+  0 <= number < boards.size
+    and is_layout_of(board_spans, blocks)
+    and boards[number].timeline.is_built_from(board_spans, tolerance)
+    and are_rejoined_from(pulses_from(all_pulses, number), board_spans)
 }
 
 spec fn pulses_from(all_pulses: [Pulse], number: Int) -> [Pulse] {
@@ -194,30 +213,44 @@ proof fn own_placements_keep_order(readout: Readout) {
   }
 }
 
-proof fn board_follows(
+proof fn board_follows(readout: Readout, number: Int, blocks: [Block], tolerance: Tolerance) {
+  require reports_own_placements(readout)
+  require any board_spans: List<Span> {
+    is_read_from(readout.pulses, readout.boards, number, blocks, board_spans, tolerance)
+  }
+
+  claim follows_from(readout, number, blocks, tolerance)
+
+  prove every board_spans: List<Span> {
+    if is_read_from(readout.pulses, readout.boards, number, blocks, board_spans, tolerance) {
+      is_timed_by(readout, number, board_spans, tolerance)
+    }
+  } by {
+    if is_read_from(readout.pulses, readout.boards, number, blocks, board_spans, tolerance) {
+      board_is_timed(readout, number, board_spans, tolerance)
+    }
+  }
+}
+
+proof fn board_is_timed(
   readout: Readout,
   number: Int,
-  blocks: [Block],
   board_spans: List<Span>,
   tolerance: Tolerance,
 ) {
   require reports_own_placements(readout), 0 <= number < readout.boards.size
-  require is_layout_of(board_spans, blocks)
   require readout.boards[number].timeline.is_built_from(board_spans, tolerance)
-  require are_rejoined_from(pulses_from(readout.pulses, number), board_spans)
 
-  claim follows_from(readout, number, blocks, tolerance)
+  claim is_timed_by(readout, number, board_spans, tolerance)
 
   timeline = readout.boards[number].timeline
-  prove is_timed_by(readout, number, board_spans, tolerance) by {
-    prove every pulse in readout.pulses {
-      if timeline.place(pulse.tick) returns placement {
-        clocks.is_right_placement(board_spans, tolerance, pulse.tick, placement)
-          and if placement is :at(_) { clocks.has_marker_since_any_loss(board_spans, pulse.tick) }
-      }
-    } by {
-      clocks.placement_is_right(timeline, board_spans, tolerance, pulse.tick)
-      clocks.no_time_without_a_marker(timeline, board_spans, tolerance, pulse.tick)
+  prove every pulse in readout.pulses {
+    if timeline.place(pulse.tick) returns placement {
+      clocks.is_right_placement(board_spans, tolerance, pulse.tick, placement)
+        and if placement is :at(_) { clocks.has_marker_since_any_loss(board_spans, pulse.tick) }
     }
+  } by {
+    clocks.placement_is_right(timeline, board_spans, tolerance, pulse.tick)
+    clocks.no_time_without_a_marker(timeline, board_spans, tolerance, pulse.tick)
   }
 }
