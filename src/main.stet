@@ -73,13 +73,17 @@ fn run(options: Options) -> Findings {
     }
   }
 
-  // Each pulse is printed once.
+  // Each pulse is printed once, or else only the new setup is.
   claim if succeeds and options.measure is none {
     any readout.build(_, _) returned built {
       readout.accounts_for_every_pulse(built)
         and io.printed() is some(out)
         and output.is_listing_of(out, built)
     }
+  }
+
+  claim if succeeds and options.measure is not none {
+    any measuring.new_setup(_, _) returned file { io.printed() == file }
   }
 
   // Both readers get the same files, and every block that's decoded from them is used, in order.

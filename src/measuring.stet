@@ -16,8 +16,41 @@ data Arrival { board: u8, channel: Channel, time: Int }
 
 // Has an item for each channel outside the reference that has a usable pulse, by board and channel.
 pub fn measure(readout: Readout, plan: Plan) -> List<Measurement> {
-  arrivals = readout.pulses.filter_map(pulse => usable_arrival(readout, pulse))
+  // So the new setup leaves the reference's own delays alone, and gives none to a whole board.
+  claim every each in result { is_channel_outside(each.place, plan.reference) }
+
+  arrivals = usable_arrivals(readout)
   compare(arrivals, reference_times(arrivals, plan.reference, readout.setup), plan)
+}
+
+// Measuring depends on a setup only through its masks and the reference's own delays.
+pub proof fn other_delays_change_nothing(a: Readout, b: Readout, plan: Plan) {
+  require a.pulses == b.pulses, a.boards == b.boards, identical(a.setup.masks, b.setup.masks)
+  require every place: Place {
+    if not is_channel_outside(place, plan.reference) {
+      a.setup.delays.get(place) == b.setup.delays.get(place)
+    }
+  }
+
+  claim if measure(a, plan) returns first {
+    if measure(b, plan) returns second { first == second }
+  }
+
+  if usable_arrivals(a) returns arrivals {
+    map_same(
+      arrivals.filter(arrival => plan.reference.covers(arrival.board, arrival.channel)),
+      arrival => arrival.time - a.setup.delay(arrival.board, arrival.channel),
+      arrival => arrival.time - b.setup.delay(arrival.board, arrival.channel),
+    )
+  }
+}
+
+spec fn is_channel_outside(place: Place, reference: Place) -> Bool {
+  place.channel is not none and place != reference and Place { board: place.board } != reference
+}
+
+fn usable_arrivals(readout: Readout) -> List<Arrival> {
+  readout.pulses.filter_map(pulse => usable_arrival(readout, pulse))
 }
 
 fn usable_arrival(readout: Readout, pulse: Pulse) -> Arrival? {
@@ -36,6 +69,7 @@ fn reference_times(arrivals: [Arrival], reference: Place, setup: Setup) -> List<
 // This can't see the setup, so a channel's old delay has no part in its new one.
 fn compare(arrivals: [Arrival], references: [Int], plan: Plan) -> List<Measurement> {
   proved require references.is_sorted()
+  claim every each in result { is_channel_outside(each.place, plan.reference) }
 
   var by_channel = List.filled(board_count, List.filled(channel_count, List<Int>()))
   for arrival in arrivals {
