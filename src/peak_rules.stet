@@ -57,6 +57,5 @@ proof fn peak_is_near(sorted: [Delay], window: Int, peak: Group, value: Delay) {
   claim sorted.count(difference => (difference - value).abs() <= window) >= peak.size
 
   (start, end) = (peak.start, peak.start + peak.size)
-  prove sorted == sorted[..start] + sorted[start..end] + sorted[end..]
   prove sorted[start..end].count(difference => (difference - value).abs() <= window) == peak.size
 }

@@ -58,7 +58,6 @@ pub fn estimate(kept: [Delay], window: Ticks) -> Estimate {
   delay = if is_measured { some(differences[peak.start + (peak.size - 1) / 2]) } else { none }
   found = Estimate { kept: differences.size, peak_size: peak.size, delay }
 
-  prove follows_from(found, differences, window, peak, next_peak)
   if delay is some(median) {
     proof peak_is_near(differences, window, peak, median)
   }

@@ -142,6 +142,8 @@ fn read_boards(
   for number, board_blocks in take by_board {
     invariant boards.size == number and layouts.size == number
     invariant every pulse in all_pulses { pulse.board < number }
+
+    // A later board's pulses don't disturb what's known of the earlier boards.
     invariant every done in 0..number {
       is_layout_of(layouts[done], (old by_board)[done])
         and boards[done].timeline.is_built_from(layouts[done], tolerance)
@@ -165,6 +167,7 @@ fn read_boards(
     })
   }
 
+  // Each board's own layout is the one that the claim asks for.
   prove every number in 0..board_count {
     is_read_from(all_pulses, boards, number, (old by_board)[number], layouts[number], tolerance)
   }
