@@ -18,7 +18,6 @@ None.
 12. A setup never changes which pulses there are, their samples, or which have a time.
 13. No masked pulse is in an event.
 14. Measuring again, with only the setup replaced by the one just printed, prints exactly the same setup.
-15. Without `--setup` and `--measure`, no pulse is delayed or masked, and the report has no column `masked`.
 
 ## Other rules
 - The earliest free hit opens a window. If another board has a hit in it, everything in it is one event, apart from masked pulses. Otherwise just that hit is `alone`. A window never stretches, so a hit just past an event's can be `alone`.
