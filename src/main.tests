@@ -1,5 +1,4 @@
 // These tests run the real main, with the real C code, on a fake disk.
-import arrays
 import random
 import system { FakeDisk, FakeEnv, FakeLog, FakeStdout }
 import ./clocks { Loss }
@@ -852,7 +851,7 @@ test "measuring again prints the same setup, whatever bytes a comment holds" (
 
 // The next test knows only the truth, and not the rules. Each of 2,000 particles hits one channel
 // on each of four drifting boards, and channel 3.15 sparks. Returns the channels' cable delays.
-fn save_unequal_cables(edit rng: random.Rng, board_clocks: [BoardClock; 4]) -> List<List<Int>> {
+fn save_unequal_cables(edit rng: random.Rng, board_clocks: [BoardClock]) -> List<List<Int>> {
   cables = List.filled_by(4, _ => List.filled_by(4, _ => rng.below(200)))
   particles = List.filled_by(2000, i => 1000 + 1400 * i + rng.below(400))
   sparks = List.filled_by(6000, i => (100 + 450 * i + rng.below(400), old_writer.Channel(15)))
@@ -878,7 +877,7 @@ fn update_setup(reference: Str) {
 
 test "after measuring and masking, each particle is one event of four hits" {
   var rng = random.new(each(u64(1), 2, 3))
-  board_clocks = arrays.map([-90_000, -3000, 40_000, 100_000], drift => {
+  board_clocks = [-90_000, -3000, 40_000, 100_000].map(drift => {
     BoardClock { start: 0xfff00000, drift: lab_runs.Drift(drift), phase: 0 }
   })
 
