@@ -1,7 +1,7 @@
 # Notes
 
 ## Open questions
-None.
+- Should a noisy channel inside `--measure`'s PLACE still be a reference? The ticket for `--mask-above` says that the other channels are measured "as today", which would use its pulses. But the new setup masks it, so measuring again couldn't use them, and would break rule 14. Rule 14 is kept: a noisy channel is never a reference.
 
 ## Rules that must always hold
 1. Every decoded pulse is in exactly one event, or once in the unmatched list.
@@ -18,6 +18,8 @@ None.
 12. A setup never changes which pulses there are, their samples, or which have a time.
 13. No masked pulse is in an event.
 14. Measuring again, with only the setup replaced by the one just printed, prints exactly the same setup.
+15. The new setup masks every noisy channel, keeps every given mask, and masks nothing else. A channel is noisy if it has more pulses in the run, of any kind, than `--mask-above` gives.
+16. `--mask-above` never changes a measuring's health report or exit code.
 
 ## Other rules
 - The earliest free hit opens a window. If another board has a hit in it, everything in it is one event, apart from masked pulses. Otherwise just that hit is `alone`. A window never stretches, so a hit just past an event's can be `alone`.
@@ -35,3 +37,5 @@ None.
 - A number in a setup may have leading zeros, and a delay may have a `+`. So `01.3` and `1.3` are one place. A place may be masked twice.
 - A comment may hold any bytes, and `--measure` prints them back as they are. A byte-order mark makes line 1 a bad line.
 - `--reach` does nothing without `--measure`.
+- COUNT in `--mask-above` may have leading zeros or a `+`.
+- The pulses of a repeated block or file count again toward `--mask-above`, as they do in the health report.
