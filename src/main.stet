@@ -9,6 +9,7 @@ import ./clocks { PartsPerMillion, Ticks, Tolerance }
 import ./cross_check { Disagreement, Sample }
 import ./health
 import ./measuring { Plan }
+import ./noise { PulseLimit }
 import ./output
 import ./peaks { Reach }
 import ./readout { Rules }
@@ -24,7 +25,8 @@ data Options {
   setup: cli.File?,  // the cables' delays, and the channels to mask
   measure: Place?,  // print a new setup instead, with delays measured against this board or channel
   reach: Reach = 500,  // the longest delay to look for, either way
-}
+  mask_above: PulseLimit?,  // have the new setup mask each channel that has more pulses than this
+} where mask_above is none or measure is not none, "--mask-above needs --measure"
 
 type Files = List<cli.File> where it.size > 0
 
@@ -35,7 +37,8 @@ Options is cli.Cli {
   max_drift as "--max-drift PPM",
   setup as "--setup FILE",
   measure as "--measure PLACE",
-  reach as "--reach TICKS"
+  reach as "--reach TICKS",
+  mask_above as "--mask-above COUNT"
 }
 
 // What decides the exit code of a run that was printed in full.
@@ -67,9 +70,9 @@ fn run(options: Options) -> Findings {
 
   // So is a new setup, which comes from those pulses too.
   claim before output.print_setup(file) {
-    any measuring.measure(measured, _) returned measurements {
+    any measuring.measure(measured, _) returned survey {
       (cross_check.check(pulses: measured.pulses) returned _)
-        and measuring.new_setup(measured.setup, measurements) returned file
+        and measuring.new_setup(measured.setup, survey) returned file
     }
   }
 
@@ -135,9 +138,9 @@ fn run(options: Options) -> Findings {
   }
 
   if options.measure is some(reference) {
-    measurements =
-      measuring.measure(built, Plan { reference, reach: options.reach, window: options.window })
-    output.print_setup(measuring.new_setup(built.setup, measurements)) catch e {
+    Options { reach, window, mask_above, .. } = options
+    survey = measuring.measure(built, Plan { reference, reach, window, mask_above })
+    output.print_setup(measuring.new_setup(built.setup, survey)) catch e {
       fail Failure.write_failed(e)
     }
   } else {

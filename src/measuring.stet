@@ -2,25 +2,39 @@
 
 import ./blocks { Channel, board_count, channel_count }
 import ./clocks { Ticks }
+import ./noise { NoisyChannel, PulseLimit }
 import ./peaks { Estimate, Reach }
 import ./pulses { Pulse }
-import ./readout { Readout }
+import ./readout { Board, Readout }
 import ./setups { Place, Setup }
 
-pub data Plan { reference: Place, reach: Reach, window: Ticks }
+pub data Plan { reference: Place, reach: Reach, window: Ticks, mask_above: PulseLimit? }
 
 pub data Measurement { place: Place, estimate: Estimate }
+
+// Both lists go by board and channel.
+pub data Survey {
+  noisy: List<NoisyChannel>,        // leaves out those that the given setup masks
+  measurements: List<Measurement>,  // of each channel outside the reference that has a usable pulse
+}
 
 // A usable pulse, at its time before any delay.
 data Arrival { board: u8, channel: Channel, time: Int }
 
-// Has an item for each channel outside the reference that has a usable pulse, by board and channel.
-pub fn measure(readout: Readout, plan: Plan) -> List<Measurement> {
+pub fn measure(readout: Readout, plan: Plan) -> Survey {
   // So the new setup leaves the reference's own delays alone, and gives none to a whole board.
-  claim every each in result { is_channel_outside(each.place, plan.reference) }
+  claim every each in result.measurements { is_channel_outside(each.place, plan.reference) }
 
-  arrivals = usable_arrivals(readout)
-  compare(arrivals, reference_times(arrivals, plan.reference, readout.setup), plan)
+  noisy = match plan.mask_above {
+    some(limit) => noise.channels_to_mask(readout.pulses, readout.setup, limit)
+    none => []
+  }
+
+  // The new masks apply at once, even within the reference, or measuring again would differ.
+  setup = with_masks(readout.setup, noisy)
+  arrivals = usable_arrivals(readout, setup)
+  references = reference_times(arrivals, plan.reference, setup)
+  Survey { noisy, measurements: compare(arrivals, references, plan) }
 }
 
 // Measuring depends on a setup only through its masks and the reference's own delays.
@@ -36,7 +50,7 @@ pub proof fn other_delays_change_nothing(a: Readout, b: Readout, plan: Plan) {
     if measure(b, plan) returns second { first == second }
   }
 
-  if usable_arrivals(a) returns arrivals {
+  if usable_arrivals(a, a.setup) returns arrivals {
     map_same(
       arrivals.filter(arrival => plan.reference.covers(arrival.board, arrival.channel)),
       arrival => arrival.time - a.setup.delay(arrival.board, arrival.channel),
@@ -49,13 +63,18 @@ spec fn is_channel_outside(place: Place, reference: Place) -> Bool {
   place.channel is not none and place != reference and Place { board: place.board } != reference
 }
 
-fn usable_arrivals(readout: Readout) -> List<Arrival> {
-  readout.pulses.filter_map(pulse => usable_arrival(readout, pulse))
+fn with_masks(take setup: Setup, noisy: [NoisyChannel]) -> Setup {
+  setup.masks.extend(noisy.map(each => each.place()))
+  setup
 }
 
-fn usable_arrival(readout: Readout, pulse: Pulse) -> Arrival? {
-  if pulse.is_cut or readout.setup.is_masked(pulse.board, pulse.channel) { return none }
-  :at(time) = readout.boards[pulse.board].timeline.place(pulse.tick) else return none
+fn usable_arrivals(readout: Readout, setup: Setup) -> List<Arrival> {
+  readout.pulses.filter_map(pulse => usable_arrival(pulse, readout.boards, setup))
+}
+
+fn usable_arrival(pulse: Pulse, boards: [Board], setup: Setup) -> Arrival? {
+  if pulse.is_cut or setup.is_masked(pulse.board, pulse.channel) { return none }
+  :at(time) = boards[pulse.board].timeline.place(pulse.tick) else return none
   Arrival { board: pulse.board, channel: pulse.channel, time }
 }
 
@@ -93,8 +112,10 @@ fn compare(arrivals: [Arrival], references: [Int], plan: Plan) -> List<Measureme
   measurements
 }
 
-// Returns the given setup's entries that still stand, and then a line for each measurement.
-pub fn new_setup(given: Setup, measurements: [Measurement]) -> List<u8> {
+// Returns the given setup's entries that still stand, then the new masks, and then the
+// measurements.
+pub fn new_setup(given: Setup, survey: Survey) -> List<u8> {
+  Survey { noisy, measurements } = survey
   measured =
     Set.of(measurements.filter(each => each.estimate.delay is not none).map(each => each.place))
   var file = List<u8>()
@@ -102,6 +123,10 @@ pub fn new_setup(given: Setup, measurements: [Measurement]) -> List<u8> {
     if line.entry is :delay(place, _) and measured.has(place) { continue }
     file.extend(line.text)
     file.push('\n')
+  }
+
+  for each in noisy {
+    file.extend("mask {each.place()} # pulses: {each.pulse_count}\n")
   }
 
   for measurement in measurements { file.extend(measurement.line()) }
