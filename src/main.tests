@@ -760,13 +760,16 @@ fn outcome_of(arguments: Str) -> (u8, List<u8>, List<u8>) {
 }
 
 // Measures with the saved setup and then with the printed one, and returns what both printed.
-fn measure_twice(options: Str, reference: Str) -> List<u8> {
+fn measure_twice(options: Str, reference: Str, mask_above: Int? = none) -> List<u8> {
+  var arguments = "run --setup setup {options} --measure {reference}"
+  if mask_above is some(count) { arguments.add(" --mask-above {count}") }
+
   (plain_code, _, plain_report) = outcome_of("run --setup setup {options}")
-  (exit_code, printed, report) = outcome_of("run --setup setup {options} --measure {reference}")
+  (exit_code, printed, report) = outcome_of(arguments)
   expect exit_code == plain_code and report == plain_report
 
   save_setup(printed)
-  (second_code, reprinted, _) = outcome_of("run --setup setup {options} --measure {reference}")
+  (second_code, reprinted, _) = outcome_of(arguments)
   expect second_code == exit_code and reprinted == printed
   printed
 }
@@ -782,9 +785,11 @@ test "measuring faulty boards gives the model's setup, and the usual report and 
   var rng = random.new(~seed)
   entries = random_entries(edit rng)
   (reference, reach) = (places[rng.below(places.size)], rng.below(60))
-  save_setup(setup_text(entries))
-  expect measure_twice("{random_runs.options()} --reach {reach}", reference)
-    == random_runs.expected_setup(histories, entries, reference, reach).bytes
+  for mask_above in [none, some(rng.below(12))] {
+    save_setup(setup_text(entries))
+    expect measure_twice("{random_runs.options()} --reach {reach}", reference, mask_above)
+      == random_runs.expected_setup(histories, entries, reference, reach, mask_above).bytes
+  }
 }
 
 // Saves a run with enough particles to measure, close enough together to make ties and second
@@ -813,27 +818,35 @@ fn save_busy_run(edit rng: random.Rng) -> List<Sighting> {
   sightings
 }
 
-fn check_busy_run(seed: u64) -> Text {
+fn check_busy_run(seed: u64, masks_noise: Bool = false) -> Text {
   var rng = random.new(seed)
   sightings = save_busy_run(edit rng)
   entries = random_entries(edit rng)
   (reference, reach, window) = (places[rng.below(places.size)], rng.below(40), rng.below(9))
   save_setup(setup_text(entries))
 
-  expected = random_setups.expected_setup(sightings, entries, reference, reach, window)
-  expect measure_twice("--reach {reach} --window {window}", reference) == expected.bytes
+  average_count = sightings.size / 6
+  mask_above = if masks_noise { some(average_count) } else { none }
+  expected = random_setups.expected_setup(sightings, entries, reference, reach, window, mask_above)
+  expect measure_twice("--reach {reach} --window {window}", reference, mask_above) == expected.bytes
   expected
 }
 
 test "measuring a busy run gives the model's setup, and gives it again" (seed: u64) {
   set_time_limit(120s)
   _ = check_busy_run(seed)
+  _ = check_busy_run(seed, masks_noise: true)
 }
 
 test "the busy runs reach measured and unmeasured channels" {
   printed = List.filled_by(40, seed => check_busy_run(u64(seed))).join("")
   unmeasured = printed.count("unmeasured")
   expect unmeasured >= 20 and printed.count(" of ") - unmeasured >= 20
+}
+
+test "the busy runs reach new masks beside measurements" {
+  printed = List.filled_by(40, seed => check_busy_run(u64(seed), masks_noise: true))
+  expect printed.count(setup => setup.contains("pulses: ") and setup.contains(" of ")) >= 10
 }
 
 test "measuring again prints the same setup, whatever bytes a comment holds" (
@@ -869,8 +882,8 @@ fn save_unequal_cables(edit rng: random.Rng, board_clocks: [BoardClock]) -> List
 }
 
 // Measures against the reference, and saves the new setup in place of the old.
-fn update_setup(reference: Str) {
-  (exit_code, printed, _) = outcome_of("run --setup setup --measure {reference}")
+fn update_setup(reference: Str, options: Str = "") {
+  (exit_code, printed, _) = outcome_of("run --setup setup --measure {reference} {options}")
   expect exit_code == 0
   save_setup(printed)
 }
@@ -885,9 +898,16 @@ test "after measuring and masking, each particle is one event of four hits" {
 
   // The sparks have no peak. No particle hits two of board 0's channels, so board 1 measures those.
   save_setup("")
-  update_setup("0.0")
-  expect Stdout.out.contains("# 3.15 unmeasured")
-  save_setup(concat([Stdout.out, "mask 3.15\n"]))
+  masks_by_hand = each(true, false)
+  if masks_by_hand {
+    update_setup("0.0")
+    expect Stdout.out.contains("# 3.15 unmeasured")
+    save_setup(concat([Stdout.out, "mask 3.15\n"]))
+  } else {
+    update_setup("0.0", "--mask-above 2000")
+    expect Stdout.out.starts_with("mask 3.15 # pulses: 6000\n")
+  }
+
   update_setup("1")
 
   setup = setups.parse(Stdout.out)
@@ -1008,10 +1028,7 @@ test "a noisy channel is no reference, so measuring again prints the same setup"
   )
 
   save_setup("")
-  arguments = "run --setup setup --measure {reference} --mask-above {count}"
-  expect outcome_of(arguments).1 == printed
-  save_setup(printed)
-  expect outcome_of(arguments).1 == printed
+  expect measure_twice("", reference, count) == printed
 }
 
 test "a bad count exits with 2, and names the option" {
@@ -1025,4 +1042,27 @@ test "--mask-above needs --measure" {
   _ = save_two_sparks()
   expect run_with("run --mask-above 6") == 2 and Stdout.out == ""
   expect Log.lines == ["readout: --mask-above needs --measure (see --help)"]
+}
+
+// This uses no model. It counts the pulses that the command itself lists.
+test "the new setup reads back with the given masks, the noisy channels' and no others" (
+  seed: u64,
+) {
+  set_time_limit(120s)
+  histories = random_runs.random_histories(seed)
+  Fs.files["run"] = joined(histories.flat_map(history => history.arriving_blocks()))
+  listing = outcome_of("run").1.utf8_lossy()
+
+  var rng = random.new(~seed)
+  save_setup(setup_text(random_entries(edit rng)))
+  (reference, count) = (places[rng.below(places.size)], rng.below(12))
+  var expected = setups.parse(Fs.files["setup"]).masks
+  for place in places.filter_map(text => Place.read(text)) {
+    channel = place.channel else continue
+    is_noisy = listing.count("\"board\":{place.board},\"channel\":{channel},") > count
+    if is_noisy and not expected.has(Place { board: place.board }) { expected.add(place) }
+  }
+
+  (_, printed, _) = outcome_of("run --setup setup --measure {reference} --mask-above {count}")
+  expect setups.parse(printed).masks == expected
 }

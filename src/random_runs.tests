@@ -294,13 +294,19 @@ pub fn expected_lines(histories: [History], entries: [Entry]) -> List<Text> {
   })
 }
 
-pub fn expected_setup(histories: [History], entries: [Entry], reference: Str, reach: Int) -> Text {
-  sightings = histories
-    .flat_map(history => history.pulses([]))
-    .filter(pulse => pulse.verdict is :time(_) and not pulse.is_cut)
-    .map(pulse => Sighting { board: pulse.board, channel: pulse.channel, time: pulse.time() })
+pub fn expected_setup(
+  histories: [History],
+  entries: [Entry],
+  reference: Str,
+  reach: Int,
+  mask_above: Int?,
+) -> Text {
+  sightings = histories.flat_map(history => history.pulses([])).map(pulse => {
+    time = if pulse.verdict is :time(known) and not pulse.is_cut { some(known) } else { none }
+    Sighting { board: pulse.board, channel: pulse.channel, time }
+  })
 
-  random_setups.expected_setup(sightings, entries, reference, reach, window)
+  random_setups.expected_setup(sightings, entries, reference, reach, window, mask_above)
 }
 
 pub fn boards_that_went_back(histories: [History]) -> List<Int> {

@@ -51,8 +51,12 @@ fn covers(place: Str, board: Int, channel: Int) -> Bool {
   place == "{board}" or place == "{board}.{channel}"
 }
 
-// A pulse that has a time and isn't cut. The time is from before its delay.
-pub data Sighting { board: Int, channel: Int, time: Int }
+// A pulse, with its time from before its delay, or with none if it's cut or has no time.
+pub data Sighting { board: Int, channel: Int, time: Int? }
+
+fn channels_of(sightings: [Sighting]) -> List<(Int, Int)> {
+  Set.of(sightings.map(each => (each.board, each.channel))).keys().sorted()
+}
 
 // Returns what measuring should print, by trying every reference and every group.
 pub fn expected_setup(
@@ -61,20 +65,32 @@ pub fn expected_setup(
   reference: Str,
   reach: Int,
   window: Int,
+  mask_above: Int?,
 ) -> Text {
-  usable = sightings.filter(each => not is_masked(entries, each.board, each.channel))
+  var unmasked = sightings.filter(each => not is_masked(entries, each.board, each.channel))
+  var new_masks = ""
+  for (board, channel) in channels_of(unmasked) {
+    count = sightings.count(each => each.board == board and each.channel == channel)
+    if mask_above is some(limit) and count > limit {
+      new_masks.add("mask {board}.{channel} # pulses: {count}\n")
+      unmasked.retain(each => each.board != board or each.channel != channel)
+    }
+  }
+
+  usable = unmasked.filter(each => each.time is not none)
   references = usable
     .filter(each => covers(reference, each.board, each.channel))
-    .map(each => each.time - delay_of(entries, each.board, each.channel))
+    .filter_map(each => (try each.time) - delay_of(entries, each.board, each.channel))
 
   var standing = copy entries, results = ""
-  for (board, channel) in Set.of(usable.map(each => (each.board, each.channel))).keys().sorted() {
+  for (board, channel) in channels_of(usable) {
     if covers(reference, board, channel) { continue }
     kept = usable
       .filter(each => each.board == board and each.channel == channel)
       .filter_map(each => {
-        nearest = try references.min_by(time => ((each.time - time).abs(), time))
-        each.time - nearest
+        own = try each.time
+        nearest = try references.min_by(time => ((own - time).abs(), time))
+        own - nearest
       })
       .filter(difference => difference.abs() <= reach)
 
@@ -90,7 +106,7 @@ pub fn expected_setup(
     }
   }
 
-  standing.map(entry => "{entry.text()}\n").join("") + results
+  standing.map(entry => "{entry.text()}\n").join("") + new_masks + results
 }
 
 fn peak_of(differences: [Int], window: Int) -> List<Int> {
