@@ -5,7 +5,7 @@ import ./clocks { Ticks }
 import ./noise { NoisyChannel, PulseLimit }
 import ./peaks { Estimate, Reach }
 import ./pulses { Pulse }
-import ./readout { Board, Readout }
+import ./readout { Readout }
 import ./setups { Place, Setup }
 
 pub data Plan { reference: Place, reach: Reach, window: Ticks, mask_above: PulseLimit? }
@@ -14,32 +14,41 @@ pub data Measurement { place: Place, estimate: Estimate }
 
 // Both lists go by board and channel.
 pub data Survey {
-  noisy: List<NoisyChannel>,        // leaves out those that the given setup masks
+  noisy: List<NoisyChannel>,        // even those that the given setup masks
   measurements: List<Measurement>,  // of each channel outside the reference that has a usable pulse
 }
 
-// A usable pulse, at its time before any delay.
+// A pulse that has a time and isn't cut, at its time before any delay.
 data Arrival { board: u8, channel: Channel, time: Int }
 
 pub fn measure(readout: Readout, plan: Plan) -> Survey {
   // So the new setup leaves the reference's own delays alone, and gives none to a whole board.
   claim every each in result.measurements { is_channel_outside(each.place, plan.reference) }
 
-  noisy = match plan.mask_above {
-    some(limit) => noise.channels_to_mask(readout.pulses, readout.setup, limit)
-    none => []
+  claim noise.are_the_noisy_channels(result.noisy, readout.pulses, plan.mask_above)
+
+  // So a noisy channel keeps its old delay.
+  claim every each in result.measurements {
+    every noisy in result.noisy { each.place != noisy.place() }
   }
 
   // The new masks apply at once, even within the reference, or measuring again would differ.
-  setup = with_masks(readout.setup, noisy)
-  arrivals = usable_arrivals(readout, setup)
-  references = reference_times(arrivals, plan.reference, setup)
+  noisy = noisy_channels(readout.pulses, plan)
+  arrivals = usable_arrivals(readout, with_masks(readout.setup, noisy))
+  references = reference_times(arrivals, plan.reference, readout.setup)
   Survey { noisy, measurements: compare(arrivals, references, plan) }
 }
 
-// Measuring depends on a setup only through its masks and the reference's own delays.
-pub proof fn other_delays_change_nothing(a: Readout, b: Readout, plan: Plan) {
-  require a.pulses == b.pulses, a.boards == b.boards, identical(a.setup.masks, b.setup.masks)
+// Measuring depends on a setup only through the reference's own delays, and which of the channels
+// that aren't noisy are masked. The new setup changes neither.
+pub proof fn new_entries_change_nothing(a: Readout, b: Readout, plan: Plan) {
+  require a.pulses == b.pulses, a.boards == b.boards
+  require every board: u8, channel: Channel {
+    if not noise.is_noisy(a.pulses, board, channel, plan.mask_above) {
+      a.setup.is_masked(board, channel) == b.setup.is_masked(board, channel)
+    }
+  }
+
   require every place: Place {
     if not is_channel_outside(place, plan.reference) {
       a.setup.delays.get(place) == b.setup.delays.get(place)
@@ -50,12 +59,23 @@ pub proof fn other_delays_change_nothing(a: Readout, b: Readout, plan: Plan) {
     if measure(b, plan) returns second { first == second }
   }
 
-  if usable_arrivals(a, a.setup) returns arrivals {
-    map_same(
-      arrivals.filter(arrival => plan.reference.covers(arrival.board, arrival.channel)),
-      arrival => arrival.time - a.setup.delay(arrival.board, arrival.channel),
-      arrival => arrival.time - b.setup.delay(arrival.board, arrival.channel),
+  if noisy_channels(a.pulses, plan) returns noisy
+      and with_masks(a.setup, noisy) returns a_setup
+      and with_masks(b.setup, noisy) returns b_setup
+      and all_arrivals(a) returns arrivals {
+    filter_same(
+      arrivals,
+      arrival => not a_setup.is_masked(arrival.board, arrival.channel),
+      arrival => not b_setup.is_masked(arrival.board, arrival.channel),
     )
+
+    if usable_arrivals(a, a_setup) returns usable {
+      map_same(
+        usable.filter(arrival => plan.reference.covers(arrival.board, arrival.channel)),
+        arrival => arrival.time - a.setup.delay(arrival.board, arrival.channel),
+        arrival => arrival.time - b.setup.delay(arrival.board, arrival.channel),
+      )
+    }
   }
 }
 
@@ -63,18 +83,34 @@ spec fn is_channel_outside(place: Place, reference: Place) -> Bool {
   place.channel is not none and place != reference and Place { board: place.board } != reference
 }
 
+fn noisy_channels(pulses: [Pulse], plan: Plan) -> List<NoisyChannel> {
+  if plan.mask_above is some(limit) { noise.find(pulses, limit) } else { [] }
+}
+
 fn with_masks(take setup: Setup, noisy: [NoisyChannel]) -> Setup {
+  claim every board: u8, channel: Channel {
+    result.is_masked(board, channel)
+      == ((old setup).is_masked(board, channel)
+        or any each in noisy { each.board == board and each.channel == channel })
+  }
+
   setup.masks.extend(noisy.map(each => each.place()))
   setup
 }
 
 fn usable_arrivals(readout: Readout, setup: Setup) -> List<Arrival> {
-  readout.pulses.filter_map(pulse => usable_arrival(pulse, readout.boards, setup))
+  var arrivals = all_arrivals(readout)
+  arrivals.retain(arrival => not setup.is_masked(arrival.board, arrival.channel))
+  arrivals
 }
 
-fn usable_arrival(pulse: Pulse, boards: [Board], setup: Setup) -> Arrival? {
-  if pulse.is_cut or setup.is_masked(pulse.board, pulse.channel) { return none }
-  :at(time) = boards[pulse.board].timeline.place(pulse.tick) else return none
+fn all_arrivals(readout: Readout) -> List<Arrival> {
+  readout.pulses.filter_map(pulse => arrival_of(readout, pulse))
+}
+
+fn arrival_of(readout: Readout, pulse: Pulse) -> Arrival? {
+  if pulse.is_cut { return none }
+  :at(time) = readout.boards[pulse.board].timeline.place(pulse.tick) else return none
   Arrival { board: pulse.board, channel: pulse.channel, time }
 }
 
@@ -89,9 +125,20 @@ fn reference_times(arrivals: [Arrival], reference: Place, setup: Setup) -> List<
 fn compare(arrivals: [Arrival], references: [Int], plan: Plan) -> List<Measurement> {
   proved require references.is_sorted()
   claim every each in result { is_channel_outside(each.place, plan.reference) }
+  claim every each in result {
+    any arrival in arrivals {
+      each.place == Place { board: arrival.board, channel: arrival.channel }
+    }
+  }
 
   var by_channel = List.filled(board_count, List.filled(channel_count, List<Int>()))
   for arrival in arrivals {
+    invariant every board, row in by_channel {
+      every channel, times in row {
+        times.is_empty() or any each in arrivals { each.board == board and each.channel == channel }
+      }
+    }
+
     by_channel[arrival.board][arrival.channel].push(arrival.time)
   }
 
@@ -126,6 +173,7 @@ pub fn new_setup(given: Setup, survey: Survey) -> List<u8> {
   }
 
   for each in noisy {
+    if given.is_masked(each.board, each.channel) { continue }
     file.extend("mask {each.place()} # pulses: {each.pulse_count}\n")
   }
 

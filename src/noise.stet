@@ -1,8 +1,10 @@
 // Finds the channels that have too many pulses.
 
+part noise_rules
+
 import ./blocks { Channel, board_count, channel_count }
 import ./pulses { Pulse }
-import ./setups { Place, Setup }
+import ./setups { Place }
 
 pub type PulseLimit = Int where 0 <= it <= 1_000_000_000
 
@@ -10,14 +12,20 @@ pub data NoisyChannel { board: u8, channel: Channel, pulse_count: Int }
 
 pub fn NoisyChannel.place(self) -> Place { Place { board: @board, channel: @channel } }
 
-// Returns the channels that have more than `limit` pulses and no mask yet, by board and channel.
-pub fn channels_to_mask(pulses: [Pulse], given: Setup, limit: PulseLimit) -> List<NoisyChannel> {
+// Returns the channels that have more than `limit` pulses, by board and channel.
+pub fn find(pulses: [Pulse], limit: PulseLimit) -> List<NoisyChannel> {
+  claim are_the_noisy_channels(result, pulses, limit)
+
   counts = count_by_channel(pulses)
   var noisy = List<NoisyChannel>()
   for board in 0..board_count {
+    invariant are_noisy_before(noisy, pulses, limit, rank(board, 0))
+
     for channel in 0..channel_count {
+      invariant are_noisy_before(noisy, pulses, limit, rank(board, channel))
+
       pulse_count = counts[board][channel]
-      if pulse_count > limit and not given.is_masked(u8(board), Channel(channel)) {
+      if pulse_count > limit {
         noisy.push(NoisyChannel { board: u8(board), channel: Channel(channel), pulse_count })
       }
     }
@@ -27,8 +35,14 @@ pub fn channels_to_mask(pulses: [Pulse], given: Setup, limit: PulseLimit) -> Lis
 }
 
 fn count_by_channel(pulses: [Pulse]) -> List<List<Int>> {
+  claim are_counts_of(result, pulses)
+
   var counts = List.filled(board_count, List.filled(channel_count, 0))
-  for pulse in pulses { counts[pulse.board][pulse.channel] += 1 }
+  for at, pulse in pulses {
+    invariant are_counts_of(counts, pulses[..at])
+
+    counts[pulse.board][pulse.channel] += 1
+  }
 
   counts
 }
