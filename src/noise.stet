@@ -19,8 +19,6 @@ pub fn find(pulses: [Pulse], limit: PulseLimit) -> List<NoisyChannel> {
   counts = count_by_channel(pulses)
   var noisy = List<NoisyChannel>()
   for board in 0..board_count {
-    invariant are_noisy_before(noisy, pulses, limit, rank(board, 0))
-
     for channel in 0..channel_count {
       invariant are_noisy_before(noisy, pulses, limit, rank(board, channel))
 
