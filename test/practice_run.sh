@@ -57,11 +57,26 @@ test "$(grep -cE '^# [0-9]+\.0 unmeasured: ' measured)" -eq 15
 "$PROGRAM" run.drb --setup setup --measure 0 --reach 100 > measured 2> health
 test "$(grep -cE '^delay [0-9]+\.[0-9]+ (29|30|31) # ' measured)" -eq 239
 
+# That noise doubles each channel 0's count. Those are masked, even the reference's, so the rest are
+# all measured, and measuring again changes nothing.
+"$PROGRAM" run.drb --setup setup --measure 0 --mask-above 9000 > masked 2> masked_health
+cmp health masked_health
+test "$(grep -cE '^mask [0-9]+\.0 # pulses: 12(499|500)$' masked)" -eq 16
+test "$(grep -cE '^delay [0-9]+\.[0-9]+ (29|30|31) # ' masked)" -eq 224
+test "$(wc -l < masked)" -eq 242
+"$PROGRAM" run.drb --setup masked --measure 0 --mask-above 9000 > measured 2> health
+cmp masked measured
+
 # The most boards that the format allows.
 ./drb_simulate 256 1 > wide.drb
 "$PROGRAM" wide.drb --window 100 > lines 2> health
 grep -q '^255  *in sync' health
 grep -q '^events: 1000, unmatched pulses: 1000,' health
+
+# Every channel can be noisy.
+"$PROGRAM" wide.drb --measure 0 --mask-above 0 > masked 2> health
+test "$(grep -c '^mask ' masked)" -eq 4096
+test "$(wc -l < masked)" -eq 4096
 
 # Every place can have a delay, and the setup can come from a pipe.
 awk 'BEGIN {
