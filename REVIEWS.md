@@ -22,3 +22,29 @@ README.md or NOTES.md allows for each of these, so none is counted as a bug. The
 6. **Two runs can pass for one.** If no board recorded both sides of a restart, hits from the two sides are matched, with no fault and exit code 0. A restart with just one marker after it also exits with 0, though the report shows a `stale_marker`.
 7. **A setup can lose what the crew wrote, or keep what they didn't mean.** `--setup s --measure 0 > s` loses every mask, and exits with 0. Measuring drops lines that are only a comment, and the comment on a delay that it replaces. On the practice run, `--mask-above 200` masks all 64 channels, and they stay masked when that setup is measured again with 500.
 8. **A crafted file is slow.** 1 MB of overlapping headers took 10 seconds. Ordinary damage didn't do this.
+
+## 2027-01-08, of 0bfdccf
+**No bug found.** The code is the same as in the review above, so this one looked elsewhere.
+
+### What was tried
+All of it was on the built command.
+- 6,000 random runs of three boards with several faults at once: blocks lost, repeated and moved, and in half of them also slips, unlocks, and misread and missing markers. Every pulse's tick and its time or reason matched a separate model, as did the exit code and the report's counts of pulses, unsynced pulses and markers. No hit was in two events. Another interleaving, cut into other files, changed nothing.
+- 200 runs from the C writer under the address and undefined-behavior sanitizers, with full blocks, blocks of 1 to 4,294,967,295 ticks, a signal on every tick, and flushes within pulses. Every pulse came back whole.
+- Each flipped bit and each lost byte of a six-block file. All 2,574 exited with 1, and lost just the one block.
+- A copy whose old reader was made to give a wrong value, clock or channel. Each exited with 4, and printed no pulses.
+- The old reader's process paused or killed partway, and a file replaced, shortened, extended or removed while in use. A full disk, limits on memory and file size, a missing main.foreign, a terminal, a non-blocking pipe, one core, and twelve commands at once. Each gave the right answer, or failed and said so.
+- README.md's two-step measuring, with 64 unequal cables. It found every delay exactly, and then all 4,000 events. Also every byte in a setup's comment, a setup of a million lines, and 256 boards in one window.
+- Two files over 4 GiB: one with 2.2 billion samples (122 s, 15 GB of memory), and one that's nearly all damage.
+
+### More gaps that could hurt, for the owner to decide
+None is counted as a bug, since each follows the rules as they're written. The worst come first, and the exit code is 0 unless it's given. In 1 and 5, a run has two boards, 20 markers 1,000,000 ticks apart, and 2,000 particles, one every 10,000 ticks.
+
+1. **Wrong markers that agree with each other are trusted, even in the middle of a run.** Two in a row that both read 10,000 late gave 100 false events. The report showed `2 slip`, but only the intervals on either side were left out. A board whose markers all read one period behind the other's gave 1,900 events, all false, with both rows `in sync` and `none`. With particles at irregular times, it gave 7, all false. README.md's limits don't list this.
+2. **Most of a setup can be ignored in silence.** If `--setup` is given twice, only the last counts. So `--setup delays.txt --setup masks.txt` applied no delay, and gave 2,475 events for 4,000 particles. A measured setup that's saved with CR alone for line ends is read as one entry and a long comment, and gave 2,529.
+3. **One particle can be counted as two events, with no fault.** Four boards were hit at 0, 1, 4 and 5 ticks, and noise came 8 ticks before every tenth particle. The noise's window took two hits, and the other two made a second event, so 500 particles gave 550. Where two boards' pulses dipped below the threshold and came back after 20 ticks, 500 gave 1,000.
+4. **A channel that's stuck above the threshold has no fault, and `--mask-above` misses it.** It's one cut pulse, however long the run. With one of two channels stuck, none of 500 events was found, and both rows said `in sync` and `none`. Measuring with `--mask-above 700` printed no line for it.
+5. **Missing input can pass for a good run.** An empty file gets no message, even when it's the only one. Leaving off the last half of a run's files gave 1,000 events, and leaving off the first half gave 900, each with the faults `none`. When a third board was given the second's number, and their blocks were mixed, 10 events were left, though that report was full of faults.
+6. **The tails of cut pulses can make a false event.** Two boards each lost the block in which a pulse began, and their next blocks started with a marker. The two tails made an event at that marker's time, however far apart the pulses began. Only `is_cut` tells it from a true one.
+7. **A file that's given twice can get good channels masked.** With 500 pulses on each channel and `--mask-above 700`, all were masked. The exit code is 5, but the setup is printed.
+
+README.md's table of exit codes leaves out 101, seen when the old reader's process is killed or under `ulimit -f 100`, and 102, seen when memory runs out. Neither printed any pulses.
