@@ -272,9 +272,10 @@ test "the random setups reach events, masked pulses and negative times" {
 const long_period = 1 << 20
 
 // Returns one block of whole periods. Each begins with a marker, whose reading is in periods too.
-fn long_block(setup: Setup, readings: [Int], hits: [(Int, u16)]) -> List<u8> {
+fn long_block(setup: Setup, readings: [Int], hits: [(Int, u16)], unlocks: [Int] = []) -> List<u8> {
   ticks = readings.size * long_period
   var inputs = hits.map(((tick, value)) => (tick, Input.pulse(0, [value])))
+  for tick in unlocks { inputs.push((tick, :unlock)) }
   for index, reading in readings {
     inputs.push((index * long_period, :marker(reading * long_period)))
   }
@@ -350,6 +351,56 @@ test "time didn't go back if a trusted marker comes between two stale ones" {
   expect run_with("run") == exit_code and Stderr.out.contains("2 stale_marker")
   expect_went_back([])
   expect Stdout.out == unmatched_json("alone", pulse_json(0, 5_242_980, 5_242_980, 11))
+}
+
+// Returns a hit 20 ticks into each of these periods, whose sample is `base` plus the period.
+fn hits_in(periods: [Int], base: Int) -> List<(Int, u16)> {
+  periods.map(period => (period * long_period + 20, u16(base + period)))
+}
+
+// Returns the events that such hits make, if board 0's base is 60 and board 1's is 70.
+fn events_in(periods: [Int]) -> Text {
+  var lines = ""
+  for (tick, value) in hits_in(periods, 60) {
+    lines += event_json(
+      tick,
+      pulse_json(0, tick, tick, value),
+      pulse_json(1, tick, tick, value + 10),
+    )
+  }
+
+  lines
+}
+
+test "a late marker doesn't spoil the later ones, even if an unlock follows it" {
+  periods = [0, 1, 2, 3, 4]
+  misread = [0, 1, 2 + (1 << 20), 3, 4]
+  exit_code = save_with_any_damage("run", [
+    long_block(Setup { board: 0 }, periods, hits_in(periods, 60)),
+    long_block(Setup { board: 1 }, misread, hits_in(periods, 70), unlocks: [2 * long_period + 50]),
+  ])
+
+  expect run_with("run") == exit_code
+  expect Stderr.out.contains("1 unlock, 1 stale_marker, 1 slip")
+  expect Stdout.out
+    == events_in([0, 3, 4])
+      + unmatched_json("alone", pulse_json(0, 1_048_596, 1_048_596, 61))
+      + unmatched_json("alone", pulse_json(0, 2_097_172, 2_097_172, 62))
+      + unmatched_json("slip", pulse_json(1, none, 1_048_596, 71))
+      + unmatched_json("stale_marker", pulse_json(1, none, 2_097_172, 72))
+}
+
+test "a late marker that's the last but one doesn't spoil the last" {
+  exit_code = save_with_any_damage("run", [
+    long_block(Setup { board: 0 }, [0, 1, 2, 3], hits_in([0, 2, 3], 60)),
+    long_block(Setup { board: 1 }, [0, 1, 2 + (1 << 20), 3], hits_in([0, 2, 3], 70)),
+  ])
+
+  expect run_with("run") == exit_code and Stderr.out.contains("1 stale_marker, 1 slip")
+  expect Stdout.out
+    == events_in([0, 3])
+      + unmatched_json("alone", pulse_json(0, 2_097_172, 2_097_172, 62))
+      + unmatched_json("stale_marker", pulse_json(1, none, 2_097_172, 72))
 }
 
 test "time going back gives way to a missing file, and to the old reader disagreeing" {
