@@ -65,6 +65,14 @@ spec fn are_adjacent(spans: [Span], from: Change, to: Change) -> Bool {
     }
 }
 
+// Whether `to` is the first marker after `from`, whatever else lies between them.
+spec fn are_successive(spans: [Span], from: Change, to: Change) -> Bool {
+  opaque
+  records_marker(spans, to) and from.tick < to.tick and every other: Change {
+    if from.tick < other.tick <= to.tick and records_marker(spans, other) { other == to }
+  }
+}
+
 // The next marker is no later than this one, and the one after backs it, but none backs this one.
 spec fn is_ahead(spans: [Span], tolerance: Tolerance, marker: Change) -> Bool {
   opaque
@@ -376,6 +384,30 @@ pub proof fn no_time_without_a_marker(
     if jumps_at(spans, loss) {
       shows(spans, tolerance, Change { tick: loss, kind: :loss(:broken_stream) })
     }
+  }
+}
+
+// One marker that reads later than the next, and disagrees with the one before, never costs a board
+// any of its other markers, if those are in order.
+pub proof fn late_marker_spoils_no_other(
+  timeline: Timeline,
+  spans: [Span],
+  tolerance: Tolerance,
+  previous: Change,
+  late: Change,
+  next: Change,
+) {
+  require timeline.is_built_from(spans, tolerance)
+  require are_adjacent(spans, previous, late), not agree(tolerance, previous, late)
+  require are_successive(spans, late, next), next.time() < late.time()
+  require every a: Change, b: Change {
+    if records_marker(spans, a) and records_marker(spans, b) and a != late and b != late {
+      if a.tick < b.tick { a.time() < b.time() }
+    }
+  }
+
+  claim every marker: Change {
+    if records_marker(spans, marker) { timeline.changes.has(marker) == (marker != late) }
   }
 }
 

@@ -149,3 +149,24 @@ test "one misread marker costs only the periods on either side of it" (
     }
   }
 }
+
+type LaterPeriod = Int where 1 <= it <= 7
+
+test "a misread marker that the one before exposes costs no more, whatever follows it" (
+  misread: LaterPeriod,
+  reading: HalfPeriods,
+  losses: [Loss; 8],
+  drift: Drift,
+) {
+  var periods = losses.map(loss => Period { misread_marker: none, slip: none, loss })
+  periods[misread].misread_marker = reading
+  if mismatch(periods, misread - 1) is none { periods[misread - 1].loss = :nothing }
+
+  // If it reads the same as the next marker, that one may pass for a repeat.
+  last_spoiled = if reading == 2 * (misread + 1) { misread + 1 } else { misread }
+  for (placement, true_time) in placements(periods, drift) {
+    expect placement is :at(_)
+      or misread - 1 <= true_time / marker_period <= last_spoiled
+      or follows_loss(periods, true_time)
+  }
+}
