@@ -1,6 +1,7 @@
 # Notes
 
 ## Open questions
+- Does "the next marker reads strictly between those two" also make a marker stale if it reads *earlier* than the one before? It's taken not to. Otherwise, in the readings 0, 9, 2, 3, the good 2 would be stale as well as the 9, and one misread marker would exit with 5.
 - Should a noisy channel inside `--measure`'s PLACE still be a reference? The ticket for `--mask-above` says that the other channels are measured "as today", which would use its pulses. But the new setup masks it, so measuring again couldn't use them, and would break rule 14. Rule 14 is kept: a noisy channel is never a reference.
 
 ## Rules that must always hold
@@ -26,7 +27,8 @@
 - Only a pulse's first sample decides its time and whether it's in sync. A cut pulse can be in an event. A marker counts from its own tick.
 - Between two markers, drift is spread evenly. Where no next marker can be used, the board's last measured rate is used, or else its first, for at most the length of the interval that measured it. If its rate was never measured, the clock is taken to be exact, so its times may be off by its drift.
 - A slip puts in doubt all of the interval before the marker that shows it. That marker starts a new synchronization, unless it's stale. A stale marker counts as showing a slip, since it can't vouch for the marker before it.
-- A marker is stale if the next is no later and agrees with the one after, while the one before doesn't agree with it. So a single marker that reads too late doesn't spoil those that follow. It still does if an unlock, a jump, a slip or another wrong marker comes in the next two intervals.
+- A marker is stale if the next is no later and agrees with the one after, while the one before doesn't agree with it. No unlock or jump may lie between it and those two.
+- A marker is also stale if it shows a slip against the marker before it, and the board's next marker reads strictly after that one and strictly before this one. No unlock or jump may lie between the first two, but anything may before the third. Both of these rules take the markers as recorded, trusted or not.
 - Any other marker must be later than every one that its board has trusted. So a repeated block or file makes no second event, and a run in which the timing unit restarted has to be read in two parts.
 - A block can't continue from one file into the next, but a pulse can.
 - A break is a *gap* if the sequence number skips ahead by less than half its range, and otherwise a *jump*. The markers on either side of a gap are still compared with the clock, so a gap longer than one turn of the clock shows as a slip. None are compared across an unlock or a jump.

@@ -47,11 +47,27 @@ spec fn starts_steady(changes: [Change], tolerance: Tolerance, i: Int) -> Bool {
 }
 
 spec fn is_ahead_at(changes: [Change], tolerance: Tolerance, i: Int) -> Bool {
+  is_outvoted_at(changes, tolerance, i) or overshoots_at(changes, tolerance, i)
+}
+
+spec fn is_outvoted_at(changes: [Change], tolerance: Tolerance, i: Int) -> Bool {
   0 <= i < changes.size - 1
     and changes[i].kind is :marker(time)
     and changes[i + 1].time() <= time
     and starts_steady(changes, tolerance, i + 1)
     and not starts_steady(changes, tolerance, i - 1)
+}
+
+spec fn overshoots_at(changes: [Change], tolerance: Tolerance, i: Int) -> Bool {
+  0 < i < changes.size
+    and changes[i - 1].kind is :marker(previous)
+    and changes[i].kind is :marker(time)
+    and not agree(tolerance, changes[i - 1], changes[i])
+    and any j in i + 1..changes.size {
+      changes[j].kind is :marker(next)
+        and previous < next < time
+        and every k in i + 1..j { changes[k].kind is :loss(_) }
+    }
 }
 
 // Whether a clock that counted `ticks` in `shared_ticks` kept to its drift, but for `slack` ticks.

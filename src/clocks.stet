@@ -123,14 +123,36 @@ fn list_changes(spans: [Span]) -> List<Change> {
   changes
 }
 
-// Whether a marker is known to read too late: the next two agree on an earlier time, and the one
-// before doesn't back it. Trusting it would make the good markers after it stale.
+// Whether a marker is known to read too late. Trusting it would make the good ones after it stale.
 fn runs_ahead(recorded: [Change], index: Size, tolerance: Tolerance) -> Bool {
   claim result == is_ahead_at(recorded, tolerance, index)
+
+  loses_to_next_two(recorded, index, tolerance) or slips_past_next(recorded, index, tolerance)
+}
+
+// The next two markers agree on an earlier time, and the one before doesn't back this one.
+fn loses_to_next_two(recorded: [Change], index: Size, tolerance: Tolerance) -> Bool {
+  claim result == is_outvoted_at(recorded, tolerance, index)
 
   (interval_after(recorded, index) is some(interval) and interval.shared_ticks <= 0)
     and is_steady_after(recorded, index + 1, tolerance)
     and not is_steady_after(recorded, index - 1, tolerance)
+}
+
+// This marker shows a slip against the one before, and the next reads between the two. It has to be
+// the later of the two, or the good marker that follows a late one would be stale as well.
+fn slips_past_next(recorded: [Change], index: Size, tolerance: Tolerance) -> Bool {
+  claim result == overshoots_at(recorded, tolerance, index)
+
+  some(:marker(previous)) = recorded.get(index - 1)?.kind else return false
+  some(:marker(time)) = recorded.get(index)?.kind else return false
+  if is_steady_after(recorded, index - 1, tolerance) { return false }
+
+  for later in index + 1..recorded.size {
+    if recorded[later].kind is :marker(next) { return previous < next < time }
+  }
+
+  false
 }
 
 fn is_steady_after(changes: [Change], index: Int, tolerance: Tolerance) -> Bool {

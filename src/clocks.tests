@@ -111,6 +111,57 @@ test "a marker far in the future doesn't make the later ones stale" {
   expect timeline.faults(3500) == [:slip, :stale_marker]
 }
 
+test "a marker that shows a slip is stale if the next reads strictly between it and the last" {
+  trusted: List<(MarkerTime, List<MarkerTime>)> = [
+    (100, [100, 5000]),
+    (101, [100, 101]),
+    (4999, [100, 4999]),
+    (5000, [100, 5000]),
+    (5001, [100, 5000, 5001]),
+  ]
+
+  for (next, times) in trusted {
+    timeline = timeline_of([(0, :marker(100)), (1000, :marker(5000)), (2000, :marker(next))])
+    expect timeline.marker_times == times
+    expect (timeline.place(1000) == :lost(:stale_marker)) == (100 < next < 5000)
+  }
+}
+
+type Between = nothing | unlock | gap | jump
+
+test "a late marker is found whatever comes after it, unless an unlock or a jump comes before" {
+  (before, after) = (each(Between.all), each(Between.all))
+  var board_spans: List<Span> = [span(0, 1000, [(0, :marker(0))])]
+  for (start, time, between) in [(1000, 5000, before), (2000, 2000, after)] {
+    if between is :unlock {
+      board_spans[board_spans.size - 1].block.signals.push(Signal { offset: 500, kind: :unlock })
+    }
+
+    next = span(start, 1000, [(0, :marker(time))], between is :nothing | :unlock)
+    board_spans.push(Span { ..next, follows_gap: between is :gap })
+  }
+
+  is_exposed = before is :nothing | :gap
+  expect Timeline(board_spans, tolerance).marker_times == [0, if is_exposed { 2000 } else { 5000 }]
+}
+
+test "the markers on either side of a late one count even if they're stale" {
+  timeline = timeline_of([
+    (0, :marker(3000)),
+    (1000, :marker(4000)),
+    (2000, :marker(10)),
+    (3000, :marker(9000)),
+    (4000, :marker(20)),
+  ])
+
+  expect timeline.marker_times == [3000, 4000]
+}
+
+test "a marker that agrees with the one before is trusted, even if the next reads between them" {
+  timeline = timeline_of([(0, :marker(0)), (1000, :marker(1000)), (2000, :marker(500))])
+  expect timeline.marker_times == [0, 1000]
+}
+
 test "a restart of the timing unit doesn't pass for a marker in the future" {
   timeline =
     timeline_of([(0, :marker(0)), (1000, :marker(1000)), (2000, :marker(0)), (3000, :marker(1000))])

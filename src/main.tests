@@ -126,9 +126,10 @@ test "a board that's back in sync is still corrected for its drift" {
 }
 
 test "a marker that the next one goes back on makes no event" {
-  // Board 1's second marker should read 100, so its hit came long before board 2's.
+  // Board 1's marker at tick 100 should read 100, so its hit came long before board 2's.
+  (first, reason) = each((Input.marker(0), "stale_marker"), (Input.unlock, "slip"))
   misled = record(Setup { board: 1 }, [
-    (0, :marker(0)),
+    (0, first),
     (100, :marker(500)),
     (120, :pulse(0, [1])),
     (200, :marker(200)),
@@ -137,7 +138,7 @@ test "a marker that the next one goes back on makes no event" {
   exact = record(Setup { board: 2 }, [(0, :marker(500)), (20, :pulse(0, [2]))])
   Fs.files["run"] = joined(misled + exact)
   expect run_with("run") == 0 and not Stdout.out.contains("event")
-  expect Stdout.out.contains(`"slip","pulse":{"board":1`)
+  expect Stdout.out.contains(unmatched_json(reason, pulse_json(1, none, 120, 1)))
 }
 
 test "a missing block doesn't hide a slip" {

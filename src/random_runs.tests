@@ -142,7 +142,7 @@ fn History.turning_points(self) -> List<(Int, Verdict)> {
   var latest = -1
   for edit point in points {
     :time(time) = point.1 else continue
-    if time <= latest or is_outvoted(signals, point.0) {
+    if time <= latest or is_outvoted(signals, point.0) or is_bypassed(signals, point.0) {
       point.1 = :reason("stale_marker")
     } else {
       latest = time
@@ -160,6 +160,14 @@ fn is_outvoted(signals: [(Int, Verdict)], at: Int) -> Bool {
   shared_ticks <= 0
     and steady_lengths(past.last_items(2)).is_empty()
     and not steady_lengths(future.first_items(2)).is_empty()
+}
+
+// Whether the marker at this tick shows a slip, and the next reads between the last one and it.
+fn is_bypassed(signals: [(Int, Verdict)], at: Int) -> Bool {
+  pair = copy signals.filter(point => point.0 <= at).last_items(2)
+  [(_, :time(before)), (_, :time(own))] = pair else return false
+  next = signals.first_where(point => point.0 > at and point.1 is :time(_))
+  steady_lengths(pair).is_empty() and next is some((_, :time(after))) and before < after < own
 }
 
 // Returns the board's ticks and the shared ticks from one point to another, if both are markers.

@@ -73,8 +73,13 @@ spec fn are_successive(spans: [Span], from: Change, to: Change) -> Bool {
   }
 }
 
-// The next marker is no later than this one, and the one after backs it, but none backs this one.
 spec fn is_ahead(spans: [Span], tolerance: Tolerance, marker: Change) -> Bool {
+  opaque
+  is_outvoted(spans, tolerance, marker) or overshoots(spans, tolerance, marker)
+}
+
+// The next marker is no later than this one, and the one after backs it, but none backs this one.
+spec fn is_outvoted(spans: [Span], tolerance: Tolerance, marker: Change) -> Bool {
   opaque
   (any next: Change {
     are_adjacent(spans, marker, next) and next.time() <= marker.time() and any third: Change {
@@ -84,6 +89,17 @@ spec fn is_ahead(spans: [Span], tolerance: Tolerance, marker: Change) -> Bool {
     and every previous: Change {
       if are_adjacent(spans, previous, marker) { not agree(tolerance, previous, marker) }
     }
+}
+
+// This marker disagrees with the one before, and the next reads after that one and before this.
+spec fn overshoots(spans: [Span], tolerance: Tolerance, marker: Change) -> Bool {
+  opaque
+  any previous: Change, next: Change {
+    are_adjacent(spans, previous, marker)
+      and not agree(tolerance, previous, marker)
+      and are_successive(spans, marker, next)
+      and previous.time() < next.time() < marker.time()
+  }
 }
 
 // Whether a marker is later than every one before it, apart from those that were ahead.
