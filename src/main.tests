@@ -664,6 +664,32 @@ test "a bad setup exits with 2, and names its first bad line" {
   expect Log.lines == ["readout: setup: line 5: this place already has a delay"]
 }
 
+// One particle hits two boards, and board 1's cable is 30 ticks longer.
+fn save_long_cable() {
+  _ = save_with_any_damage("run", [
+    short_block(0, [(0, :marker(0))], [(20, 0, 60)]),
+    short_block(1, [(0, :marker(0))], [(50, 0, 70)]),
+  ])
+}
+
+test "a second setup exits with 2" {
+  save_long_cable()
+  Fs.files["delays.txt"] = concat(["delay 1 30\n"])
+  Fs.files["masks.txt"] = concat(["mask 1.15\n"])
+  expect run_with("run --setup delays.txt --setup masks.txt") == 2 and Stdout.out == ""
+  expect Log.lines == ["readout: --setup was given twice (see --help)"]
+}
+
+test "any option that's given twice exits with 2 and is named, even with the same value" {
+  save_long_cable()
+  Fs.files["1"] = []
+  names = ["window", "holdover", "max-drift", "setup", "measure", "reach", "mask-above"]
+  once_each = names.map(name => "--{name} 1").join(" ")
+  (repeated, separator) = (names[each(0..names.size)], each(" ", "="))
+  expect run_with("{once_each} run --{repeated}{separator}1") == 2 and Stdout.out == ""
+  expect Log.lines == ["readout: --{repeated} was given twice (see --help)"]
+}
+
 test "a setup that can't be read exits with 2" {
   save_run()
   expect run_with("first second --setup absent") == 2 and Stdout.out == ""
