@@ -189,7 +189,7 @@ fn main() -> u8 {
     }
   }
 
-  options = cli.read<Options>("readout") catch e { return cli.report(e) }
+  options = cli.read<Options>("readout", reject_repeats: true) catch e { return cli.report(e) }
   findings = run(options) catch failure { return failure.report() }
   if findings.went_back { 5 } else if findings.is_intact { 0 } else { 1 }
 }
