@@ -690,6 +690,15 @@ test "any option that's given twice exits with 2 and is named, even with the sam
   expect Log.lines == ["readout: --{repeated} was given twice (see --help)"]
 }
 
+test "a CR that doesn't end its line exits with 2, even in a comment" {
+  save_long_cable()
+  (text, number) =
+    each(("# cables\rdelay 1 30\r", 1), ("delay 0 0\r\nmask 1.15 # sparks\rdelay 1 30\r", 2))
+  save_setup(text)
+  expect run_with("run --setup setup") == 2 and Stdout.out == ""
+  expect Log.lines == ["readout: setup: line {number}: a line has to end with LF or CRLF, not CR"]
+}
+
 test "a setup that can't be read exits with 2" {
   save_run()
   expect run_with("first second --setup absent") == 2 and Stdout.out == ""
