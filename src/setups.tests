@@ -62,3 +62,31 @@ test "the first bad line is named, counting blank lines and comments" {
 
   for line in ["delay 7.1 6", "delay 07.01 5"] { expect_refused(line, :second_delay) }
 }
+
+table LineEnd | text: Str | is_allowed: Bool {
+  lf          | "\n"      | true
+  crlf        | "\r\n"    | true
+  cr          | "\r"      | false
+  cr_crlf     | "\r\r\n"  | false
+}
+
+data WrittenLine { has_entry: Bool, has_comment: Bool, end: LineEnd }
+type WrittenLines = List<WrittenLine> where it.size <= 5
+
+test "whatever ends the lines, every entry counts or else a line is named" (lines: WrittenLines) {
+  var file = "", masks = Set<Place>(), bad_numbers = List<Int>()
+  for index, line in lines {
+    file.add(if line.has_entry { "mask {index}" } else { " " })
+    if line.has_entry { masks.add(Place { board: u8(index) }) }
+    if line.has_comment { file.add("# sparks") }
+    file.add(line.end.text)
+
+    is_last_byte = line.end is :cr and index == lines.size - 1
+    if not line.end.is_allowed and not is_last_byte { bad_numbers.push(index + 1) }
+  }
+
+  match bad_numbers.first() {
+    some(number) => expect parse(file) fails BadLine { number, .. }
+    none => expect parse(file).masks == masks
+  }
+}
