@@ -37,7 +37,7 @@
 - The lines about shared time going back are written with the health report, so a run that ends before its report has none.
 - A setup is read before the run's files, so a mistake in it is the only thing that's reported.
 - A number in a setup may have leading zeros, and a delay may have a `+`. So `01.3` and `1.3` are one place. A place may be masked twice.
-- A comment may hold any bytes, and `--measure` prints them back as they are. A byte-order mark makes line 1 a bad line.
+- A comment may hold any bytes but CR and LF, and `--measure` prints them back as they are. A byte-order mark makes line 1 a bad line.
 - `--help` prints the help at once, so an option that's repeated after it isn't refused.
 - `--reach` does nothing without `--measure`.
 - COUNT in `--mask-above` may have leading zeros or a `+`.

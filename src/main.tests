@@ -945,8 +945,16 @@ test "measuring again prints the same setup, whatever bytes a comment holds" (
   Fs.files["run"] = Fs.files["first"] + Fs.files["second"]
   awkward: [u8; 6] = [' ', '\t', '\r', 0x0b, 0x0c, 0xa0]
   line = concat(["mask 3 #", comment.filter(byte => byte != '\n')])
-  save_setup(line + ending.map(pick => awkward[pick % 6]))
-  expect measure_twice("", "1").starts_with(line.trim())
+    + ending.map(pick => awkward[pick % 6])
+  save_setup(line)
+
+  // Only the last byte may be a CR.
+  (inner, last) = (line[..line.size - 1], line.last_items(1))
+  if inner.has('\r') { expect run_with("run --setup setup --measure 1") == 2 }
+
+  allowed = concat([inner.filter(byte => byte != '\r'), last])
+  save_setup(allowed)
+  expect measure_twice("", "1").starts_with(allowed.trim())
 }
 
 // The next test knows only the truth, and not the rules. Each of 2,000 particles hits one channel

@@ -48,6 +48,7 @@ pub table Problem | message: LogLine {
   bad_place       | "a place is a board (0 to 255), or a board, a dot and a channel (0 to 15)"
   bad_delay       | "a delay is whole ticks, from -1000000 to 1000000"
   second_delay    | "this place already has a delay"
+  stray_cr        | "a line has to end with LF or CRLF, not CR"
 }
 
 pub data BadLine { number: Int, problem: Problem }
@@ -85,6 +86,9 @@ fn Setup.add_line(edit self, line: [u8]) {
 
 // Returns none if the line is blank, or just a comment.
 fn parse_entry(line: [u8]) -> Entry? {
+  // A CR may have been meant to end the line, and then a comment would hide the entries after it.
+  if line.has('\r') { fail Problem.stray_cr }
+
   text = line.cut('#').0.utf8() else fail Problem.not_an_entry
   match text.split_in(blanks).filter(word => not word.is_empty()) {
     [] => none

@@ -47,8 +47,12 @@ test "the first bad line is named, counting blank lines and comments" {
     expect_refused(line, :not_an_entry)
   }
 
-  for line in ["mask\r1", "mask\u{c}1", "mask\u{a0}1", "\u{feff}mask 1", "1.3 6"] {
+  for line in ["mask\u{c}1", "mask\u{a0}1", "\u{feff}mask 1", "1.3 6"] {
     expect_refused(line, :not_an_entry)
+  }
+
+  for line in ["mask\r1", "\rmask 1", "mask 1\r ", "# a\rb", "\r\r"] {
+    expect_refused(line, :stray_cr)
   }
 
   for place in ["256", "1.16", "-1", "+1", "1.", ".1", "1.2.3", "1.-0", "x", "9".repeat(30)[..]] {
