@@ -1126,6 +1126,22 @@ test "a noisy channel is no reference, so measuring again prints the same setup"
   expect measure_twice("", reference, count) == printed
 }
 
+fn no_reference_line(place: Str) -> Text {
+  "readout: --measure {place}: no usable pulse to measure against\n"
+}
+
+test "measuring against a noisy or a mistyped place exits with 6, even with damage" {
+  _ = save_with_any_damage(
+    "run",
+    brief_exact_run(0, on_channel(0, [20, 40])) + brief_exact_run(1, [(22, 0)]),
+  )
+
+  place = each("0.0", "9")
+  expect run_with("run --measure {place} --mask-above 1") == 6
+  expect Stdout.out == "mask 0.0 # pulses: 2\n# 1.0 unmeasured: 0 of 0\n"
+  expect Stderr.out.starts_with(no_reference_line(place) + "board  at end")
+}
+
 test "a bad count exits with 2, and names the option" {
   _ = save_two_sparks()
   count = each("1000000001", "99999999999999999999", "-1", "1.5", "1e3", "many", "")
