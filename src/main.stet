@@ -189,6 +189,13 @@ fn main() -> u8 {
     }
   }
 
+  // Nor does a measuring that had nothing to measure against.
+  claim if result is not 2..=5 {
+    (result == 6) == any measuring.measure(measured, plan) returned _ {
+      not measuring.has_usable_reference(measured, plan.reference, plan.mask_above)
+    }
+  }
+
   options = cli.read<Options>("readout", reject_repeats: true) catch e { return cli.report(e) }
   findings = run(options) catch failure { return failure.report() }
   if findings.went_back { 5 } else if findings.is_intact { 0 } else { 1 }

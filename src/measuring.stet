@@ -79,6 +79,20 @@ pub proof fn new_entries_change_nothing(a: Readout, b: Readout, plan: Plan) {
   }
 }
 
+// Whether any of the reference's pulses has a time, and is neither cut, masked nor noisy.
+pub spec fn has_usable_reference(readout: Readout, reference: Place, limit: PulseLimit?) -> Bool {
+  any pulse in readout.pulses {
+    (reference == Place { board: pulse.board }
+        or reference == Place { board: pulse.board, channel: pulse.channel })
+      and readout.boards.get(pulse.board) is some(board)
+      and (board.timeline.place(pulse.tick) returns _)
+      and board.timeline.place(pulse.tick) is :at(_)
+      and not pulse.is_cut
+      and not readout.setup.is_masked(pulse.board, pulse.channel)
+      and not noise.is_noisy(readout.pulses, pulse.board, pulse.channel, limit)
+  }
+}
+
 spec fn is_channel_outside(place: Place, reference: Place) -> Bool {
   place.channel is not none and place != reference and Place { board: place.board } != reference
 }
