@@ -2,7 +2,6 @@
 
 ## Open questions
 - Does "the next marker reads strictly between those two" also make a marker stale if it reads *earlier* than the one before? It's taken not to. Otherwise, in the readings 0, 9, 2, 3, the good 2 would be stale as well as the 9, and one misread marker would exit with 5.
-- Should a noisy channel inside `--measure`'s PLACE still be a reference? The ticket for `--mask-above` says that the other channels are measured "as today", which would use its pulses. But the new setup masks it, so measuring again couldn't use them, and would break rule 14. Rule 14 is kept: a noisy channel is never a reference.
 
 ## Rules that must always hold
 1. Every decoded pulse is in exactly one event, or once in the unmatched list.
@@ -20,7 +19,8 @@
 13. No masked pulse is in an event.
 14. Measuring again, with only the setup replaced by the one just printed, prints exactly the same setup.
 15. The new setup masks every noisy channel, keeps every given mask, and masks nothing else. A channel is noisy if it has more pulses in the run, of any kind, than `--mask-above` gives.
-16. `--mask-above` never changes a measuring's health report or exit code.
+16. A noisy channel is never a reference. `--mask-above` changes neither a measuring's health report nor its exit code, except by leaving it with no usable reference.
+17. A measuring with no usable reference never exits with 0 or 1.
 
 ## Other rules
 - The earliest free hit opens a window. If another board has a hit in it, everything in it is one event, apart from masked pulses. Otherwise just that hit is `alone`. A window never stretches, so a hit just past an event's can be `alone`.
@@ -34,9 +34,9 @@
 - A break is a *gap* if the sequence number skips ahead by less than half its range, and otherwise a *jump*. The markers on either side of a gap are still compared with the clock, so a gap longer than one turn of the clock shows as a slip. None are compared across an unlock or a jump.
 - A break's length is unknown, so `tick` goes on by the least amount that fits the board's clock.
 - Lost synchronization and missing blocks show in the health report, and don't change the exit code unless a board's shared time went back. A board that has no intact block has no row there.
-- The lines about shared time going back are written with the health report, so a run that ends before its report has none.
+- The lines about shared time going back, and then about having no reference, are written with the health report, so a run that ends before its report has none.
 - A setup is read before the run's files, so a mistake in it is the only thing that's reported.
-- A number in a setup may have leading zeros, and a delay may have a `+`. So `01.3` and `1.3` are one place. A place may be masked twice.
+- A number in a setup may have leading zeros, and a delay may have a `+`. So `01.3` and `1.3` are one place, which messages call `1.3`. A place may be masked twice.
 - A comment may hold any bytes but CR and LF, and `--measure` prints them back as they are. A byte-order mark makes line 1 a bad line.
 - `--help` prints the help at once, so an option that's repeated after it isn't refused.
 - `--reach` does nothing without `--measure`.

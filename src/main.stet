@@ -42,7 +42,7 @@ Options is cli.Cli {
 }
 
 // What decides the exit code of a run that was printed in full.
-data Findings { is_intact: Bool, went_back: Bool }
+data Findings { is_intact: Bool, went_back: Bool, lacks_reference: Bool }
 
 type Failure =
   | read_failed(io.Error)
@@ -107,6 +107,12 @@ fn run(options: Options) -> Findings {
     }
   }
 
+  claim if succeeds {
+    result.lacks_reference == any measuring.measure(measured, plan) returned _ {
+      not measuring.has_usable_reference(measured, plan.reference, plan.mask_above)
+    }
+  }
+
   rules = options.read_rules()
   var contents = List<List<u8>>(), all_blocks = List<Block>(), damaged_bytes = 0
   for file in options.files {
@@ -137,19 +143,24 @@ fn run(options: Options) -> Findings {
     fail Failure.readers_differ(e)
   }
 
+  var warnings = health.warnings(built), lacks_reference = false
   if options.measure is some(reference) {
     Options { reach, window, mask_above, .. } = options
     survey = measuring.measure(built, Plan { reference, reach, window, mask_above })
     output.print_setup(measuring.new_setup(built.setup, survey)) catch e {
       fail Failure.write_failed(e)
     }
+
+    lacks_reference = not survey.has_reference
+    if lacks_reference {
+      warnings.add("readout: --measure {reference}: no usable pulse to measure against\n")
+    }
   } else {
     output.print(built) catch e { fail Failure.write_failed(e) }
   }
 
   has_setup = options.setup is not none
-  report = health.warnings(built)
-    + health.report(built, options.window, sample_count, damaged_bytes, has_setup)
+  report = warnings + health.report(built, options.window, sample_count, damaged_bytes, has_setup)
   if Stderr.write(report + "\n") is :failed(reason) {
     fail Failure.write_failed(io.Error { path: "standard error", reason })
   }
@@ -157,6 +168,7 @@ fn run(options: Options) -> Findings {
   Findings {
     is_intact: damaged_bytes == 0,
     went_back: built.boards.any(board => board.timeline.went_back()),
+    lacks_reference,
   }
 }
 
@@ -198,5 +210,7 @@ fn main() -> u8 {
 
   options = cli.read<Options>("readout", reject_repeats: true) catch e { return cli.report(e) }
   findings = run(options) catch failure { return failure.report() }
-  if findings.went_back { 5 } else if findings.is_intact { 0 } else { 1 }
+  if findings.went_back { return 5 }
+  if findings.lacks_reference { return 6 }
+  if findings.is_intact { 0 } else { 1 }
 }

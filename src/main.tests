@@ -821,7 +821,7 @@ test "the reach is 500 ticks by default" {
 
 test "a reference that isn't in the run measures nothing" {
   save_run()
-  expect run_with("first second --measure 255.15 --reach 1000000") == 0
+  expect run_with("first second --measure 255.15 --reach 1000000") == 6
   expect Stdout.out == "# 1.0 unmeasured: 0 of 0\n# 2.9 unmeasured: 0 of 0\n"
 }
 
@@ -846,14 +846,29 @@ fn outcome_of(arguments: Str) -> (u8, List<u8>, List<u8>) {
   (exit_code, Stdout.out, Stderr.out)
 }
 
+fn no_reference_line(place: Str) -> Text {
+  "readout: --measure {place}: no usable pulse to measure against\n"
+}
+
 // Measures with the saved setup and then with the printed one, and returns what both printed.
-fn measure_twice(options: Str, reference: Str, mask_above: Int? = none) -> List<u8> {
+fn measure_twice(
+  options: Str,
+  reference: Str,
+  mask_above: Int? = none,
+  has_reference: Bool = true,
+) -> List<u8> {
   var arguments = "run --setup setup {options} --measure {reference}"
   if mask_above is some(count) { arguments.add(" --mask-above {count}") }
 
   (plain_code, _, plain_report) = outcome_of("run --setup setup {options}")
   (exit_code, printed, report) = outcome_of(arguments)
-  expect exit_code == plain_code and report == plain_report
+  if has_reference {
+    expect exit_code == plain_code and report == plain_report
+  } else {
+    expect exit_code == if plain_code == 5 { 5 } else { 6 }
+    expect report
+      == plain_report.replace("board  at end", no_reference_line(reference) + "board  at end")
+  }
 
   save_setup(printed)
   (second_code, reprinted, _) = outcome_of(arguments)
@@ -874,8 +889,10 @@ test "measuring faulty boards gives the model's setup, and the usual report and 
   (reference, reach) = (places[rng.below(places.size)], rng.below(60))
   for mask_above in [none, some(rng.below(12))] {
     save_setup(setup_text(entries))
-    expect measure_twice("{random_runs.options()} --reach {reach}", reference, mask_above)
-      == random_runs.expected_setup(histories, entries, reference, reach, mask_above).bytes
+    expected = random_runs.expected_setup(histories, entries, reference, reach, mask_above)
+    options = "{random_runs.options()} --reach {reach}"
+    expect measure_twice(options, reference, mask_above, expected.has_reference)
+      == expected.text.bytes
   }
 }
 
@@ -915,8 +932,10 @@ fn check_busy_run(seed: u64, masks_noise: Bool = false) -> Text {
   average_count = sightings.size / 6
   mask_above = if masks_noise { some(average_count) } else { none }
   expected = random_setups.expected_setup(sightings, entries, reference, reach, window, mask_above)
-  expect measure_twice("--reach {reach} --window {window}", reference, mask_above) == expected.bytes
-  expected
+  options = "--reach {reach} --window {window}"
+  expect measure_twice(options, reference, mask_above, expected.has_reference)
+    == expected.text.bytes
+  expected.text
 }
 
 test "measuring a busy run gives the model's setup, and gives it again" (seed: u64) {
@@ -1051,7 +1070,8 @@ test "a channel with more pulses than the count gets a mask instead of a delay" 
     ("1000000000", "delay 1.0 6 # 5 of 5\ndelay 1.3 2 # 5 of 7\n"),
   )
 
-  expect run_with("run --measure 0 --mask-above {count}") == exit_code
+  expect run_with("run --measure 0 --mask-above {count}")
+    == if count == "0" { 6 } else { exit_code }
   expect Stdout.out == printed and Stderr.out.contains("events: 5,")
   expect not Stderr.out.contains("masked")
 }
@@ -1107,7 +1127,7 @@ test "a pulse that's cut or has no time counts, and a rejoined one counts once" 
 
 test "a file that's given twice counts twice" {
   Fs.files["run"] = exact_block(1, on_channel(3, [10, 20]))
-  expect run_with("run run --measure 0 --mask-above 3") == 0
+  expect run_with("run run --measure 0 --mask-above 3") == 6
   expect Stdout.out == "mask 1.3 # pulses: 4\n"
 }
 
@@ -1123,11 +1143,7 @@ test "a noisy channel is no reference, so measuring again prints the same setup"
   )
 
   save_setup("")
-  expect measure_twice("", reference, count) == printed
-}
-
-fn no_reference_line(place: Str) -> Text {
-  "readout: --measure {place}: no usable pulse to measure against\n"
+  expect measure_twice("", reference, count, has_reference: reference == "0") == printed
 }
 
 test "measuring against a noisy or a mistyped place exits with 6, even with damage" {
@@ -1140,6 +1156,22 @@ test "measuring against a noisy or a mistyped place exits with 6, even with dama
   expect run_with("run --measure {place} --mask-above 1") == 6
   expect Stdout.out == "mask 0.0 # pulses: 2\n# 1.0 unmeasured: 0 of 0\n"
   expect Stderr.out.starts_with(no_reference_line(place) + "board  at end")
+}
+
+test "a pulse that's masked, cut or has no time is no reference, but one usable pulse is" {
+  hits = [(10, 1), (30, 2), (119, 3), (40, 4)]
+  Fs.files["run"] = joined(brief_run(Setup {}, hits, [(20, :marker(20))]))
+  save_setup("mask 0.2\n")
+  for place in ["0.1", "0.2", "0.3"] { _ = measure_twice("", place, has_reference: false) }
+  for place in ["0.4", "0"] { _ = measure_twice("", place) }
+}
+
+test "having no reference gives way to time going back, and to the old reader disagreeing" {
+  Fs.files["run"] = long_block(Setup {}, [0, 1, 0, 1], [(100, 11)])
+  wrong = Batch { board: 0, channels: [0], clocks: [100], values: [7] }
+  OldReader.next_batch.answer_next(some(wrong))
+  expect run_with("run --measure 09") == 4 and Stderr.out == ""
+  expect run_with("run --measure 09") == 5 and Stderr.out.contains(no_reference_line("9"))
 }
 
 test "a bad count exits with 2, and names the option" {

@@ -16,6 +16,7 @@ pub data Measurement { place: Place, estimate: Estimate }
 pub data Survey {
   noisy: List<NoisyChannel>,        // even those that the given setup masks
   measurements: List<Measurement>,  // of each channel outside the reference that has a usable pulse
+  has_reference: Bool,              // whether the reference has one
 }
 
 // A pulse that has a time and isn't cut, at its time before any delay.
@@ -26,6 +27,7 @@ pub fn measure(readout: Readout, plan: Plan) -> Survey {
   claim every each in result.measurements { is_channel_outside(each.place, plan.reference) }
 
   claim noise.are_the_noisy_channels(result.noisy, readout.pulses, plan.mask_above)
+  claim result.has_reference == has_usable_reference(readout, plan.reference, plan.mask_above)
 
   // So a noisy channel keeps its old delay.
   claim every each in result.measurements {
@@ -36,7 +38,8 @@ pub fn measure(readout: Readout, plan: Plan) -> Survey {
   noisy = noisy_channels(readout.pulses, plan)
   arrivals = usable_arrivals(readout, with_masks(readout.setup, noisy))
   references = reference_times(arrivals, plan.reference, readout.setup)
-  Survey { noisy, measurements: compare(arrivals, references, plan) }
+  measurements = compare(arrivals, references, plan)
+  Survey { noisy, measurements, has_reference: not references.is_empty() }
 }
 
 // Measuring depends on a setup only through the reference's own delays, and which of the channels
@@ -84,13 +87,17 @@ pub spec fn has_usable_reference(readout: Readout, reference: Place, limit: Puls
   any pulse in readout.pulses {
     (reference == Place { board: pulse.board }
         or reference == Place { board: pulse.board, channel: pulse.channel })
-      and readout.boards.get(pulse.board) is some(board)
-      and (board.timeline.place(pulse.tick) returns _)
-      and board.timeline.place(pulse.tick) is :at(_)
-      and not pulse.is_cut
-      and not readout.setup.is_masked(pulse.board, pulse.channel)
+      and is_usable(readout, readout.setup, pulse)
       and not noise.is_noisy(readout.pulses, pulse.board, pulse.channel, limit)
   }
+}
+
+spec fn is_usable(readout: Readout, setup: Setup, pulse: Pulse) -> Bool {
+  board = readout.boards.get(pulse.board) else return false
+  (board.timeline.place(pulse.tick) returns _)
+    and board.timeline.place(pulse.tick) is :at(_)
+    and not pulse.is_cut
+    and not setup.is_masked(pulse.board, pulse.channel)
 }
 
 spec fn is_channel_outside(place: Place, reference: Place) -> Bool {
@@ -113,6 +120,22 @@ fn with_masks(take setup: Setup, noisy: [NoisyChannel]) -> Setup {
 }
 
 fn usable_arrivals(readout: Readout, setup: Setup) -> List<Arrival> {
+  claim every arrival in result {
+    any pulse in readout.pulses {
+      is_usable(readout, setup, pulse)
+        and pulse.board == arrival.board
+        and pulse.channel == arrival.channel
+    }
+  }
+
+  claim every pulse in readout.pulses {
+    if is_usable(readout, setup, pulse) {
+      any arrival in result {
+        arrival.board == pulse.board and arrival.channel == pulse.channel
+      }
+    }
+  }
+
   var arrivals = all_arrivals(readout)
   arrivals.retain(arrival => not setup.is_masked(arrival.board, arrival.channel))
   arrivals
@@ -129,6 +152,9 @@ fn arrival_of(readout: Readout, pulse: Pulse) -> Arrival? {
 }
 
 fn reference_times(arrivals: [Arrival], reference: Place, setup: Setup) -> List<Int> {
+  claim result.is_empty()
+    == every arrival in arrivals { not reference.covers(arrival.board, arrival.channel) }
+
   arrivals
     .filter(arrival => reference.covers(arrival.board, arrival.channel))
     .map(arrival => arrival.time - setup.delay(arrival.board, arrival.channel))
@@ -176,7 +202,7 @@ fn compare(arrivals: [Arrival], references: [Int], plan: Plan) -> List<Measureme
 // Returns the given setup's entries that still stand, then the new masks, and then the
 // measurements.
 pub fn new_setup(given: Setup, survey: Survey) -> List<u8> {
-  Survey { noisy, measurements } = survey
+  Survey { noisy, measurements, .. } = survey
   measured =
     Set.of(measurements.filter(each => each.estimate.delay is not none).map(each => each.place))
   var file = List<u8>()

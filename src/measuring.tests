@@ -6,6 +6,6 @@ test "a channel needs no mask if it or its board has one" {
   ]
 
   given = "mask 1.0\nmask 2\ndelay 1.1 5\n"
-  expect new_setup(setups.parse(given), Survey { noisy, measurements: [] })
+  expect new_setup(setups.parse(given), Survey { noisy, measurements: [], has_reference: true })
     == given + "mask 1.1 # pulses: 1\n"
 }

@@ -5,7 +5,7 @@
 
 import random { Rng }
 import ./old_writer { MarkerTime, Setup }
-import ./random_setups { Entry, Sighting, delay_of, is_masked }
+import ./random_setups { Entry, NewSetup, Sighting, delay_of, is_masked }
 import ./recording { Input, record }
 
 const marker_period = 50
@@ -308,7 +308,7 @@ pub fn expected_setup(
   reference: Str,
   reach: Int,
   mask_above: Int?,
-) -> Text {
+) -> NewSetup {
   sightings = histories.flat_map(history => history.pulses([])).map(pulse => {
     time = if pulse.verdict is :time(known) and not pulse.is_cut { some(known) } else { none }
     Sighting { board: pulse.board, channel: pulse.channel, time }

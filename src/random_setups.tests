@@ -58,6 +58,8 @@ fn channels_of(sightings: [Sighting]) -> List<(Int, Int)> {
   Set.of(sightings.map(each => (each.board, each.channel))).keys().sorted()
 }
 
+pub data NewSetup { text: Text, has_reference: Bool }
+
 // Returns what measuring should print, by trying every reference and every group.
 pub fn expected_setup(
   sightings: [Sighting],
@@ -66,7 +68,7 @@ pub fn expected_setup(
   reach: Int,
   window: Int,
   mask_above: Int?,
-) -> Text {
+) -> NewSetup {
   var unmasked = sightings.filter(each => not is_masked(entries, each.board, each.channel))
   var new_masks = ""
   for (board, channel) in channels_of(unmasked) {
@@ -106,7 +108,8 @@ pub fn expected_setup(
     }
   }
 
-  standing.map(entry => "{entry.text()}\n").join("") + new_masks + results
+  text = standing.map(entry => "{entry.text()}\n").join("") + new_masks + results
+  NewSetup { text, has_reference: usable.any(each => covers(reference, each.board, each.channel)) }
 }
 
 fn peak_of(differences: [Int], window: Int) -> List<Int> {

@@ -73,8 +73,11 @@ cmp masked measured
 grep -q '^255  *in sync' health
 grep -q '^events: 1000, unmatched pulses: 1000,' health
 
-# Every channel can be noisy.
-"$PROGRAM" wide.drb --measure 0 --mask-above 0 > masked 2> health
+# Every channel can be noisy, which leaves no reference.
+code=0
+"$PROGRAM" wide.drb --measure 0 --mask-above 0 > masked 2> health || code=$?
+test "$code" = 6
+test "$(head -n 1 health)" = 'readout: --measure 0: no usable pulse to measure against'
 test "$(grep -c '^mask ' masked)" -eq 4096
 test "$(wc -l < masked)" -eq 4096
 
@@ -97,6 +100,11 @@ code=0
 "$PROGRAM" wide.drb > /dev/full 2> error || code=$?
 test "$code" = 3
 grep -q 'the output is incomplete' error
+
+# Having no reference gives way to lost output.
+code=0
+"$PROGRAM" wide.drb --measure 0 --mask-above 0 > /dev/full 2> error || code=$?
+test "$code" = 3
 
 # Time going back exits with 5, unless output was lost too.
 ./drb_simulate 2 2 > short.drb
