@@ -1209,3 +1209,36 @@ test "the new setup reads back with the given masks, the noisy channels' and no 
   (_, printed, _) = outcome_of("run --setup setup --measure {reference} --mask-above {count}")
   expect setups.parse(printed).masks == expected
 }
+
+fn stuck_line(place: Str) -> Text { "readout: channel {place}: stuck above the threshold\n" }
+
+// Channel 0.0 has a pulse of five samples, and 1.3 has one of six that's split between two blocks.
+fn save_long_pulses() -> u8 {
+  both: List<(Int, Input)> = [(0, :marker(0)), (4, :marker(4)), (7, :pulse(0, [0]))]
+  first = record(Setup { board: 0, block_ticks: 8 }, both + [(2, :pulse(0, [60, 60, 60, 60, 60]))])
+  second =
+    record(Setup { board: 1, block_ticks: 4 }, both + [(1, :pulse(3, [99, 99, 99, 99, 92, 99]))])
+  save_with_any_damage("run", first + second)
+}
+
+const five_samples =
+  `{"board":0,"channel":0,"time":2,"tick":2,"is_cut":false,"samples":[60,60,60,60,60]}`
+
+const six_samples =
+  `{"board":1,"channel":3,"time":1,"tick":1,"is_cut":false,"samples":[99,99,99,99,92,99]}`
+
+test "a channel is stuck if a rejoined pulse has more samples than the holdover" {
+  exit_code = save_long_pulses()
+  expect run_with("run --holdover 5") == exit_code
+  expect Stdout.out == event_json(1, six_samples, five_samples)
+  expect states_and_faults() == ["in sync: none", "in sync: 1 stuck_channel"]
+  expect Stderr.out.starts_with(stuck_line("1.3") + "board  at end")
+}
+
+test "a masked channel can be stuck" {
+  exit_code = save_long_pulses()
+  save_setup("mask 1.3\n")
+  expect run_with("run --holdover 5 --setup setup") == exit_code
+  expect Stdout.out == unmatched_json("alone", five_samples) + unmatched_json("masked", six_samples)
+  expect Stderr.out.starts_with(stuck_line("1.3")) and Stderr.out.contains("0.0  1 stuck_channel")
+}
