@@ -216,10 +216,13 @@ fn check_random_run(seed: u64, picks: [u8], entries: List<Entry>? = none) -> Lis
   went_back = random_runs.boards_that_went_back(histories)
   has_damage = histories.any(history => history.has_damage())
   expect exit_code == if not went_back.is_empty() { 5 } else if has_damage { 1 } else { 0 }
-  expect_went_back(went_back)
+
+  stuck = histories.flat_map(history => history.stuck_places())
+  warnings = went_back.map(went_back_line) + stuck.map(place => stuck_line(place))
+  expect_warnings(warnings)
 
   report = Stderr.out.utf8_lossy().lines().map(line => line.words().list().join(" "))
-  expect report[went_back.size + 1..report.size - 1]
+  expect report[warnings.size + 1..report.size - 1]
     == histories.filter_map(history => history.health_row(histories, lines, entries is not none))
   lines
 }
@@ -240,7 +243,7 @@ test "the random runs reach every kind of line" {
     reports += Stderr.out.utf8_lossy()
   }
 
-  for warning in ["went back", "stopped_early", "rate_change"] {
+  for warning in ["went back", "stopped_early", "rate_change", "stuck_channel"] {
     expect reports.count(warning) >= 5
   }
 
@@ -306,15 +309,19 @@ fn unmatched_json(reason: Str, pulse: Str) -> Text {
   "\{\"type\":\"unmatched\",\"reason\":\"{reason}\",\"pulse\":{pulse}}\n"
 }
 
-// Checks that a warning for each of these boards, and nothing else, comes before the report.
-fn expect_went_back(boards: [Int]) {
-  warnings = boards.map(board => {
-    "readout: board {board}: shared time went back: "
-      + "check the files' order, and whether the timing unit restarted\n"
-  })
-
-  expect Stderr.out.utf8_lossy().starts_with(warnings.join("") + "board  at end")
+fn went_back_line(board: Int) -> Text {
+  "readout: board {board}: shared time went back: "
+    + "check the files' order, and whether the timing unit restarted\n"
 }
+
+fn stuck_line(place: Str) -> Text { "readout: channel {place}: stuck above the threshold\n" }
+
+// Checks that these lines, and nothing else, come before the report.
+fn expect_warnings(lines: [Text]) {
+  expect Stderr.out.utf8_lossy().starts_with(lines.join("") + "board  at end")
+}
+
+fn expect_went_back(boards: [Int]) { expect_warnings(boards.map(went_back_line)) }
 
 test "files in the wrong order exit with 5" {
   for (name, sequence, start, value) in [("run_9", 527, 0, u16(11)), ("run_10", 528, 2, u16(32))] {
@@ -1210,8 +1217,6 @@ test "the new setup reads back with the given masks, the noisy channels' and no 
   expect setups.parse(printed).masks == expected
 }
 
-fn stuck_line(place: Str) -> Text { "readout: channel {place}: stuck above the threshold\n" }
-
 // Channel 0.0 has a pulse of five samples, and 1.3 has one of six that's split between two blocks.
 fn save_long_pulses() -> u8 {
   both: List<(Int, Input)> = [(0, :marker(0)), (4, :marker(4)), (7, :pulse(0, [0]))]
@@ -1232,7 +1237,7 @@ test "a channel is stuck if a rejoined pulse has more samples than the holdover"
   expect run_with("run --holdover 5") == exit_code
   expect Stdout.out == event_json(1, six_samples, five_samples)
   expect states_and_faults() == ["in sync: none", "in sync: 1 stuck_channel"]
-  expect Stderr.out.starts_with(stuck_line("1.3") + "board  at end")
+  expect_warnings([stuck_line("1.3")])
 }
 
 test "a masked channel can be stuck" {

@@ -49,6 +49,13 @@ fn random_history(edit rng: Rng, board: u8, delays: [Int]) -> History {
     ticks.append(random_period(edit rng, period, marker_period + drift + slip, delay))
   }
 
+  // Sometimes a channel stays loud for about the holdover, or to the end.
+  while rng.below(4) == 0 {
+    (channel, start) = (rng.below(2), rng.below(ticks.size))
+    length = if rng.below(4) == 0 { ticks.size } else { holdover - 1 + rng.below(3) }
+    for at in start..min(start + length, ticks.size) { ticks[at].levels[channel] = 999 }
+  }
+
   // The clock and the sequence number often wrap.
   setup = Setup {
     board,
@@ -225,6 +232,7 @@ data Pulse {
   is_masked: Bool,
   is_split: Bool,
   is_cut: Bool,
+  sample_count: Int,
   json: Text,
 }
 
@@ -257,6 +265,7 @@ fn History.pulses(self, entries: [Entry]) -> List<Pulse> {
         is_masked: is_masked(entries, @setup.board, channel),
         is_split,
         is_cut,
+        sample_count: end - start,
         json,
       })
     }
@@ -325,6 +334,13 @@ fn History.went_back(self) -> Bool {
   @turning_points()
     .split_where(point => point.1 is :time(_))
     .any(untrusted => untrusted.count(point => point.1 == :reason("stale_marker")) >= 2)
+}
+
+pub fn History.stuck_places(self) -> List<Text> {
+  long = @pulses([]).filter(pulse => pulse.sample_count > holdover)
+  [0, 1]
+    .filter(channel => long.any(pulse => pulse.channel == channel))
+    .map(channel => "{@setup.board}.{channel}")
 }
 
 // Returns the board's row of the health report, with one space between cells, if it has a row.
@@ -415,6 +431,8 @@ fn History.faults(self, end: Int, has_stopped: Bool) -> Text {
 
   rate_changes = count_rate_changes(steady_lengths(points))
   if rate_changes > 0 { found.push("{rate_changes} rate_change") }
+  stuck_count = @stuck_places().size
+  if stuck_count > 0 { found.push("{stuck_count} stuck_channel") }
   if has_stopped { found.push("1 stopped_early") }
   if found.is_empty() { "none" } else { found.join(", ") }
 }
