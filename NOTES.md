@@ -14,7 +14,7 @@
 8. A board's times never go back, before delays are subtracted.
 9. A run in which a board's shared time went back never exits with 0 or 1.
 10. Boards whose clocks each keep one rate, and which all record every marker correctly and in order, get no warning that time went back, no `stopped_early` and no `rate_change`.
-11. Those three warnings never change standard output.
+11. Those three warnings and `stuck_channel` never change standard output.
 12. A setup never changes which pulses there are, their samples, or which have a time.
 13. No masked pulse is in an event.
 14. Measuring again, with only the setup replaced by the one just printed, prints exactly the same setup.
@@ -34,7 +34,7 @@
 - A break is a *gap* if the sequence number skips ahead by less than half its range, and otherwise a *jump*. The markers on either side of a gap are still compared with the clock, so a gap longer than one turn of the clock shows as a slip. None are compared across an unlock or a jump.
 - A break's length is unknown, so `tick` goes on by the least amount that fits the board's clock.
 - Lost synchronization and missing blocks show in the health report, and don't change the exit code unless a board's shared time went back. A board that has no intact block has no row there.
-- The lines about shared time going back, and then about having no reference, are written with the health report, so a run that ends before its report has none.
+- The lines about shared time going back, stuck channels and having no reference come in that order. They're written with the health report, so a run that ends before its report has none.
 - A setup is read before the run's files, so a mistake in it is the only thing that's reported.
 - A number in a setup may have leading zeros, and a delay may have a `+`. So `01.3` and `1.3` are one place, which messages call `1.3`. A place may be masked twice.
 - A comment may hold any bytes but CR and LF, and `--measure` prints them back as they are. A byte-order mark makes line 1 a bad line.

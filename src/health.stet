@@ -1,8 +1,10 @@
 // The report on each board's health, for the shift crew to read.
 
 import unicode { Align }
+import ./blocks { Channel }
 import ./clocks { Loss, Ticks }
-import ./readout { Board, Readout }
+import ./pulses { Pulse }
+import ./readout { Board, Readout, Rules }
 
 // What became of one board's pulses.
 data Tally {
@@ -12,6 +14,7 @@ data Tally {
   alone: Int = 0,
   unsynced: Int = 0,
   masked: Int = 0,
+  stuck_channels: Int = 0,
 }
 
 // How a board's recording ends.
@@ -38,8 +41,8 @@ table Column | title: Str    | align: Align {
   faults     | "faults"      | :left
 }
 
-// Returns a line for each board whose shared time went back.
-pub fn warnings(readout: Readout) -> Text {
+// Returns a line for each board whose shared time went back, and then for each stuck channel.
+pub fn warnings(readout: Readout, rules: Rules) -> Text {
   advice = "check the files' order, and whether the timing unit restarted"
   var lines = ""
   for number, board in readout.boards {
@@ -48,23 +51,46 @@ pub fn warnings(readout: Readout) -> Text {
     }
   }
 
+  for (board, channel) in find_stuck_channels(readout.pulses, rules.tolerance.holdover) {
+    lines.add("readout: channel {board}.{channel}: stuck above the threshold\n")
+  }
+
   lines
+}
+
+// Returns each one's board and channel, in order.
+fn find_stuck_channels(pulses: [Pulse], holdover: Ticks) -> List<(u8, Channel)> {
+  claim result.is_sorted()
+  claim every place: (u8, Channel) {
+    is_stuck = any pulse in pulses {
+      (pulse.board, pulse.channel) == place and pulse.samples.size > holdover
+    }
+
+    result.count(each => each == place) == if is_stuck { 1 } else { 0 }
+  }
+
+  var stuck = Set<(u8, Channel)>()
+  for pulse in pulses {
+    if pulse.samples.size > holdover { stuck.add((pulse.board, pulse.channel)) }
+  }
+
+  stuck.keys().sorted()
 }
 
 pub fn report(
   readout: Readout,
-  window: Ticks,
+  rules: Rules,
   checked_samples: Int,
   damaged_bytes: Int,
   has_setup: Bool = false,
 ) -> Text {
   columns = Column.all.filter(column => has_setup or column is not :masked)
   var rows: List<List<Text>> = [columns.map(column => Text(column.title))]
-  for number, tally in tally_boards(readout) {
+  for number, tally in tally_boards(readout, rules.tolerance.holdover) {
     board = readout.boards[number]
     if board.block_count == 0 { continue }
     state = state_at_end(board, readout.boards)
-    rows.push(columns.map(column => column.cell(number, board, tally, state, window)))
+    rows.push(columns.map(column => column.cell(number, board, tally, state, rules.window)))
   }
 
   unicode.format_table(rows, columns.map(column => column.align))
@@ -72,11 +98,15 @@ pub fn report(
     + "samples that agree with the old reader: {checked_samples}, damaged bytes: {damaged_bytes}"
 }
 
-fn tally_boards(readout: Readout) -> List<Tally> {
+fn tally_boards(readout: Readout, holdover: Ticks) -> List<Tally> {
   var tallies = List.filled(readout.boards.size, Tally {})
   for pulse in readout.pulses {
     if pulse.pieces > 1 { tallies[pulse.board].rejoined += 1 }
     if pulse.is_cut { tallies[pulse.board].cut += 1 }
+  }
+
+  for (board, _) in find_stuck_channels(readout.pulses, holdover) {
+    tallies[board].stuck_channels += 1
   }
 
   for event in readout.events {
@@ -124,11 +154,11 @@ fn Column.cell(self, number: Int, board: Board, tally: Tally, state: State, wind
     :markers => "{timeline.marker_times.size}"
     :latest => if timeline.marker_times.last() is some(time) { "{time}" } else { "-" }
     :drift => timeline.drift()?.to_fixed(1) else "-"
-    :faults => list_faults(board, state, window)
+    :faults => list_faults(board, tally, state, window)
   }
 }
 
-fn list_faults(board: Board, state: State, window: Ticks) -> Text {
+fn list_faults(board: Board, tally: Tally, state: State, window: Ticks) -> Text {
   losses = board.timeline.faults(board.end)
   var faults = Loss.all
     .filter(loss => losses.has(loss))
@@ -136,6 +166,7 @@ fn list_faults(board: Board, state: State, window: Ticks) -> Text {
 
   rate_changes = board.timeline.count_rate_changes(window)
   if rate_changes > 0 { faults.push("{rate_changes} rate_change") }
+  if tally.stuck_channels > 0 { faults.push("{tally.stuck_channels} stuck_channel") }
   if state is :stopped { faults.push("1 stopped_early") }
   if faults.is_empty() { "none" } else { faults.join(", ") }
 }

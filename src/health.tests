@@ -26,7 +26,7 @@ test "the report has a row for each board that sent blocks" {
   rules = Rules { window: 2, tolerance: Tolerance { holdover: 1000, max_drift: 0 } }
   built = readout.build(blocks.decode(joined(unplugged + faulty + healthy)).blocks, rules)
 
-  expect report(built, rules.window, 7, 3).lines() == [
+  expect report(built, rules, 7, 3).lines() == [
     "board  at end       blocks  pulses  in events  alone  unsynced  rejoined  cut  markers"
       + "  last marker  drift ppm  faults",
     "1      in sync           5       3          1      2         0         1    0        2"
@@ -44,14 +44,15 @@ test "a board is in sync at the end only if its very last tick is within the hol
     each((30, "in sync", "none"), (31, "OUT OF SYNC", "1 marker_overdue"))
   recorded = record(Setup { block_ticks: 7 }, [(0, :marker(0)), (last_tick, :pulse(0, [1]))])
   rules = Rules { window: 2, tolerance: Tolerance { holdover: 30, max_drift: 0 } }
-  text = report(readout.build(blocks.decode(joined(recorded)).blocks, rules), rules.window, 1, 0)
+  text = report(readout.build(blocks.decode(joined(recorded)).blocks, rules), rules, 1, 0)
   expect text.lines()[1].contains(state) and text.lines()[1].ends_with(faults)
 }
 
-test "a change of rate follows the losses, and stopping early comes last" {
+test "the losses are followed by a change of rate, a stuck channel and stopping early" {
   faulty = record(Setup { board: 1 }, [
     (0, :marker(0)),
     (100, :marker(100)),
+    (120, :pulse(0, List.filled(101, u16(1)))),
     (150, :unlock),
     (200, :marker(200)),
     (305, :marker(300)),
@@ -60,6 +61,28 @@ test "a change of rate follows the losses, and stopping early comes last" {
   healthy = record(Setup { board: 2 }, [(0, :marker(400)), (50, :marker(450))])
   rules = Rules { window: 2, tolerance: Tolerance { holdover: 100, max_drift: 100_000 } }
   built = readout.build(blocks.decode(joined(faulty + healthy)).blocks, rules)
-  text = report(built, rules.window, 0, 0)
-  expect text.lines()[1].ends_with("  1 unlock, 1 marker_overdue, 1 rate_change, 1 stopped_early")
+  text = report(built, rules, 0, 0)
+  expect text.lines()[1]
+    .ends_with("  1 unlock, 1 marker_overdue, 1 rate_change, 1 stuck_channel, 1 stopped_early")
+}
+
+test "each stuck channel counts once, and they go by board and channel" {
+  first = record(Setup { board: 10 }, [(0, :pulse(1, [1, 1]))])
+  second = record(Setup { board: 2 }, [
+    (0, :pulse(10, [1, 1])),
+    (5, :pulse(2, [1, 1])),
+    (10, :pulse(10, [1, 1])),
+    (15, :pulse(3, [1])),
+  ])
+
+  rules = Rules { window: 2, tolerance: Tolerance { holdover: 1, max_drift: 0 } }
+  built = readout.build(blocks.decode(joined(first + second)).blocks, rules)
+  expect warnings(built, rules)
+    == ["2.2", "2.10", "10.1"]
+      .map(place => "readout: channel {place}: stuck above the threshold\n")
+      .join("")
+
+  text = report(built, rules, 0, 0)
+  expect text.lines()[1].ends_with("  2 stuck_channel")
+  expect text.lines()[2].ends_with("  1 stuck_channel")
 }

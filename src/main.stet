@@ -143,7 +143,7 @@ fn run(options: Options) -> Findings {
     fail Failure.readers_differ(e)
   }
 
-  var warnings = health.warnings(built), lacks_reference = false
+  var warnings = health.warnings(built, rules), lacks_reference = false
   if options.measure is some(reference) {
     Options { reach, window, mask_above, .. } = options
     survey = measuring.measure(built, Plan { reference, reach, window, mask_above })
@@ -160,7 +160,7 @@ fn run(options: Options) -> Findings {
   }
 
   has_setup = options.setup is not none
-  report = warnings + health.report(built, options.window, sample_count, damaged_bytes, has_setup)
+  report = warnings + health.report(built, rules, sample_count, damaged_bytes, has_setup)
   if Stderr.write(report + "\n") is :failed(reason) {
     fail Failure.write_failed(io.Error { path: "standard error", reason })
   }

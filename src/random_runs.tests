@@ -32,10 +32,21 @@ pub fn random_histories(seed: u64) -> List<History> {
 
   // One particle crosses the boards in each marker period, this long after the marker.
   delays = List.filled_by(1 + rng.below(12), _ => rng.below(marker_period))
-  List.filled_by(3, board => {
+  var histories = List.filled_by(3, board => {
     period_count = if rng.below(4) == 0 { 1 + rng.below(delays.size) } else { delays.size }
     random_history(edit rng, u8(board), delays[..period_count])
   })
+
+  while rng.below(2) == 0 { histories[rng.below(3)].stick_a_channel(edit rng) }
+
+  histories
+}
+
+// Keeps a channel loud for about the holdover, or to the end.
+fn History.stick_a_channel(edit self, edit rng: Rng) {
+  (channel, start) = (rng.below(2), rng.below(@ticks.size))
+  length = if rng.below(4) == 0 { @ticks.size } else { holdover - 1 + rng.below(3) }
+  for at in start..min(start + length, @ticks.size) { @ticks[at].levels[channel] = 999 }
 }
 
 fn random_history(edit rng: Rng, board: u8, delays: [Int]) -> History {
@@ -47,13 +58,6 @@ fn random_history(edit rng: Rng, board: u8, delays: [Int]) -> History {
     if rng.below(4) == 0 { drift = -drift }
     slip = if rng.below(8) == 0 { rng.below(60) - 20 } else { 0 }
     ticks.append(random_period(edit rng, period, marker_period + drift + slip, delay))
-  }
-
-  // Sometimes a channel stays loud for about the holdover, or to the end.
-  while rng.below(4) == 0 {
-    (channel, start) = (rng.below(2), rng.below(ticks.size))
-    length = if rng.below(4) == 0 { ticks.size } else { holdover - 1 + rng.below(3) }
-    for at in start..min(start + length, ticks.size) { ticks[at].levels[channel] = 999 }
   }
 
   // The clock and the sequence number often wrap.
