@@ -195,9 +195,25 @@ test "a missing file or a bad option prints no events" {
   expect Stdout.out == ""
 }
 
-test "an empty file has no events" {
+test "an empty file has no events, and exits with 1" {
+  Fs.files["run.drb"] = []
+  expect run_with("run.drb") == 1 and Stdout.out == ""
+  expect Log.lines == ["readout: run.drb: empty file"]
+}
+
+test "each empty file is named, and the rest is still printed" {
+  save_run()
+  for name in ["a", "b"] { Fs.files[name] = [] }
+  expect run_with(each("a first b second", "first second a b")) == 1
+  expect Stdout.out == expected_output() and Stderr.out.ends_with("damaged bytes: 0\n")
+  expect Log.lines == ["readout: a: empty file", "readout: b: empty file"]
+}
+
+test "an empty file gives way to time going back, and to having no reference" {
+  save_run()
   Fs.files["empty"] = []
-  expect run_with("empty") == 0 and Stdout.out == ""
+  expect run_with("first empty first") == 5
+  expect run_with("empty --measure 0") == 6
 }
 
 // Runs the command on a random run, compares it with the model, and returns the lines.
