@@ -36,6 +36,8 @@ pub data Damage { at: Size, size: Size }
 
 pub data Decoded { blocks: List<Block> = [], damage: List<Damage> = [] }
 
+pub spec fn Decoded.is_intact(self) -> Bool { not @blocks.is_empty() and @damage.is_empty() }
+
 type BrokenRule {}
 
 // The format's rules about where a block's records lie, which the later steps rely on.

@@ -208,6 +208,11 @@ fn main() -> u8 {
     }
   }
 
+  // Nor does a run with a file that gave no block, or had any damage.
+  claim if result is not 2..=6 {
+    (result == 0) == every blocks.decode(_) returned decoded { decoded.is_intact() }
+  }
+
   options = cli.read<Options>("readout", reject_repeats: true) catch e { return cli.report(e) }
   findings = run(options) catch failure { return failure.report() }
   if findings.went_back { return 5 }
