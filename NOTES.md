@@ -21,6 +21,7 @@
 15. The new setup masks every noisy channel, keeps every given mask, and masks nothing else. A channel is noisy if it has more pulses in the run, of any kind, than `--mask-above` gives.
 16. A noisy channel is never a reference. `--mask-above` changes neither a measuring's health report nor its exit code, except by leaving it with no usable reference.
 17. A measuring with no usable reference never exits with 0 or 1.
+18. A run with an empty file never exits with 0.
 
 ## Other rules
 - The earliest free hit opens a window. If another board has a hit in it, everything in it is one event, apart from masked pulses. Otherwise just that hit is `alone`. A window never stretches, so a hit just past an event's can be `alone`.
@@ -34,7 +35,7 @@
 - A break is a *gap* if the sequence number skips ahead by less than half its range, and otherwise a *jump*. The markers on either side of a gap are still compared with the clock, so a gap longer than one turn of the clock shows as a slip. None are compared across an unlock or a jump.
 - A break's length is unknown, so `tick` goes on by the least amount that fits the board's clock.
 - Lost synchronization and missing blocks show in the health report, and don't change the exit code unless a board's shared time went back. A board that has no intact block has no row there.
-- The lines about shared time going back, stuck channels and having no reference come in that order. They're written with the health report, so a run that ends before its report has none.
+- The lines about shared time going back, stuck channels and having no reference come in that order. They're written with the health report, so a run that ends before its report has none. Those about damage and empty files are written as each file is read.
 - A setup is read before the run's files, so a mistake in it is the only thing that's reported.
 - A number in a setup may have leading zeros, and a delay may have a `+`. So `01.3` and `1.3` are one place, which messages call `1.3`. A place may be masked twice.
 - A comment may hold any bytes but CR and LF, and `--measure` prints them back as they are. A byte-order mark makes line 1 a bad line.

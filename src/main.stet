@@ -96,9 +96,10 @@ fn run(options: Options) -> Findings {
     }
   }
 
-  // A run with any damage never passes for an intact one.
+  // A run with any damage or an empty file never passes for an intact one.
+  claim if succeeds { blocks.decode.calls.size == options.files.size }
   claim if succeeds {
-    result.is_intact == every blocks.decode(_) returned decoded { decoded.damage.is_empty() }
+    result.is_intact == every blocks.decode(_) returned decoded { decoded.is_intact() }
   }
 
   claim if succeeds {
@@ -115,12 +116,19 @@ fn run(options: Options) -> Findings {
 
   rules = options.read_rules()
   var contents = List<List<u8>>(), all_blocks = List<Block>(), damaged_bytes = 0
+  var has_empty_file = false
   for file in options.files {
     invariant damaged_bytes >= 0
-      and (damaged_bytes == 0) == every blocks.decode(_) returned done { done.damage.is_empty() }
+      and (damaged_bytes == 0 and not has_empty_file)
+        == every blocks.decode(_) returned done { done.is_intact() }
     invariant all_blocks == contents.flat_map(bytes => blocks.decode(bytes).blocks)
 
     bytes = io.reader(file.path()).read_all() catch e { fail Failure.read_failed(e) }
+    if bytes.is_empty() {
+      Log.line("readout: {file}: empty file")
+      has_empty_file = true
+    }
+
     decoded = blocks.decode(bytes)
     spec damaged_before = damaged_bytes
     for at, damage in decoded.damage {
@@ -166,7 +174,7 @@ fn run(options: Options) -> Findings {
   }
 
   Findings {
-    is_intact: damaged_bytes == 0,
+    is_intact: damaged_bytes == 0 and not has_empty_file,
     went_back: built.boards.any(board => board.timeline.went_back()),
     lacks_reference,
   }

@@ -28,6 +28,9 @@ expect_text err 'no such file or folder'
 expect_exit 0 "$PROGRAM" --help
 expect_text out usage
 
-# The health report is output too.
 : > empty
+expect_exit 1 "$PROGRAM" empty
+test "$(head -n 1 err)" = 'readout: empty: empty file'
+
+# The health report is output too.
 expect_exit 3 sh -c '"$PROGRAM" empty 2> /dev/full'
