@@ -105,6 +105,7 @@ fn list_changes(spans: [Span]) -> List<Change> {
     }
 
     for at, signal in span.block.signals {
+      // Every change so far comes before this signal, apart from a jump on its own tick.
       invariant every change in changes {
         (change.tick < span.start
             or (change.tick == span.start and change.kind is :loss(:broken_stream)))

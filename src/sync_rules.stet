@@ -306,6 +306,7 @@ pub proof fn placement_is_right(
   prove every i in 0..timeline.changes.size {
     timeline.is_in_sync(i, tick) == keeps_in_sync(spans, tolerance, timeline.changes[i], tick)
   } by {
+    // Being in sync means the same of the timeline as it does of the blocks.
     same_sync(timeline, spans, tolerance, i, tick)
   }
 
