@@ -2,6 +2,7 @@
 
 ## Open questions
 - Does "the next marker reads strictly between those two" also make a marker stale if it reads *earlier* than the one before? It's taken not to. Otherwise, in the readings 0, 9, 2, 3, the good 2 would be stale as well as the 9, and one misread marker would exit with 5.
+- Should a late marker be stale if its own block is repeated? Its next marker is then its own copy, which doesn't read strictly between. So it's trusted, and can still cost the board the rest of the run, with exit code 5.
 
 ## Rules that must always hold
 1. Every decoded pulse is in exactly one event, or once in the unmatched list.
