@@ -1,6 +1,6 @@
 import codec
 import ./old_reader { OldFile }
-import ./old_writer { Setup }
+import ./old_writer { WriterSettings }
 import ./recording { joined, record }
 
 fn three_blocks() -> List<List<u8>> {
@@ -10,7 +10,7 @@ fn three_blocks() -> List<List<u8>> {
     (9, :unlock),
   ]
 
-  record(Setup { board: 9, sequence: 5, clock: 0xfffffffe, block_ticks: 4 }, inputs)
+  record(WriterSettings { board: 9, sequence: 5, clock: 0xfffffffe, block_ticks: 4 }, inputs)
 }
 
 // Makes a block with a good checksum from records in hex.
@@ -100,8 +100,8 @@ test "a block covers at least one tick" {
 
 test "a block that lost its last byte never borrows one from the block after it" {
   // Among so many checksums, some end in the "D" that the next block begins with.
-  next = record(Setup { board: 1 }, [(0, :pulse(0, [1]))])[0]
-  for block in record(Setup { block_ticks: 1 }, [(2000, :unlock)]) {
+  next = record(WriterSettings { board: 1 }, [(0, :pulse(0, [1]))])[0]
+  for block in record(WriterSettings { block_ticks: 1 }, [(2000, :unlock)]) {
     file = block[..block.size - 1] + next
     expect decode(file).blocks == decode(next).blocks and old_reader_finds_samples(file)
   }

@@ -1,10 +1,10 @@
-import ./old_writer { Setup }
+import ./old_writer { WriterSettings }
 import ./recording { joined, record }
 
 // Two files, with a pulse that goes from the first into the second as the clock wraps.
 fn files() -> List<List<u8>> {
-  setup = Setup { board: 3, clock: 0xfffffffe, block_ticks: 2 }
-  recorded = record(setup, [(1, :pulse(15, [7, 8])), (4, :pulse(15, [9]))])
+  settings = WriterSettings { board: 3, clock: 0xfffffffe, block_ticks: 2 }
+  recorded = record(settings, [(1, :pulse(15, [7, 8])), (4, :pulse(15, [9]))])
   [recorded[0], joined(recorded[1..])]
 }
 

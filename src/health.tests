@@ -1,11 +1,11 @@
 import ./blocks
 import ./clocks { Tolerance }
-import ./old_writer { Setup }
+import ./old_writer { WriterSettings }
 import ./readout { Rules }
 import ./recording { joined, record }
 
 test "the report has a row for each board that sent blocks" {
-  healthy = record(Setup { board: 1, block_ticks: 21 }, [
+  healthy = record(WriterSettings { board: 1, block_ticks: 21 }, [
     (0, :marker(500)),
     (20, :pulse(0, [1, 2])),
     (50, :pulse(0, [3])),
@@ -13,7 +13,7 @@ test "the report has a row for each board that sent blocks" {
     (101, :marker(600)),
   ])
 
-  faulty = record(Setup { board: 2 }, [
+  faulty = record(WriterSettings { board: 2 }, [
     (0, :marker(500)),
     (20, :pulse(0, [5])),
     (30, :unlock),
@@ -22,7 +22,7 @@ test "the report has a row for each board that sent blocks" {
     (50, :pulse(0, [6])),
   ])
 
-  unplugged = record(Setup { board: 255 }, [])
+  unplugged = record(WriterSettings { board: 255 }, [])
   rules = Rules { window: 2, tolerance: Tolerance { holdover: 1000, max_drift: 0 } }
   built = readout.build(blocks.decode(joined(unplugged + faulty + healthy)).blocks, rules)
 
@@ -42,14 +42,15 @@ test "the report has a row for each board that sent blocks" {
 test "a board is in sync at the end only if its very last tick is within the holdover" {
   (last_tick, state, faults) =
     each((30, "in sync", "none"), (31, "OUT OF SYNC", "1 marker_overdue"))
-  recorded = record(Setup { block_ticks: 7 }, [(0, :marker(0)), (last_tick, :pulse(0, [1]))])
+  recorded =
+    record(WriterSettings { block_ticks: 7 }, [(0, :marker(0)), (last_tick, :pulse(0, [1]))])
   rules = Rules { window: 2, tolerance: Tolerance { holdover: 30, max_drift: 0 } }
   text = report(readout.build(blocks.decode(joined(recorded)).blocks, rules), rules, 1, 0)
   expect text.lines()[1].contains(state) and text.lines()[1].ends_with(faults)
 }
 
 test "the losses are followed by a change of rate, a stuck channel and stopping early" {
-  faulty = record(Setup { board: 1 }, [
+  faulty = record(WriterSettings { board: 1 }, [
     (0, :marker(0)),
     (100, :marker(100)),
     (120, :pulse(0, List.filled(101, u16(1)))),
@@ -58,7 +59,7 @@ test "the losses are followed by a change of rate, a stuck channel and stopping 
     (305, :marker(300)),
   ])
 
-  healthy = record(Setup { board: 2 }, [(0, :marker(400)), (50, :marker(450))])
+  healthy = record(WriterSettings { board: 2 }, [(0, :marker(400)), (50, :marker(450))])
   rules = Rules { window: 2, tolerance: Tolerance { holdover: 100, max_drift: 100_000 } }
   built = readout.build(blocks.decode(joined(faulty + healthy)).blocks, rules)
   text = report(built, rules, 0, 0)
@@ -67,8 +68,8 @@ test "the losses are followed by a change of rate, a stuck channel and stopping 
 }
 
 test "each stuck channel counts once, and they go by board and channel" {
-  first = record(Setup { board: 10 }, [(0, :pulse(1, [1, 1]))])
-  second = record(Setup { board: 2 }, [
+  first = record(WriterSettings { board: 10 }, [(0, :pulse(1, [1, 1]))])
+  second = record(WriterSettings { board: 2 }, [
     (0, :pulse(10, [1, 1])),
     (5, :pulse(2, [1, 1])),
     (10, :pulse(10, [1, 1])),

@@ -1,7 +1,7 @@
 // Plays boards at the laboratory's own scale, whose clocks each keep one rate, so that a test can
 // spoil a run in one known way.
 
-import ./old_writer { Channel, Setup }
+import ./old_writer { Channel, WriterSettings }
 import ./recording { Input, record }
 
 pub const marker_period = 1_000_000
@@ -39,12 +39,12 @@ pub fn BoardClock.blocks(
   markers: [Marker],
   hits: [(Int, Channel)] = [],
 ) -> List<List<u8>> {
-  setup = Setup { board: u8(board), clock: @start, block_ticks: marker_period / 4 }
+  settings = WriterSettings { board: u8(board), clock: @start, block_ticks: marker_period / 4 }
   signals = markers.map(
     marker => (@tick_at(marker.true_time) + marker.slipped, Input.marker(marker.reading))
   )
   record(
-    setup,
+    settings,
     signals + hits.map(((time, channel)) => (@tick_at(time), Input.pulse(channel, [1]))),
   )
 }

@@ -4,7 +4,7 @@ import system { FakeDisk, FakeEnv, FakeLog, FakeStdout }
 import ./clocks { Loss }
 import ./lab_runs { BoardClock, BoardClocks, Marker, marker_period, regular_markers }
 import ./old_reader { Batch, OldReader }
-import ./old_writer { Setup }
+import ./old_writer { WriterSettings }
 import ./random_runs
 import ./random_setups { Entry, Sighting, places, random_entries, setup_text }
 import ./recording { Input, interleaved, joined, record }
@@ -26,13 +26,13 @@ with Env = FakeEnv.new(),
 
 // Board 1's pulse is split as its clock wraps, and board 2's second comes 10 ticks after it.
 fn save_run() {
-  first = record(Setup { board: 1, clock: 0xffffffeb, block_ticks: 21 }, [
+  first = record(WriterSettings { board: 1, clock: 0xffffffeb, block_ticks: 21 }, [
     (0, :marker(500)),
     (20, :pulse(0, [1, 2])),
     (100, :marker(600)),
   ])
 
-  second = record(Setup { board: 2, clock: 70 }, [
+  second = record(WriterSettings { board: 2, clock: 70 }, [
     (1, :pulse(0, [4])),
     (5, :marker(500)),
     (35, :pulse(9, [5])),
@@ -86,21 +86,21 @@ test "a narrower window or a shorter holdover breaks up the event" {
 
 test "the allowed drift decides what's a slip" {
   Fs.files["fast"] =
-    joined(record(Setup {}, [(0, :marker(0)), (5, :pulse(0, [1])), (103, :marker(100))]))
+    joined(record(WriterSettings {}, [(0, :marker(0)), (5, :pulse(0, [1])), (103, :marker(100))]))
   (limit, reason) = each((19_999, "slip"), (20_000, "alone"))
   expect run_with("fast --max-drift {limit}") == 0 and Stdout.out.contains(reason)
 }
 
 test "a hit from before a marker makes no event with one from after it" {
   // Board 1's clock is 100 parts per million fast, so its hit came 10 ticks before the marker.
-  fast = record(Setup { board: 1, block_ticks: 100_000 }, [
+  fast = record(WriterSettings { board: 1, block_ticks: 100_000 }, [
     (0, :marker(0)),
     (1_000_090, :pulse(0, [1])),
     (1_000_095, :unlock),
     (1_000_100, :marker(1_000_000)),
   ])
 
-  exact = record(Setup { board: 2 }, [(0, :marker(1_000_000)), (90, :pulse(0, [2]))])
+  exact = record(WriterSettings { board: 2 }, [(0, :marker(1_000_000)), (90, :pulse(0, [2]))])
   Fs.files["run"] = joined(fast + exact)
   expect run_with("run") == 0 and not Stdout.out.contains("event")
   expect Stdout.out.contains(`"slip","pulse":{"board":1`) and Stderr.out.contains("1 slip")
@@ -108,7 +108,7 @@ test "a hit from before a marker makes no event with one from after it" {
 
 test "a board that's back in sync is still corrected for its drift" {
   // Board 1's clock is 40 parts per million fast.
-  fast = record(Setup { board: 1, block_ticks: 100_000 }, [
+  fast = record(WriterSettings { board: 1, block_ticks: 100_000 }, [
     (0, :marker(0)),
     (1_000_040, :marker(1_000_000)),
     (1_500_000, :unlock),
@@ -116,7 +116,7 @@ test "a board that's back in sync is still corrected for its drift" {
     (2_500_100, :pulse(0, [1])),
   ])
 
-  exact = record(Setup { board: 2, block_ticks: 100_000 }, [
+  exact = record(WriterSettings { board: 2, block_ticks: 100_000 }, [
     (0, :marker(2_000_000)),
     (500_000, :pulse(0, [2])),
   ])
@@ -128,14 +128,14 @@ test "a board that's back in sync is still corrected for its drift" {
 test "a marker that the next one goes back on makes no event" {
   // Board 1's marker at tick 100 should read 100, so its hit came long before board 2's.
   (first, reason) = each((Input.marker(0), "stale_marker"), (Input.unlock, "slip"))
-  misled = record(Setup { board: 1 }, [
+  misled = record(WriterSettings { board: 1 }, [
     (0, first),
     (100, :marker(500)),
     (120, :pulse(0, [1])),
     (200, :marker(200)),
   ])
 
-  exact = record(Setup { board: 2 }, [(0, :marker(500)), (20, :pulse(0, [2]))])
+  exact = record(WriterSettings { board: 2 }, [(0, :marker(500)), (20, :pulse(0, [2]))])
   Fs.files["run"] = joined(misled + exact)
   expect run_with("run") == 0 and not Stdout.out.contains("event")
   expect Stdout.out.contains(unmatched_json(reason, pulse_json(1, none, 120, 1)))
@@ -143,11 +143,14 @@ test "a marker that the next one goes back on makes no event" {
 
 test "a missing block doesn't hide a slip" {
   // Board 1's clock gains 50 ticks soon after its first marker, so its hit came at 20.
-  var slipped =
-    record(Setup { board: 1 }, [(0, :marker(0)), (70, :pulse(0, [1])), (250, :marker(200))])
+  var slipped = record(WriterSettings { board: 1 }, [
+    (0, :marker(0)),
+    (70, :pulse(0, [1])),
+    (250, :marker(200)),
+  ])
 
   if each(false, true) { _ = slipped.remove(1) }
-  exact = record(Setup { board: 2 }, [(0, :marker(0)), (70, :pulse(0, [2]))])
+  exact = record(WriterSettings { board: 2 }, [(0, :marker(0)), (70, :pulse(0, [2]))])
   Fs.files["run"] = joined(slipped + exact)
   expect run_with("run") == 0 and not Stdout.out.contains("event")
   expect Stdout.out.contains(`"slip","pulse":{"board":1`) and Stderr.out.contains("1 slip")
@@ -292,7 +295,12 @@ test "the random setups reach events, masked pulses and negative times" {
 const long_period = 1 << 20
 
 // Returns one block of whole periods. Each begins with a marker, whose reading is in periods too.
-fn long_block(setup: Setup, readings: [Int], hits: [(Int, u16)], unlocks: [Int] = []) -> List<u8> {
+fn long_block(
+  settings: WriterSettings,
+  readings: [Int],
+  hits: [(Int, u16)],
+  unlocks: [Int] = [],
+) -> List<u8> {
   ticks = readings.size * long_period
   var inputs = hits.map(((tick, value)) => (tick, Input.pulse(0, [value])))
   for tick in unlocks { inputs.push((tick, :unlock)) }
@@ -301,7 +309,7 @@ fn long_block(setup: Setup, readings: [Int], hits: [(Int, u16)], unlocks: [Int] 
   }
 
   inputs.push((ticks - 1, :pulse(0, [0])))  // A quiet sample keeps the board running to the end.
-  joined(record(Setup { ..setup, block_ticks: u32(ticks) }, inputs))
+  joined(record(WriterSettings { ..settings, block_ticks: u32(ticks) }, inputs))
 }
 
 // Saves the blocks with and without stray bytes after each, and returns the exit code for those.
@@ -342,8 +350,8 @@ fn expect_went_back(boards: [Int]) { expect_warnings(boards.map(went_back_line))
 test "files in the wrong order exit with 5" {
   for (name, sequence, start, value) in [("run_9", 527, 0, u16(11)), ("run_10", 528, 2, u16(32))] {
     _ = save_with_any_damage(name, [u8(0), 1].map(board => {
-      setup = Setup { board, sequence: u32(sequence), clock: u32(start * long_period) }
-      long_block(setup, [start, start + 1], [(100, value)])
+      settings = WriterSettings { board, sequence: u32(sequence), clock: u32(start * long_period) }
+      long_block(settings, [start, start + 1], [(100, value)])
     }))
   }
 
@@ -358,8 +366,8 @@ test "files in the wrong order exit with 5" {
 
 test "a restart of the timing unit exits with 5, and names only the board that saw it" {
   _ = save_with_any_damage("run", [
-    long_block(Setup { board: 0 }, [0, 1, 2, 0, 1], [(100, 11), (3_145_828, 22)]),
-    long_block(Setup { board: 1 }, [0, 1], [(100, 22)]),
+    long_block(WriterSettings { board: 0 }, [0, 1, 2, 0, 1], [(100, 11), (3_145_828, 22)]),
+    long_block(WriterSettings { board: 1 }, [0, 1], [(100, 22)]),
   ])
 
   expect run_with("run") == 5
@@ -370,7 +378,7 @@ test "a restart of the timing unit exits with 5, and names only the board that s
 }
 
 test "time didn't go back if a trusted marker comes between two stale ones" {
-  block = long_block(Setup {}, [0, 1, 0, 3, 0, 5], [(5_242_980, 11)])
+  block = long_block(WriterSettings {}, [0, 1, 0, 3, 0, 5], [(5_242_980, 11)])
   exit_code = save_with_any_damage("run", [block])
   expect run_with("run") == exit_code and Stderr.out.contains("2 stale_marker")
   expect_went_back([])
@@ -400,8 +408,10 @@ test "a late marker doesn't spoil the later ones, even if an unlock follows it" 
   periods = [0, 1, 2, 3, 4]
   misread = [0, 1, 2 + (1 << 20), 3, 4]
   exit_code = save_with_any_damage("run", [
-    long_block(Setup { board: 0 }, periods, hits_in(periods, 60)),
-    long_block(Setup { board: 1 }, misread, hits_in(periods, 70), unlocks: [2 * long_period + 50]),
+    long_block(WriterSettings { board: 0 }, periods, hits_in(periods, 60)),
+    long_block(WriterSettings { board: 1 }, misread, hits_in(periods, 70), unlocks: [
+      2 * long_period + 50,
+    ]),
   ])
 
   expect run_with("run") == exit_code
@@ -416,8 +426,8 @@ test "a late marker doesn't spoil the later ones, even if an unlock follows it" 
 
 test "a late marker that's the last but one doesn't spoil the last" {
   exit_code = save_with_any_damage("run", [
-    long_block(Setup { board: 0 }, [0, 1, 2, 3], hits_in([0, 2, 3], 60)),
-    long_block(Setup { board: 1 }, [0, 1, 2 + (1 << 20), 3], hits_in([0, 2, 3], 70)),
+    long_block(WriterSettings { board: 0 }, [0, 1, 2, 3], hits_in([0, 2, 3], 60)),
+    long_block(WriterSettings { board: 1 }, [0, 1, 2 + (1 << 20), 3], hits_in([0, 2, 3], 70)),
   ])
 
   expect run_with("run") == exit_code and Stderr.out.contains("1 stale_marker, 1 slip")
@@ -428,7 +438,7 @@ test "a late marker that's the last but one doesn't spoil the last" {
 }
 
 test "time going back gives way to a missing file, and to the old reader disagreeing" {
-  Fs.files["run"] = long_block(Setup {}, [0, 1, 0, 1], [(100, 11)])
+  Fs.files["run"] = long_block(WriterSettings {}, [0, 1, 0, 1], [(100, 11)])
   expect run_with("run absent") == 2
 
   wrong = Batch { board: 0, channels: [0], clocks: [100], values: [7] }
@@ -486,8 +496,8 @@ fn states_and_faults() -> List<Text> {
 
 test "a board stopped early if another went on for more than the holdover" {
   exit_code = save_with_any_damage("run", [
-    long_block(Setup { board: 0 }, [0, 1, 2, 3], [(100, 11), (3_145_828, 22)]),
-    long_block(Setup { board: 1 }, [0, 1], [(100, 11)]),
+    long_block(WriterSettings { board: 0 }, [0, 1, 2, 3], [(100, 11), (3_145_828, 22)]),
+    long_block(WriterSettings { board: 1 }, [0, 1], [(100, 11)]),
   ])
 
   (option, row) = each(
@@ -506,8 +516,8 @@ test "a board stopped early if another went on for more than the holdover" {
 
 test "one board's marker far in the future doesn't make another look stopped" {
   exit_code = save_with_any_damage("run", [
-    long_block(Setup { board: 0 }, [0, 1, 2 + (1 << 20)], [(100, 11)]),
-    long_block(Setup { board: 1 }, [0, 1, 2], [(100, 11)]),
+    long_block(WriterSettings { board: 0 }, [0, 1, 2 + (1 << 20)], [(100, 11)]),
+    long_block(WriterSettings { board: 1 }, [0, 1, 2], [(100, 11)]),
   ])
 
   expect run_with("run") == exit_code
@@ -516,8 +526,8 @@ test "one board's marker far in the future doesn't make another look stopped" {
 }
 
 test "a board that ends out of sync isn't called stopped" {
-  unlocked = record(Setup { board: 1 }, [(0, :marker(0)), (50, :unlock)])
-  Fs.files["run"] = long_block(Setup {}, [0, 1, 2, 3], []) + joined(unlocked)
+  unlocked = record(WriterSettings { board: 1 }, [(0, :marker(0)), (50, :unlock)])
+  Fs.files["run"] = long_block(WriterSettings {}, [0, 1, 2, 3], []) + joined(unlocked)
   expect run_with("run") == 0
   expect states_and_faults() == ["in sync: none", "OUT OF SYNC: 1 unlock"]
 }
@@ -544,7 +554,7 @@ test "any board that misses the run's last two markers is stopped, and no other 
 
 // Board 1's clock gains 80 ticks in its second period, which the allowed drift would explain.
 fn save_small_slip() -> u8 {
-  slipped = record(Setup { board: 1, block_ticks: 4 * long_period }, [
+  slipped = record(WriterSettings { board: 1, block_ticks: 4 * long_period }, [
     (0, :marker(0)),
     (long_period, :marker(long_period)),
     (1_572_864, :pulse(0, [11])),
@@ -552,7 +562,10 @@ fn save_small_slip() -> u8 {
     (3 * long_period + 80, :marker(3 * long_period)),
   ])
 
-  save_with_any_damage("run", [long_block(Setup {}, [0, 1, 2, 3], [(1_572_864, 11)])] + slipped)
+  save_with_any_damage(
+    "run",
+    [long_block(WriterSettings {}, [0, 1, 2, 3], [(1_572_864, 11)])] + slipped,
+  )
 }
 
 test "a small slip is two changes of rate" {
@@ -629,7 +642,7 @@ fn short_block(board: u8, signals: [(Int, Input)], hits: [(Int, Int, Int)]) -> L
   })
 
   quiet_end = (8191, Input.pulse(0, [0]))
-  joined(record(Setup { board, block_ticks: 8192 }, signals + pulses + [quiet_end]))
+  joined(record(WriterSettings { board, block_ticks: 8192 }, signals + pulses + [quiet_end]))
 }
 
 fn save_setup(text: [u8]) { Fs.files["setup"] = copy text }
@@ -765,8 +778,8 @@ test "an empty setup changes nothing but the report's columns" {
 }
 
 test "a masked board's markers still show that another stopped, or that time went back" {
-  Fs.files["run"] = long_block(Setup { board: 0 }, [0, 1, 2, 3, 0, 1], [])
-    + long_block(Setup { board: 1 }, [0, 1], [])
+  Fs.files["run"] = long_block(WriterSettings { board: 0 }, [0, 1, 2, 3, 0, 1], [])
+    + long_block(WriterSettings { board: 1 }, [0, 1], [])
 
   save_setup("mask 0")
   expect run_with("run --setup setup") == 5 and Stderr.out.contains("STOPPED")
@@ -1063,14 +1076,18 @@ test "after measuring and masking, each particle is one event of four hits" {
 }
 
 // Returns the blocks of a board that records 120 ticks. Each hit is a tick and a channel.
-fn brief_run(setup: Setup, hits: [(Int, Int)], inputs: [(Int, Input)]) -> List<List<u8>> {
+fn brief_run(
+  settings: WriterSettings,
+  hits: [(Int, Int)],
+  inputs: [(Int, Input)],
+) -> List<List<u8>> {
   pulses = hits.map(((tick, channel)) => (tick, Input.pulse(old_writer.Channel(channel), [40])))
   quiet_end = (119, Input.pulse(0, [0]))
-  record(setup, inputs + pulses + [quiet_end])
+  record(settings, inputs + pulses + [quiet_end])
 }
 
 fn brief_exact_run(board: u8, hits: [(Int, Int)]) -> List<List<u8>> {
-  brief_run(Setup { board }, hits, [(0, :marker(0))])
+  brief_run(WriterSettings { board }, hits, [(0, :marker(0))])
 }
 
 // Five particles hit 0.0, 1.0 and 1.3, and then 1.3 sparks twice.
@@ -1138,7 +1155,7 @@ test "no mask is added if the given setup masks the channel or its board" {
 test "a pulse that's cut or has no time counts, and a rejoined one counts once" {
   split: List<u16> = [40, 40, 40, 40]
   second = brief_run(
-    Setup { board: 1, block_ticks: 60 },
+    WriterSettings { board: 1, block_ticks: 60 },
     on_channel(4, [0, 10, 30]) + on_channel(5, [33, 45]),
     [(20, :marker(20)), (58, :pulse(4, split)), (58, :pulse(5, split))],
   )
@@ -1183,14 +1200,14 @@ test "measuring against a noisy or a mistyped place exits with 6, even with dama
 
 test "a pulse that's masked, cut or has no time is no reference, but one usable pulse is" {
   hits = [(10, 1), (30, 2), (119, 3), (40, 4)]
-  Fs.files["run"] = joined(brief_run(Setup {}, hits, [(20, :marker(20))]))
+  Fs.files["run"] = joined(brief_run(WriterSettings {}, hits, [(20, :marker(20))]))
   save_setup("mask 0.2\n")
   for place in ["0.1", "0.2", "0.3"] { _ = measure_twice("", place, has_reference: false) }
   for place in ["0.4", "0"] { _ = measure_twice("", place) }
 }
 
 test "having no reference gives way to time going back, and to the old reader disagreeing" {
-  Fs.files["run"] = long_block(Setup {}, [0, 1, 0, 1], [(100, 11)])
+  Fs.files["run"] = long_block(WriterSettings {}, [0, 1, 0, 1], [(100, 11)])
   wrong = Batch { board: 0, channels: [0], clocks: [100], values: [7] }
   OldReader.next_batch.answer_next(some(wrong))
   expect run_with("run --measure 09") == 4 and Stderr.out == ""
@@ -1236,9 +1253,14 @@ test "the new setup reads back with the given masks, the noisy channels' and no 
 // Channel 0.0 has a pulse of five samples, and 1.3 has one of six that's split between two blocks.
 fn save_long_pulses() -> u8 {
   both: List<(Int, Input)> = [(0, :marker(0)), (4, :marker(4)), (7, :pulse(0, [0]))]
-  first = record(Setup { board: 0, block_ticks: 8 }, both + [(2, :pulse(0, [60, 60, 60, 60, 60]))])
-  second =
-    record(Setup { board: 1, block_ticks: 4 }, both + [(1, :pulse(3, [99, 99, 99, 99, 92, 99]))])
+  first = record(
+    WriterSettings { board: 0, block_ticks: 8 },
+    both + [(2, :pulse(0, [60, 60, 60, 60, 60]))],
+  )
+  second = record(
+    WriterSettings { board: 1, block_ticks: 4 },
+    both + [(1, :pulse(3, [99, 99, 99, 99, 92, 99]))],
+  )
   save_with_any_damage("run", first + second)
 }
 

@@ -27,16 +27,16 @@ static void old_writer_free_Writer(Writer *self) {
   free(self);
 }
 
-static Writer *old_writer_Writer_open(Setup setup) {
-  drb_setup old_setup = {
-    .board = setup.board,
-    .sequence = setup.sequence,
-    .clock = setup.clock,
-    .block_ticks = setup.block_ticks,
-    .threshold = setup.threshold,
+static Writer *old_writer_Writer_open(WriterSettings settings) {
+  drb_setup old_settings = {
+    .board = settings.board,
+    .sequence = settings.sequence,
+    .clock = settings.clock,
+    .block_ticks = settings.block_ticks,
+    .threshold = settings.threshold,
   };
   Writer *self = calloc(1, sizeof *self);
-  if (!self || !(self->writer = drb_writer_new(old_setup, keep_block, self))) abort();
+  if (!self || !(self->writer = drb_writer_new(old_settings, keep_block, self))) abort();
   return self;
 }
 

@@ -5,7 +5,7 @@ import glue
 pub type Channel = u8 where it < 16
 pub type MarkerTime = Int where 0 <= it < 1 << 48
 
-pub data Setup {
+pub data WriterSettings {
   board: u8 = 0,
   sequence: u32 = 0,  // the number of the first block
   clock: u32 = 0,     // what the board's clock reads at first
@@ -16,7 +16,7 @@ pub data Setup {
 pub foreign type Writer
 
 pub port OldWriter {
-  Writer.open(setup: Setup) -> Writer
+  Writer.open(settings: WriterSettings) -> Writer
 
   // These three happen at the current tick, which takes one sample for each channel, and one marker
   // or unlock.

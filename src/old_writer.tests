@@ -4,7 +4,8 @@ import crc
 fn without_trailer(block: [u8]) -> Text { codec.hex(block[..block.size - 5]) }
 
 test "a block has the bytes that FORMAT.md gives, without its quiet samples" {
-  var writer = Writer.open(Setup { board: 7, sequence: 2, clock: 0x01020304, threshold: 5 })
+  var writer =
+    Writer.open(WriterSettings { board: 7, sequence: 2, clock: 0x01020304, threshold: 5 })
   writer.marker(0xa1a2a3a4a5a6)
   for value in [u16(4), 5, 0x1234, 0] {
     writer.advance(1)
@@ -22,7 +23,8 @@ test "a block has the bytes that FORMAT.md gives, without its quiet samples" {
 }
 
 test "a pulse is split where a block ends, and the clock and the sequence wrap" {
-  var writer = Writer.open(Setup { sequence: 0xffffffff, clock: 0xffffffff, block_ticks: 2 })
+  var writer =
+    Writer.open(WriterSettings { sequence: 0xffffffff, clock: 0xffffffff, block_ticks: 2 })
   for value in [u16(1), 2] {
     writer.advance(1)
     writer.sample(0, value)
@@ -38,7 +40,7 @@ test "a pulse is split where a block ends, and the clock and the sequence wrap" 
 }
 
 test "a block that fills up is sent early" {
-  var writer = Writer.open(Setup { block_ticks: 1_000_000 })
+  var writer = Writer.open(WriterSettings { block_ticks: 1_000_000 })
   for _ in 0..2100 {
     for channel in 0..16 { writer.sample(u8(channel), 9) }
     writer.advance(1)
@@ -49,7 +51,7 @@ test "a block that fills up is sent early" {
 }
 
 test "a tick takes one sample for each channel, and one signal" {
-  var writer = Writer.open(Setup {})
+  var writer = Writer.open(WriterSettings {})
   writer.sample(0, 9)
   writer.marker(0)
   expect writer.sample(0, 9) fails glue.LibraryError { .. }

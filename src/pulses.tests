@@ -1,4 +1,4 @@
-import ./old_writer { Setup }
+import ./old_writer { WriterSettings }
 import ./recording { Input, joined, record }
 
 fn pulses_in(board_blocks: [List<u8>]) -> List<Pulse> {
@@ -7,7 +7,7 @@ fn pulses_in(board_blocks: [List<u8>]) -> List<Pulse> {
 
 // Blocks of two ticks, with a pulse that lies in the first three of them.
 fn split_pulse() -> List<List<u8>> {
-  record(Setup { board: 4, block_ticks: 2 }, [(1, :pulse(3, [1, 2, 3, 4])), (7, :unlock)])
+  record(WriterSettings { board: 4, block_ticks: 2 }, [(1, :pulse(3, [1, 2, 3, 4])), (7, :unlock)])
 }
 
 test "a pulse is rejoined across three blocks" {
@@ -23,15 +23,15 @@ test "a pulse isn't joined across a missing block, and both parts are marked" {
 }
 
 test "a pulse isn't joined across a break that the clock doesn't show" {
-  before = record(Setup {}, [(1, :pulse(0, [1]))])
-  after = record(Setup { sequence: 9, clock: 2 }, [(0, :pulse(0, [2])), (5, :unlock)])
+  before = record(WriterSettings {}, [(1, :pulse(0, [1]))])
+  after = record(WriterSettings { sequence: 9, clock: 2 }, [(0, :pulse(0, [2])), (5, :unlock)])
   expect pulses_in(before + after).map(pulse => (pulse.tick, pulse.is_cut))
     == [(1, true), (2, true)]
 }
 
 test "a pulse that's too long for any block comes back whole" {
   samples = List.filled_by(40_000, i => u16(i + 1))
-  [pulse] = pulses_in(record(Setup { block_ticks: 1_000_000 }, [(1, :pulse(0, samples))]))
+  [pulse] = pulses_in(record(WriterSettings { block_ticks: 1_000_000 }, [(1, :pulse(0, samples))]))
     else panic("expected one pulse")
   expect pulse.samples == samples and pulse.pieces == 2
 }
@@ -64,7 +64,7 @@ test "wherever blocks end, the pulses are the loud stretches of each channel" (
     (0, :pulse(1, levels.map(pair => u16(pair[1])))),
   ]
 
-  found = pulses_in(record(Setup { clock, block_ticks, threshold: 2 }, inputs))
+  found = pulses_in(record(WriterSettings { clock, block_ticks, threshold: 2 }, inputs))
   expect found.map(pulse => (pulse.tick, u8(pulse.channel), pulse.samples, pulse.is_cut))
     == expected
 }

@@ -4,7 +4,7 @@
 // shares no code with the command.
 
 import random { Rng }
-import ./old_writer { MarkerTime, Setup }
+import ./old_writer { MarkerTime, WriterSettings }
 import ./random_setups { Entry, NewSetup, Sighting, delay_of, is_masked }
 import ./recording { Input, record }
 
@@ -25,7 +25,7 @@ data Tick { levels: [u16; 2] = [0, 0], signal: Signal = :nothing }
 type Fate = arrives | dropped | damaged
 
 // `fates` has an item for each block.
-pub type History { setup: Setup, ticks: List<Tick>, fates: List<Fate> }
+pub type History { settings: WriterSettings, ticks: List<Tick>, fates: List<Fate> }
 
 pub fn random_histories(seed: u64) -> List<History> {
   var rng = random.new(seed)
@@ -61,19 +61,19 @@ fn random_history(edit rng: Rng, board: u8, delays: [Int]) -> History {
   }
 
   // The clock and the sequence number often wrap.
-  setup = Setup {
+  settings = WriterSettings {
     board,
     sequence: u32.wrap(-rng.below(40)),
     clock: u32.wrap(-rng.below(400)),
     block_ticks: u32(2 + rng.below(20)),
   }
 
-  var fates = List.filled(ticks.size.ceil_div(setup.block_ticks), Fate.arrives)
+  var fates = List.filled(ticks.size.ceil_div(settings.block_ticks), Fate.arrives)
   for _ in 0..rng.below(3) {
     fates[rng.below(fates.size)] = if rng.below(2) == 0 { :dropped } else { :damaged }
   }
 
-  History { setup, ticks, fates }
+  History { settings, ticks, fates }
 }
 
 fn random_period(edit rng: Rng, period: Int, size: Int, delay: Int) -> List<Tick> {
@@ -112,7 +112,7 @@ pub fn History.arriving_blocks(self) -> List<List<u8>> {
     }
   }
 
-  var arriving = record(@setup, inputs)
+  var arriving = record(@settings, inputs)
   for index, fate in reverse @fates {
     if fate is :damaged { arriving[index][9] ^= 1 }
     if fate is :dropped { _ = arriving.remove(index) }
@@ -124,7 +124,7 @@ pub fn History.arriving_blocks(self) -> List<List<u8>> {
 pub fn History.has_damage(self) -> Bool { @fates.has(:damaged) }
 
 fn History.has_arrived(self, at: Int) -> Bool {
-  0 <= at < @ticks.size and @fates[at / @setup.block_ticks] is :arrives
+  0 <= at < @ticks.size and @fates[at / @settings.block_ticks] is :arrives
 }
 
 fn History.is_loud(self, at: Int, channel: Int) -> Bool {
@@ -245,7 +245,7 @@ fn History.pulses(self, entries: [Entry]) -> List<Pulse> {
   var found = List<Pulse>(), first_tick: Int? = none
   for start in 0..@ticks.size {
     if first_tick is none and @has_arrived(start) {
-      first_tick = u32.wrap(start + @setup.clock) - start
+      first_tick = u32.wrap(start + @settings.clock) - start
     }
 
     for channel in 0..2 {
@@ -254,19 +254,19 @@ fn History.pulses(self, entries: [Entry]) -> List<Pulse> {
       while @is_loud(end, channel) { end += 1 }
 
       var verdict = verdict_at(@turning_points(), start)
-      if edit verdict is :time(known) { known -= delay_of(entries, @setup.board, channel) }
+      if edit verdict is :time(known) { known -= delay_of(entries, @settings.board, channel) }
       time = if verdict is :time(known) { "\"time\":{known}," } else { "" }
       tick = start + (first_tick else panic("a loud tick has arrived"))
       is_cut = not @has_arrived(start - 1) or not @has_arrived(end)
       samples = @ticks[start..end].map(each => "{each.levels[channel]}").join(",")
-      json = "\{\"board\":{@setup.board},\"channel\":{channel},{time}\"tick\":{tick},"
+      json = "\{\"board\":{@settings.board},\"channel\":{channel},{time}\"tick\":{tick},"
         + "\"is_cut\":{is_cut},\"samples\":[{samples}]}"
-      is_split = start / @setup.block_ticks != (end - 1) / @setup.block_ticks
+      is_split = start / @settings.block_ticks != (end - 1) / @settings.block_ticks
       found.push(Pulse {
-        board: @setup.board,
+        board: @settings.board,
         channel,
         verdict,
-        is_masked: is_masked(entries, @setup.board, channel),
+        is_masked: is_masked(entries, @settings.board, channel),
         is_split,
         is_cut,
         sample_count: end - start,
@@ -331,7 +331,7 @@ pub fn expected_setup(
 }
 
 pub fn boards_that_went_back(histories: [History]) -> List<Int> {
-  histories.filter(history => history.went_back()).map(history => Int(history.setup.board))
+  histories.filter(history => history.went_back()).map(history => Int(history.settings.board))
 }
 
 fn History.went_back(self) -> Bool {
@@ -344,17 +344,17 @@ pub fn History.stuck_places(self) -> List<Text> {
   long = @pulses([]).filter(pulse => pulse.sample_count > holdover)
   [0, 1]
     .filter(channel => long.any(pulse => pulse.channel == channel))
-    .map(channel => "{@setup.board}.{channel}")
+    .map(channel => "{@settings.board}.{channel}")
 }
 
 // Returns the board's row of the health report, with one space between cells, if it has a row.
 pub fn History.health_row(self, histories: [History], lines: [Text], has_setup: Bool) -> Text? {
   last_block = try @fates.find_last_where(fate => fate is :arrives)
-  end = min((last_block + 1) * @setup.block_ticks, @ticks.size)
+  end = min((last_block + 1) * @settings.block_ticks, @ticks.size)
   is_in_sync = verdict_at(@turning_points(), end - 1) is :time(_)
 
   pulses = @pulses([])
-  own = "\"board\":{@setup.board},"
+  own = "\"board\":{@settings.board},"
   times = @turning_points().filter_map(point => if point.1 is :time(t) { some(t) } else { none })
   var counts: List<Int> = [
     @fates.count(fate => fate is :arrives),
@@ -374,13 +374,13 @@ pub fn History.health_row(self, histories: [History], lines: [Text], has_setup: 
   cells = counts.map(count => "{count}").join(" ")
 
   has_stopped = is_in_sync and histories.any(other => {
-    other.setup.board != @setup.board
+    other.settings.board != @settings.board
       and other.measured_ends().any(time => time > times[times.size - 1] + holdover)
   })
 
   state = if has_stopped { "STOPPED" } else if is_in_sync { "in sync" } else { "OUT OF SYNC" }
   last_marker = if times.last() is some(time) { "{time}" } else { "-" }
-  "{@setup.board} {state} {cells} {last_marker} {@drift()} {@faults(end, has_stopped)}"
+  "{@settings.board} {state} {cells} {last_marker} {@drift()} {@faults(end, has_stopped)}"
 }
 
 // Returns the shared time at which each measured interval ends.

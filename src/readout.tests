@@ -1,6 +1,6 @@
 import crc
 import ./cross_check
-import ./old_writer { Setup }
+import ./old_writer { WriterSettings }
 import ./recording { Input, interleaved, joined, record }
 
 const rules = Rules { window: 2, tolerance: Tolerance { holdover: 1000, max_drift: 0 } }
@@ -8,13 +8,13 @@ const rules = Rules { window: 2, tolerance: Tolerance { holdover: 1000, max_drif
 fn read_out(file: [u8]) -> Readout { build(blocks.decode(file).blocks, rules) }
 
 test "boards whose clocks differ and wrap agree on an event" {
-  first = record(Setup { board: 1, clock: 0xfffffff0, block_ticks: 21 }, [
+  first = record(WriterSettings { board: 1, clock: 0xfffffff0, block_ticks: 21 }, [
     (0, :marker(500)),
     (20, :pulse(0, [1, 2])),
     (40, :pulse(0, [3])),
   ])
 
-  second = record(Setup { board: 2, clock: 77 }, [
+  second = record(WriterSettings { board: 2, clock: 77 }, [
     (1, :pulse(0, [4])),
     (5, :marker(500)),
     (26, :pulse(9, [5])),
@@ -48,7 +48,7 @@ fn arriving_blocks(slots: [Slot], board: u8, clock: u32) -> List<List<u8>> {
     inputs.push((start + 4 + board, :pulse(0, [level, level, 0])))
   }
 
-  var recorded = record(Setup { board, clock, block_ticks: 10 }, inputs)
+  var recorded = record(WriterSettings { board, clock, block_ticks: 10 }, inputs)
   for index, slot in reverse slots {
     if slot.fates[board] is :damaged { recorded[index][9] ^= 1 }
     if slot.fates[board] is :dropped { _ = recorded.remove(index) }
@@ -97,7 +97,7 @@ test "faulty boards give the true events in any interleaving, and no pulse is lo
 }
 
 test "the readers agree on a block with any byte changed and its checksum mended" {
-  recorded = record(Setup { block_ticks: 8 }, [
+  recorded = record(WriterSettings { block_ticks: 8 }, [
     (0, :marker(0)),
     (1, :pulse(1, [1])),
     (3, :marker(3)),

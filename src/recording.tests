@@ -1,13 +1,13 @@
 // Helpers that make test input with the old C writer.
 
-import ./old_writer { Channel, MarkerTime, Setup, Writer }
+import ./old_writer { Channel, MarkerTime, WriterSettings, Writer }
 
 pub type Input = pulse(Channel, List<u16>) | marker(MarkerTime) | unlock
 
 type Step = sample(Channel, u16) | marker(MarkerTime) | unlock
 
 // Returns the blocks of a board that gets each input at the given tick, and stops after the last.
-pub fn record(setup: Setup, inputs: [(Int, Input)]) -> List<List<u8>> {
+pub fn record(settings: WriterSettings, inputs: [(Int, Input)]) -> List<List<u8>> {
   var steps = List<(Int, Step)>()
   for (tick, input) in inputs {
     match input {
@@ -21,7 +21,7 @@ pub fn record(setup: Setup, inputs: [(Int, Input)]) -> List<List<u8>> {
 
   steps.sort_by_int(step => step.0)
 
-  var writer = Writer.open(setup), now = 0
+  var writer = Writer.open(settings), now = 0
   for (tick, step) in steps {
     writer.advance(u32(tick - now))
     now = tick

@@ -5,7 +5,7 @@
 
 import ./blocks
 import ./clocks { Placement, Tolerance }
-import ./old_writer { Setup }
+import ./old_writer { WriterSettings }
 import ./readout { Rules }
 import ./recording { Input, joined, record }
 
@@ -86,7 +86,7 @@ fn placements(periods: [Period], drift: Drift) -> List<(Placement, Int)> {
     }
   }
 
-  var arriving = record(Setup { clock: 0xfff00000, block_ticks }, inputs)
+  var arriving = record(WriterSettings { clock: 0xfff00000, block_ticks }, inputs)
   for index, period in reverse periods {
     at = index * blocks_per_period + loss_delay / block_ticks
     if period.loss is :lost_block { _ = arriving.remove(at) }
