@@ -31,20 +31,18 @@ pub fn regular_markers(count: Size) -> List<Marker> {
   List.filled_by(count, i => Marker { true_time: i * marker_period, reading: i * marker_period })
 }
 
-// Returns the blocks of a board that gets these markers, and stops after the last. Each hit is a
-// true time and a channel.
+pub data TrueHit { time: Int, channel: Channel }
+
+// Returns the blocks of a board that gets these markers and hits, and stops after the last.
 pub fn BoardClock.blocks(
   self,
   board: Int,
   markers: [Marker],
-  hits: [(Int, Channel)] = [],
+  hits: [TrueHit] = [],
 ) -> List<List<u8>> {
   settings = WriterSettings { board: u8(board), clock: @start, block_ticks: marker_period / 4 }
   signals = markers.map(
     marker => (@tick_at(marker.true_time) + marker.slipped, Input.marker(marker.reading))
   )
-  record(
-    settings,
-    signals + hits.map(((time, channel)) => (@tick_at(time), Input.pulse(channel, [1]))),
-  )
+  record(settings, signals + hits.map(hit => (@tick_at(hit.time), Input.pulse(hit.channel, [1]))))
 }

@@ -2,9 +2,12 @@
 import random
 import system { FakeDisk, FakeEnv, FakeLog, FakeStdout }
 import ./clocks { Loss }
-import ./lab_runs { BoardClock, BoardClocks, Marker, marker_period, regular_markers }
+import ./end_to_end/helpers/boards {
+  Hit, exact_blocks, long_block, long_period, on_channel, record_for, short_block,
+}
+import ./lab_runs { BoardClock, BoardClocks, Marker, TrueHit, marker_period, regular_markers }
 import ./old_reader { Batch, OldReader }
-import ./old_writer { WriterSettings }
+import ./old_writer { Channel, WriterSettings }
 import ./random_runs
 import ./random_setups { Entry, Sighting, places, random_entries, setup_text }
 import ./recording { Input, interleaved, joined, record }
@@ -292,26 +295,6 @@ test "the random setups reach events, masked pulses and negative times" {
   for part in [`"event"`, "masked", `"time":-`] { expect printed.count(part) >= 5 }
 }
 
-const long_period = 1 << 20
-
-// Returns one block of whole periods. Each begins with a marker, whose reading is in periods too.
-fn long_block(
-  settings: WriterSettings,
-  readings: [Int],
-  hits: [(Int, u16)],
-  unlocks: [Int] = [],
-) -> List<u8> {
-  ticks = readings.size * long_period
-  var inputs = hits.map(((tick, value)) => (tick, Input.pulse(0, [value])))
-  for tick in unlocks { inputs.push((tick, :unlock)) }
-  for index, reading in readings {
-    inputs.push((index * long_period, :marker(reading * long_period)))
-  }
-
-  inputs.push((ticks - 1, :pulse(0, [0])))  // A quiet sample keeps the board running to the end.
-  joined(record(WriterSettings { ..settings, block_ticks: u32(ticks) }, inputs))
-}
-
 // Saves the blocks with and without stray bytes after each, and returns the exit code for those.
 fn save_with_any_damage(name: Str, saved: [List<u8>]) -> u8 {
   is_damaged = each(false, true)
@@ -351,7 +334,7 @@ test "files in the wrong order exit with 5" {
   for (name, sequence, start, value) in [("run_9", 527, 0, u16(11)), ("run_10", 528, 2, u16(32))] {
     _ = save_with_any_damage(name, [u8(0), 1].map(board => {
       settings = WriterSettings { board, sequence: u32(sequence), clock: u32(start * long_period) }
-      long_block(settings, [start, start + 1], [(100, value)])
+      long_block(settings, [start, start + 1], [Hit(100, value: value)])
     }))
   }
 
@@ -366,8 +349,12 @@ test "files in the wrong order exit with 5" {
 
 test "a restart of the timing unit exits with 5, and names only the board that saw it" {
   _ = save_with_any_damage("run", [
-    long_block(WriterSettings { board: 0 }, [0, 1, 2, 0, 1], [(100, 11), (3_145_828, 22)]),
-    long_block(WriterSettings { board: 1 }, [0, 1], [(100, 22)]),
+    long_block(
+      WriterSettings { board: 0 },
+      [0, 1, 2, 0, 1],
+      [Hit(100, value: 11), Hit(3_145_828, value: 22)],
+    ),
+    long_block(WriterSettings { board: 1 }, [0, 1], [Hit(100, value: 22)]),
   ])
 
   expect run_with("run") == 5
@@ -378,7 +365,7 @@ test "a restart of the timing unit exits with 5, and names only the board that s
 }
 
 test "time didn't go back if a trusted marker comes between two stale ones" {
-  block = long_block(WriterSettings {}, [0, 1, 0, 3, 0, 5], [(5_242_980, 11)])
+  block = long_block(WriterSettings {}, [0, 1, 0, 3, 0, 5], [Hit(5_242_980, value: 11)])
   exit_code = save_with_any_damage("run", [block])
   expect run_with("run") == exit_code and Stderr.out.contains("2 stale_marker")
   expect_went_back([])
@@ -386,14 +373,15 @@ test "time didn't go back if a trusted marker comes between two stale ones" {
 }
 
 // Returns a hit 20 ticks into each of these periods, whose sample is `base` plus the period.
-fn hits_in(periods: [Int], base: Int) -> List<(Int, u16)> {
-  periods.map(period => (period * long_period + 20, u16(base + period)))
+fn hits_in(periods: [Int], base: Int) -> List<Hit> {
+  periods.map(period => Hit(period * long_period + 20, value: u16(base + period)))
 }
 
 // Returns the events that such hits make, if board 0's base is 60 and board 1's is 70.
 fn events_in(periods: [Int]) -> Text {
   var lines = ""
-  for (tick, value) in hits_in(periods, 60) {
+  for hit in hits_in(periods, 60) {
+    Hit { tick, value, .. } = hit
     lines += event_json(
       tick,
       pulse_json(0, tick, tick, value),
@@ -438,7 +426,7 @@ test "a late marker that's the last but one doesn't spoil the last" {
 }
 
 test "time going back gives way to a missing file, and to the old reader disagreeing" {
-  Fs.files["run"] = long_block(WriterSettings {}, [0, 1, 0, 1], [(100, 11)])
+  Fs.files["run"] = long_block(WriterSettings {}, [0, 1, 0, 1], [Hit(100, value: 11)])
   expect run_with("run absent") == 2
 
   wrong = Batch { board: 0, channels: [0], clocks: [100], values: [7] }
@@ -496,8 +484,12 @@ fn states_and_faults() -> List<Text> {
 
 test "a board stopped early if another went on for more than the holdover" {
   exit_code = save_with_any_damage("run", [
-    long_block(WriterSettings { board: 0 }, [0, 1, 2, 3], [(100, 11), (3_145_828, 22)]),
-    long_block(WriterSettings { board: 1 }, [0, 1], [(100, 11)]),
+    long_block(
+      WriterSettings { board: 0 },
+      [0, 1, 2, 3],
+      [Hit(100, value: 11), Hit(3_145_828, value: 22)],
+    ),
+    long_block(WriterSettings { board: 1 }, [0, 1], [Hit(100, value: 11)]),
   ])
 
   (option, row) = each(
@@ -516,8 +508,8 @@ test "a board stopped early if another went on for more than the holdover" {
 
 test "one board's marker far in the future doesn't make another look stopped" {
   exit_code = save_with_any_damage("run", [
-    long_block(WriterSettings { board: 0 }, [0, 1, 2 + (1 << 20)], [(100, 11)]),
-    long_block(WriterSettings { board: 1 }, [0, 1, 2], [(100, 11)]),
+    long_block(WriterSettings { board: 0 }, [0, 1, 2 + (1 << 20)], [Hit(100, value: 11)]),
+    long_block(WriterSettings { board: 1 }, [0, 1, 2], [Hit(100, value: 11)]),
   ])
 
   expect run_with("run") == exit_code
@@ -564,7 +556,7 @@ fn save_small_slip() -> u8 {
 
   save_with_any_damage(
     "run",
-    [long_block(WriterSettings {}, [0, 1, 2, 3], [(1_572_864, 11)])] + slipped,
+    [long_block(WriterSettings {}, [0, 1, 2, 3], [Hit(1_572_864, value: 11)])] + slipped,
   )
 }
 
@@ -635,23 +627,17 @@ test "healthy boards get no warning, at any spacing of markers and the strictest
   }
 }
 
-// Returns a board's one block. Each hit is a tick, a channel and the pulse's one sample.
-fn short_block(board: u8, signals: [(Int, Input)], hits: [(Int, Int, Int)]) -> List<u8> {
-  pulses = hits.map(((tick, channel, value)) => {
-    (tick, Input.pulse(old_writer.Channel(channel), [u16(value)]))
-  })
-
-  quiet_end = (8191, Input.pulse(0, [0]))
-  joined(record(WriterSettings { board, block_ticks: 8192 }, signals + pulses + [quiet_end]))
-}
-
 fn save_setup(text: [u8]) { Fs.files["setup"] = copy text }
 
 test "events are formed and ordered by times less their delays" {
   exit_code = save_with_any_damage("run", [
-    short_block(0, [(0, :marker(0))], [(20, 0, 40), (300, 0, 41)]),
-    short_block(1, [(0, :marker(0))], [(18, 3, 40), (50, 0, 41), (340, 0, 42)]),
-    short_block(2, [(0, :marker(0))], [(15, 0, 40), (306, 0, 41)]),
+    short_block(0, [(0, :marker(0))], [Hit(20, value: 40), Hit(300, value: 41)]),
+    short_block(
+      1,
+      [(0, :marker(0))],
+      [Hit(18, channel: 3, value: 40), Hit(50, value: 41), Hit(340, value: 42)],
+    ),
+    short_block(2, [(0, :marker(0))], [Hit(15, value: 40), Hit(306, value: 41)]),
   ])
 
   save_setup(
@@ -675,8 +661,13 @@ test "events are formed and ordered by times less their delays" {
 test "a delay can make a time negative, but never moves a pulse into or out of sync" {
   signals: List<(Int, Input)> = [(30, :marker(0)), (100, :unlock)]
   exit_code = save_with_any_damage("run", [
-    short_block(0, signals, [(28, 1, 40), (32, 0, 41), (95, 1, 42), (105, 0, 43)]),
-    short_block(1, signals, [(31, 0, 40), (90, 0, 41)]),
+    short_block(0, signals, [
+      Hit(28, channel: 1, value: 40),
+      Hit(32, value: 41),
+      Hit(95, channel: 1, value: 42),
+      Hit(105, value: 43),
+    ]),
+    short_block(1, signals, [Hit(31, value: 40), Hit(90, value: 41)]),
   ])
 
   save_setup("delay 0.0 20\ndelay 0.1 -10\ndelay 1.0 15\ndelay 1 7\n")
@@ -691,8 +682,8 @@ test "a delay can make a time negative, but never moves a pulse into or out of s
 
 test "a bad setup exits with 2, and names its first bad line" {
   _ = save_with_any_damage("run", [
-    short_block(0, [(0, :marker(0))], [(20, 0, 40)]),
-    short_block(1, [(0, :marker(0))], [(26, 0, 40)]),
+    short_block(0, [(0, :marker(0))], [Hit(20, value: 40)]),
+    short_block(1, [(0, :marker(0))], [Hit(26, value: 40)]),
   ])
 
   save_setup("delay 1 6\n# spare\ndelay 1.0 6\n\ndelay 1 6\nmask 1.16\n")
@@ -703,8 +694,8 @@ test "a bad setup exits with 2, and names its first bad line" {
 // One particle hits two boards, and board 1's cable is 30 ticks longer.
 fn save_long_cable() {
   _ = save_with_any_damage("run", [
-    short_block(0, [(0, :marker(0))], [(20, 0, 60)]),
-    short_block(1, [(0, :marker(0))], [(50, 0, 70)]),
+    short_block(0, [(0, :marker(0))], [Hit(20, value: 60)]),
+    short_block(1, [(0, :marker(0))], [Hit(50, value: 70)]),
   ])
 }
 
@@ -744,9 +735,14 @@ test "a setup that can't be read exits with 2" {
 test "a masked pulse is in no event, and is counted as masked if it has a time" {
   signals: List<(Int, Input)> = [(10, :marker(0))]
   exit_code = save_with_any_damage("run", [
-    short_block(0, signals, [(30, 0, 40), (100, 0, 41)]),
-    short_block(1, signals, [(5, 15, 40), (25, 15, 41), (39, 0, 42), (104, 15, 43)]),
-    short_block(2, signals, [(34, 7, 40)]),
+    short_block(0, signals, [Hit(30, value: 40), Hit(100, value: 41)]),
+    short_block(1, signals, [
+      Hit(5, channel: 15, value: 40),
+      Hit(25, channel: 15, value: 41),
+      Hit(39, value: 42),
+      Hit(104, channel: 15, value: 43),
+    ]),
+    short_block(2, signals, [Hit(34, channel: 7, value: 40)]),
   ])
 
   save_setup("mask 1.15\ndelay 1.15 3\nmask 2\nmask 1.15\n")
@@ -786,45 +782,36 @@ test "a masked board's markers still show that another stopped, or that time wen
   expect_went_back([0])
 }
 
-// Returns hits whose samples count up from 40. Each is given as a tick and a channel.
-fn numbered(hits: [(Int, Int)]) -> List<(Int, Int, Int)> {
-  List.filled_by(hits.size, i => (hits[i].0, hits[i].1, 40 + i))
-}
-
-fn on_channel(channel: Int, ticks: [Int]) -> List<(Int, Int)> { ticks.map(tick => (tick, channel)) }
-
-// Returns the block of a board whose ticks are the shared time.
-fn exact_block(board: u8, hits: [(Int, Int)]) -> List<u8> {
-  short_block(board, [(0, :marker(0))], numbered(hits.sorted()))
-}
-
 test "measuring prints a line for each channel outside the reference" {
-  exit_code = save_with_any_damage("run", [
-    exact_block(0, on_channel(0, [276, 788, 1300, 1812]) + on_channel(1, [532, 1044, 1556])),
-    exact_block(
-      1,
-      on_channel(3, [269, 525, 781, 1037]) + on_channel(0, [306, 563, 820, 1078, 1335, 1596, 1853]),
-    ),
-    exact_block(2, [(4096, 5)]),
-  ])
+  exit_code = save_with_any_damage(
+    "run",
+    exact_blocks(0, on_channel(0, [276, 788, 1300, 1812]) + on_channel(1, [532, 1044, 1556]))
+      + exact_blocks(
+        1,
+        on_channel(3, [269, 525, 781, 1037])
+          + on_channel(0, [306, 563, 820, 1078, 1335, 1596, 1853]),
+      )
+      + exact_blocks(2, [Hit(4096, channel: 5)]),
+  )
 
   expect run_with("run --measure 0") == exit_code and Stderr.out.contains("events: 4,")
   expect Stdout.out == "delay 1.0 32 # 6 of 7\n# 1.3 unmeasured: 4 of 4\n# 2.5 unmeasured: 0 of 0\n"
 }
 
 test "measuring keeps the given entries, but for a measured channel's own delay" {
-  exit_code = save_with_any_damage("run", [
-    exact_block(
+  exit_code = save_with_any_damage(
+    "run",
+    exact_blocks(
       1,
       on_channel(0, [264, 520, 776, 1032, 1288])
         + on_channel(15, [279, 535, 791, 1047, 1303])
         + on_channel(1, [326]),
-    ),
-    exact_block(
-      0,
-      on_channel(2, [276, 532, 788, 1044, 1300]) + on_channel(4, [285, 541, 797, 1053, 1309]),
-    ),
-  ])
+    )
+      + exact_blocks(
+        0,
+        on_channel(2, [276, 532, 788, 1044, 1300]) + on_channel(4, [285, 541, 797, 1053, 1309]),
+      ),
+  )
 
   given = "# last week\ndelay 1.0 99\n  mask 1.15   # sparks \ndelay 1 4\n\n"
     + "delay 0.2 5\ndelay 1.1 50 # 9 of 9\n"
@@ -837,11 +824,12 @@ test "measuring keeps the given entries, but for a measured channel's own delay"
 }
 
 test "the reach and the window decide what's measured" {
-  exit_code = save_with_any_damage("run", [
-    exact_block(0, on_channel(0, [20, 60, 296, 552, 808, 1064, 1320, 1576, 1832, 2088])),
-    exact_block(1, on_channel(0, [0, 40, 316, 572, 828, 1084, 1341, 1556, 1812])),
-    exact_block(2, on_channel(1, [22, 62, 298, 554, 810, 1066, 1325, 1581, 1837])),
-  ])
+  exit_code = save_with_any_damage(
+    "run",
+    exact_blocks(0, on_channel(0, [20, 60, 296, 552, 808, 1064, 1320, 1576, 1832, 2088]))
+      + exact_blocks(1, on_channel(0, [0, 40, 316, 572, 828, 1084, 1341, 1556, 1812]))
+      + exact_blocks(2, on_channel(1, [22, 62, 298, 554, 810, 1066, 1325, 1581, 1837])),
+  )
 
   expect run_with("run --measure 0 --reach 20 --window 2") == exit_code
   expect Stdout.out == "delay 1.0 20 # 5 of 7\n# 2.1 unmeasured: 6 of 9\n"
@@ -849,8 +837,10 @@ test "the reach and the window decide what's measured" {
 }
 
 test "the reach is 500 ticks by default" {
-  Fs.files["run"] =
-    exact_block(0, [(1000, 0)]) + exact_block(1, [(499, 0), (500, 1), (1500, 1), (1501, 0)])
+  Fs.files["run"] = joined(
+    exact_blocks(0, [Hit(1000)])
+      + exact_blocks(1, [Hit(499), Hit(500, channel: 1), Hit(1500, channel: 1), Hit(1501)])
+  )
   expect run_with("run --measure 0") == 0
   expect Stdout.out == "# 1.0 unmeasured: 0 of 0\n# 1.1 unmeasured: 1 of 2\n"
 }
@@ -938,7 +928,7 @@ fn save_busy_run(edit rng: random.Rng) -> List<Sighting> {
   particles = List.filled_by(rng.below(25), _ => 10 + rng.below(400))
   var sightings = List<Sighting>(), file = List<u8>()
   for board in 0..3 {
-    var hits = List<(Int, Int)>()
+    var hits = List<Hit>()
     for channel in 0..2 {
       (cable, jitter) = (rng.below(9) - 4, 1 + rng.below(4))
 
@@ -946,12 +936,12 @@ fn save_busy_run(edit rng: random.Rng) -> List<Sighting> {
       var times = Set<Int>()
       for particle in particles { times.add(2 * (particle + cable + rng.below(jitter))) }
       for time in times {
-        hits.push((time, channel))
+        hits.push(Hit(time, Channel(channel)))
         sightings.push(Sighting { board, channel, time })
       }
     }
 
-    file.append(exact_block(u8(board), hits))
+    file.append(joined(exact_blocks(u8(board), hits)))
   }
 
   Fs.files["run"] = file
@@ -1017,11 +1007,11 @@ test "measuring again prints the same setup, whatever bytes a comment holds" (
 fn save_unequal_cables(edit rng: random.Rng, board_clocks: [BoardClock]) -> List<List<Int>> {
   cables = List.filled_by(4, _ => List.filled_by(4, _ => rng.below(200)))
   particles = List.filled_by(2000, i => 1000 + 1400 * i + rng.below(400))
-  sparks = List.filled_by(6000, i => (100 + 450 * i + rng.below(400), old_writer.Channel(15)))
+  sparks = List.filled_by(6000, i => TrueHit { time: 100 + 450 * i + rng.below(400), channel: 15 })
   Fs.files["run"] = joined(List.filled_by(4, board => {
     hits = particles.map(time => {
       channel = rng.below(4)
-      (time + cables[board][channel] + rng.below(3), old_writer.Channel(channel))
+      TrueHit { time: time + cables[board][channel] + rng.below(3), channel: Channel(channel) }
     })
 
     all_hits = if board == 3 { hits + sparks } else { hits }
@@ -1064,7 +1054,7 @@ test "after measuring and masking, each particle is one event of four hits" {
   for board in 0..4 {
     for channel in 0..4 {
       true_delay = cables[board][channel] - cables[0][0]
-      expect (setup.delay(u8(board), old_writer.Channel(channel)) - true_delay).abs() <= 2
+      expect (setup.delay(u8(board), Channel(channel)) - true_delay).abs() <= 2
     }
   }
 
@@ -1075,28 +1065,13 @@ test "after measuring and masking, each particle is one event of four hits" {
   expect text.count("masked") == 6000
 }
 
-// Returns the blocks of a board that records 120 ticks. Each hit is a tick and a channel.
-fn brief_run(
-  settings: WriterSettings,
-  hits: [(Int, Int)],
-  inputs: [(Int, Input)],
-) -> List<List<u8>> {
-  pulses = hits.map(((tick, channel)) => (tick, Input.pulse(old_writer.Channel(channel), [40])))
-  quiet_end = (119, Input.pulse(0, [0]))
-  record(settings, inputs + pulses + [quiet_end])
-}
-
-fn brief_exact_run(board: u8, hits: [(Int, Int)]) -> List<List<u8>> {
-  brief_run(WriterSettings { board }, hits, [(0, :marker(0))])
-}
-
 // Five particles hit 0.0, 1.0 and 1.3, and then 1.3 sparks twice.
 fn save_two_sparks() -> u8 {
   sparking = on_channel(3, [12, 32, 52, 72, 92, 104, 112])
   save_with_any_damage(
     "run",
-    brief_exact_run(0, on_channel(0, [10, 30, 50, 70, 90]))
-      + brief_exact_run(1, on_channel(0, [16, 36, 56, 76, 96]) + sparking),
+    exact_blocks(0, on_channel(0, [10, 30, 50, 70, 90]))
+      + exact_blocks(1, on_channel(0, [16, 36, 56, 76, 96]) + sparking),
   )
 }
 
@@ -1128,9 +1103,9 @@ fn save_three_noisy_channels() -> u8 {
   second = on_channel(10, [5, 15, 25, 35]) + on_channel(2, [7, 17, 27]) + on_channel(0, [12])
   save_with_any_damage(
     "run",
-    brief_exact_run(10, on_channel(1, [5, 15, 25]))
-      + brief_exact_run(2, second)
-      + brief_exact_run(0, on_channel(0, [10, 50])),
+    exact_blocks(10, on_channel(1, [5, 15, 25]))
+      + exact_blocks(2, second)
+      + exact_blocks(0, on_channel(0, [10, 50])),
   )
 }
 
@@ -1154,27 +1129,30 @@ test "no mask is added if the given setup masks the channel or its board" {
 
 test "a pulse that's cut or has no time counts, and a rejoined one counts once" {
   split: List<u16> = [40, 40, 40, 40]
-  second = brief_run(
+  second = record_for(
+    120,
     WriterSettings { board: 1, block_ticks: 60 },
-    on_channel(4, [0, 10, 30]) + on_channel(5, [33, 45]),
     [(20, :marker(20)), (58, :pulse(4, split)), (58, :pulse(5, split))],
+    on_channel(4, [0, 10, 30]) + on_channel(5, [33, 45]),
   )
 
-  exit_code = save_with_any_damage("run", brief_exact_run(0, [(30, 0)]) + second)
+  exit_code = save_with_any_damage("run", exact_blocks(0, [Hit(30)]) + second)
   expect run_with("run --measure 0 --mask-above 3") == exit_code and Stderr.out.contains("events:")
   expect Stdout.out == "mask 1.4 # pulses: 4\n# 1.5 unmeasured: 1 of 3\n"
 }
 
 test "a file that's given twice counts twice" {
-  Fs.files["run"] = exact_block(1, on_channel(3, [10, 20]))
+  Fs.files["run"] = joined(exact_blocks(1, on_channel(3, [10, 20])))
   expect run_with("run run --measure 0 --mask-above 3") == 6
   expect Stdout.out == "mask 1.3 # pulses: 4\n"
 }
 
 test "a noisy channel is no reference, so measuring again prints the same setup" {
   sparks = on_channel(1, [118, 218, 318, 418, 518, 618])
-  Fs.files["run"] = exact_block(0, on_channel(0, [100, 200, 300, 400, 500]) + sparks)
-    + exact_block(1, on_channel(0, [120, 220, 320, 420, 520]))
+  Fs.files["run"] = joined(
+    exact_blocks(0, on_channel(0, [100, 200, 300, 400, 500]) + sparks)
+      + exact_blocks(1, on_channel(0, [120, 220, 320, 420, 520]))
+  )
 
   (count, reference, printed) = each(
     (6, "0", "delay 1.0 2 # 5 of 5\n"),
@@ -1189,7 +1167,7 @@ test "a noisy channel is no reference, so measuring again prints the same setup"
 test "measuring against a noisy or a mistyped place exits with 6, even with damage" {
   _ = save_with_any_damage(
     "run",
-    brief_exact_run(0, on_channel(0, [20, 40])) + brief_exact_run(1, [(22, 0)]),
+    exact_blocks(0, on_channel(0, [20, 40])) + exact_blocks(1, [Hit(22)]),
   )
 
   place = each("0.0", "9")
@@ -1199,15 +1177,15 @@ test "measuring against a noisy or a mistyped place exits with 6, even with dama
 }
 
 test "a pulse that's masked, cut or has no time is no reference, but one usable pulse is" {
-  hits = [(10, 1), (30, 2), (119, 3), (40, 4)]
-  Fs.files["run"] = joined(brief_run(WriterSettings {}, hits, [(20, :marker(20))]))
+  hits = [Hit(10, channel: 1), Hit(30, channel: 2), Hit(119, channel: 3), Hit(40, channel: 4)]
+  Fs.files["run"] = joined(record_for(120, WriterSettings {}, [(20, :marker(20))], hits))
   save_setup("mask 0.2\n")
   for place in ["0.1", "0.2", "0.3"] { _ = measure_twice("", place, has_reference: false) }
   for place in ["0.4", "0"] { _ = measure_twice("", place) }
 }
 
 test "having no reference gives way to time going back, and to the old reader disagreeing" {
-  Fs.files["run"] = long_block(WriterSettings {}, [0, 1, 0, 1], [(100, 11)])
+  Fs.files["run"] = long_block(WriterSettings {}, [0, 1, 0, 1], [Hit(100, value: 11)])
   wrong = Batch { board: 0, channels: [0], clocks: [100], values: [7] }
   OldReader.next_batch.answer_next(some(wrong))
   expect run_with("run --measure 09") == 4 and Stderr.out == ""
@@ -1252,15 +1230,11 @@ test "the new setup reads back with the given masks, the noisy channels' and no 
 
 // Channel 0.0 has a pulse of five samples, and 1.3 has one of six that's split between two blocks.
 fn save_long_pulses() -> u8 {
-  both: List<(Int, Input)> = [(0, :marker(0)), (4, :marker(4)), (7, :pulse(0, [0]))]
-  first = record(
-    WriterSettings { board: 0, block_ticks: 8 },
-    both + [(2, :pulse(0, [60, 60, 60, 60, 60]))],
-  )
-  second = record(
-    WriterSettings { board: 1, block_ticks: 4 },
-    both + [(1, :pulse(3, [99, 99, 99, 99, 92, 99]))],
-  )
+  markers: List<(Int, Input)> = [(0, :marker(0)), (4, :marker(4))]
+  whole = markers + [(2, :pulse(0, [60, 60, 60, 60, 60]))]
+  split = markers + [(1, :pulse(3, [99, 99, 99, 99, 92, 99]))]
+  first = record_for(8, WriterSettings { board: 0, block_ticks: 8 }, whole)
+  second = record_for(8, WriterSettings { board: 1, block_ticks: 4 }, split)
   save_with_any_damage("run", first + second)
 }
 
