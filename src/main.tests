@@ -1,69 +1,24 @@
 // These tests run the real main, with the real C code, on a fake disk.
 import random
-import system { FakeDisk, FakeEnv, FakeLog, FakeStdout }
 import ./clocks { Loss }
 import ./end_to_end/helpers/boards {
   Hit, exact_blocks, long_block, long_period, on_channel, record_for, short_block,
 }
+import ./end_to_end/helpers/command {
+  make_old_reader_misread, measure_twice, outcome_of, save_setup, save_with_any_damage,
+}
+import ./end_to_end/helpers/lines {
+  event_json, expect_warnings, expect_went_back, no_reference_line, pulse_json, states_and_faults,
+  stuck_line, unmatched_json, went_back_line,
+}
+import ./end_to_end/helpers/sample_run { expected_output, save_run }
 import ./lab_runs { BoardClock, BoardClocks, Marker, TrueHit, marker_period, regular_markers }
-import ./old_reader { Batch, OldReader }
 import ./old_writer { Channel, WriterSettings }
 import ./random_runs
 import ./random_setups { Entry, Sighting, places, random_entries, setup_text }
 import ./recording { Input, interleaved, joined, record }
 
-shared type FakeStderr { out: List<u8> = [] }
-
-FakeStderr is Stderr {
-  fn write(edit self, bytes: [u8]) -> Stderr.write {
-    @out.extend(bytes)
-    :done
-  }
-}
-
-with Env = FakeEnv.new(),
-  Fs, Disk, FileInfo = FakeDisk.new(),
-  Stderr = FakeStderr {},
-  Log = FakeLog.new(),
-  Stdout, Console = FakeStdout.new()
-
-// Board 1's pulse is split as its clock wraps, and board 2's second comes 10 ticks after it.
-fn save_run() {
-  first = record(WriterSettings { board: 1, clock: 0xffffffeb, block_ticks: 21 }, [
-    (0, :marker(500)),
-    (20, :pulse(0, [1, 2])),
-    (100, :marker(600)),
-  ])
-
-  second = record(WriterSettings { board: 2, clock: 70 }, [
-    (1, :pulse(0, [4])),
-    (5, :marker(500)),
-    (35, :pulse(9, [5])),
-    (80, :pulse(9, [6])),
-  ])
-
-  Fs.files["first"] = joined(first)
-  Fs.files["second"] = joined(second)
-  Fs.files["first-head"] = first[0]
-  Fs.files["mixed"] = joined([first[1]] + second + first[2..])
-}
-
-const expected_lines: List<Text> = [
-  `{"type":"event","time":520,"pulses":[`
-    + `{"board":1,"channel":0,"time":520,"tick":4294967295,"is_cut":false,"samples":[1,2]},`
-    + `{"board":2,"channel":9,"time":530,"tick":105,"is_cut":false,"samples":[5]}]}`,
-  `{"type":"unmatched","reason":"no_marker_yet","pulse":`
-    + `{"board":2,"channel":0,"tick":71,"is_cut":false,"samples":[4]}}`,
-  `{"type":"unmatched","reason":"alone","pulse":`
-    + `{"board":2,"channel":9,"time":575,"tick":150,"is_cut":true,"samples":[6]}}`,
-]
-
-fn expected_output() -> Text { expected_lines.join("\n") + "\n" }
-
-fn run_with(arguments: Str) -> u8 {
-  Env.arguments = arguments.words().map(word => Text(word))
-  main()
-}
+with main
 
 test "a run gives the same lines however it's spread over files" {
   save_run()
@@ -185,8 +140,7 @@ test "a file that's given twice makes no second event" {
 
 test "nothing is printed if the old reader disagrees" {
   save_run()
-  wrong = Batch { board: 1, channels: [0], clocks: [0xffffffff], values: [7] }
-  OldReader.next_batch.answer_next(some(wrong))
+  make_old_reader_misread(board: 1, clock: 0xffffffff)
   expect run_with("first second") == 4 and Stdout.out == ""
   expect Log.lines == [
     "readout: board 1, channel 0: the old reader has 7 at clock 4294967295, "
@@ -295,41 +249,6 @@ test "the random setups reach events, masked pulses and negative times" {
   for part in [`"event"`, "masked", `"time":-`] { expect printed.count(part) >= 5 }
 }
 
-// Saves the blocks with and without stray bytes after each, and returns the exit code for those.
-fn save_with_any_damage(name: Str, saved: [List<u8>]) -> u8 {
-  is_damaged = each(false, true)
-  Fs.files[name] = saved.flat_map(block => if is_damaged { block + [0xa0, 0x80] } else { block })
-  if is_damaged { 1 } else { 0 }
-}
-
-fn pulse_json(board: Int, time: Int?, tick: Int, value: Int, channel: Int = 0) -> Text {
-  time_field = if time is some(known) { "\"time\":{known}," } else { "" }
-  "\{\"board\":{board},\"channel\":{channel},{time_field}\"tick\":{tick},"
-    + "\"is_cut\":false,\"samples\":[{value}]}"
-}
-
-fn event_json(time: Int, first: Str, second: Str) -> Text {
-  "\{\"type\":\"event\",\"time\":{time},\"pulses\":[{first},{second}]}\n"
-}
-
-fn unmatched_json(reason: Str, pulse: Str) -> Text {
-  "\{\"type\":\"unmatched\",\"reason\":\"{reason}\",\"pulse\":{pulse}}\n"
-}
-
-fn went_back_line(board: Int) -> Text {
-  "readout: board {board}: shared time went back: "
-    + "check the files' order, and whether the timing unit restarted\n"
-}
-
-fn stuck_line(place: Str) -> Text { "readout: channel {place}: stuck above the threshold\n" }
-
-// Checks that these lines, and nothing else, come before the report.
-fn expect_warnings(lines: [Text]) {
-  expect Stderr.out.utf8_lossy().starts_with(lines.join("") + "board  at end")
-}
-
-fn expect_went_back(boards: [Int]) { expect_warnings(boards.map(went_back_line)) }
-
 test "files in the wrong order exit with 5" {
   for (name, sequence, start, value) in [("run_9", 527, 0, u16(11)), ("run_10", 528, 2, u16(32))] {
     _ = save_with_any_damage(name, [u8(0), 1].map(board => {
@@ -429,8 +348,7 @@ test "time going back gives way to a missing file, and to the old reader disagre
   Fs.files["run"] = long_block(WriterSettings {}, [0, 1, 0, 1], [Hit(100, value: 11)])
   expect run_with("run absent") == 2
 
-  wrong = Batch { board: 0, channels: [0], clocks: [100], values: [7] }
-  OldReader.next_batch.answer_next(some(wrong))
+  make_old_reader_misread(board: 0, clock: 100)
   expect run_with("run") == 4 and Stdout.out == "" and Stderr.out == ""
   expect run_with("run") == 5
 }
@@ -471,15 +389,6 @@ test "files of two markers each exit with 5 in any order but the right one" (
   order = [0, 1, 2, 3].sorted_by(file => ranks[file])
   expect run_with(order.map(file => "{file}").join(" ")) == if order.is_sorted() { 0 } else { 5 }
   expect_went_back(List.filled_by(if order.is_sorted() { 0 } else { boards.size }, board => board))
-}
-
-// Returns what each row of the report says under "at end" and "faults".
-fn states_and_faults() -> List<Text> {
-  rows = Stderr.out.utf8_lossy().lines().filter(line => line[0].is_digit()).map(line => Text(line))
-  rows.map(row => {
-    cells = row.split_text("  ").filter(cell => not cell.is_blank())
-    "{cells[1].trim()}: {cells[12].trim()}"
-  })
 }
 
 test "a board stopped early if another went on for more than the holdover" {
@@ -626,8 +535,6 @@ test "healthy boards get no warning, at any spacing of markers and the strictest
     expect not Stderr.out.contains(warning)
   }
 }
-
-fn save_setup(text: [u8]) { Fs.files["setup"] = copy text }
 
 test "events are formed and ordered by times less their delays" {
   exit_code = save_with_any_damage("run", [
@@ -859,47 +766,8 @@ test "a bad place or reach exits with 2" {
 
 test "no setup is printed if the old reader disagrees" {
   save_run()
-  wrong = Batch { board: 1, channels: [0], clocks: [0xffffffff], values: [7] }
-  OldReader.next_batch.answer_next(some(wrong))
+  make_old_reader_misread(board: 1, clock: 0xffffffff)
   expect run_with("first second --measure 1") == 4 and Stdout.out == ""
-}
-
-// Returns the exit code, standard output and standard error of one run.
-fn outcome_of(arguments: Str) -> (u8, List<u8>, List<u8>) {
-  Stdout.out.clear()
-  Stderr.out.clear()
-  exit_code = run_with(arguments)
-  (exit_code, Stdout.out, Stderr.out)
-}
-
-fn no_reference_line(place: Str) -> Text {
-  "readout: --measure {place}: no usable pulse to measure against\n"
-}
-
-// Measures with the saved setup and then with the printed one, and returns what both printed.
-fn measure_twice(
-  options: Str,
-  reference: Str,
-  mask_above: Int? = none,
-  has_reference: Bool = true,
-) -> List<u8> {
-  var arguments = "run --setup setup {options} --measure {reference}"
-  if mask_above is some(count) { arguments.add(" --mask-above {count}") }
-
-  (plain_code, _, plain_report) = outcome_of("run --setup setup {options}")
-  (exit_code, printed, report) = outcome_of(arguments)
-  if has_reference {
-    expect exit_code == plain_code and report == plain_report
-  } else {
-    expect exit_code == if plain_code == 5 { 5 } else { 6 }
-    expect report
-      == plain_report.replace("board  at end", no_reference_line(reference) + "board  at end")
-  }
-
-  save_setup(printed)
-  (second_code, reprinted, _) = outcome_of(arguments)
-  expect second_code == exit_code and reprinted == printed
-  printed
 }
 
 test "measuring faulty boards gives the model's setup, and the usual report and exit code" (
@@ -1186,8 +1054,7 @@ test "a pulse that's masked, cut or has no time is no reference, but one usable 
 
 test "having no reference gives way to time going back, and to the old reader disagreeing" {
   Fs.files["run"] = long_block(WriterSettings {}, [0, 1, 0, 1], [Hit(100, value: 11)])
-  wrong = Batch { board: 0, channels: [0], clocks: [100], values: [7] }
-  OldReader.next_batch.answer_next(some(wrong))
+  make_old_reader_misread(board: 0, clock: 100)
   expect run_with("run --measure 09") == 4 and Stderr.out == ""
   expect run_with("run --measure 09") == 5 and Stderr.out.contains(no_reference_line("9"))
 }
@@ -1258,4 +1125,5 @@ test "a masked channel can be stuck" {
   expect run_with("run --holdover 5 --setup setup") == exit_code
   expect Stdout.out == unmatched_json("alone", five_samples) + unmatched_json("masked", six_samples)
   expect Stderr.out.starts_with(stuck_line("1.3")) and Stderr.out.contains("0.0  1 stuck_channel")
+  expect states_and_faults() == ["in sync: none", "in sync: 1 stuck_channel"]
 }
