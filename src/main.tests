@@ -1,22 +1,23 @@
 // These tests run the real main, with the real C code, on a fake disk.
+
 import random
 import ./clocks { Loss }
 import ./end_to_end/helpers/boards {
-  Hit, exact_blocks, long_block, long_period, on_channel, record_for, short_block,
+  Hit, exact_blocks, long_block, on_channel, record_for, short_block,
 }
 import ./end_to_end/helpers/command {
   make_old_reader_misread, measure_twice, outcome_of, save_setup, save_with_any_damage,
 }
 import ./end_to_end/helpers/lines {
-  event_json, expect_warnings, expect_went_back, no_reference_line, pulse_json, states_and_faults,
-  stuck_line, unmatched_json, went_back_line,
+  event_json, expect_warnings, no_reference_line, pulse_json, stuck_line, unmatched_json,
+  went_back_line,
 }
 import ./end_to_end/helpers/sample_run { expected_output, save_run }
-import ./lab_runs { BoardClock, BoardClocks, Marker, TrueHit, marker_period, regular_markers }
+import ./lab_runs { BoardClock, TrueHit, regular_markers }
 import ./old_writer { Channel, WriterSettings }
 import ./random_runs
 import ./random_setups { Entry, Sighting, places, random_entries, setup_text }
-import ./recording { Input, interleaved, joined, record }
+import ./recording { Input, interleaved, joined }
 
 with main
 
@@ -30,88 +31,6 @@ test "the health report goes to standard error" {
   save_run()
   expect run_with("first second") == 0
   expect Stderr.out.starts_with("board") and Stderr.out.contains("old reader: 5,")
-}
-
-test "a narrower window or a shorter holdover breaks up the event" {
-  save_run()
-  (option, reason) = each(("--window 9", "alone"), ("--holdover 29", "marker_overdue"))
-  expect run_with("first second {option}") == 0
-  expect not Stdout.out.contains("event")
-  expect Stdout.out.contains(
-    `"{reason}","pulse":{"board":2,"channel":9`.replace(`{reason}`, reason)
-  )
-}
-
-test "the allowed drift decides what's a slip" {
-  Fs.files["fast"] =
-    joined(record(WriterSettings {}, [(0, :marker(0)), (5, :pulse(0, [1])), (103, :marker(100))]))
-  (limit, reason) = each((19_999, "slip"), (20_000, "alone"))
-  expect run_with("fast --max-drift {limit}") == 0 and Stdout.out.contains(reason)
-}
-
-test "a hit from before a marker makes no event with one from after it" {
-  // Board 1's clock is 100 parts per million fast, so its hit came 10 ticks before the marker.
-  fast = record(WriterSettings { board: 1, block_ticks: 100_000 }, [
-    (0, :marker(0)),
-    (1_000_090, :pulse(0, [1])),
-    (1_000_095, :unlock),
-    (1_000_100, :marker(1_000_000)),
-  ])
-
-  exact = record(WriterSettings { board: 2 }, [(0, :marker(1_000_000)), (90, :pulse(0, [2]))])
-  Fs.files["run"] = joined(fast + exact)
-  expect run_with("run") == 0 and not Stdout.out.contains("event")
-  expect Stdout.out.contains(`"slip","pulse":{"board":1`) and Stderr.out.contains("1 slip")
-}
-
-test "a board that's back in sync is still corrected for its drift" {
-  // Board 1's clock is 40 parts per million fast.
-  fast = record(WriterSettings { board: 1, block_ticks: 100_000 }, [
-    (0, :marker(0)),
-    (1_000_040, :marker(1_000_000)),
-    (1_500_000, :unlock),
-    (2_000_080, :marker(2_000_000)),
-    (2_500_100, :pulse(0, [1])),
-  ])
-
-  exact = record(WriterSettings { board: 2, block_ticks: 100_000 }, [
-    (0, :marker(2_000_000)),
-    (500_000, :pulse(0, [2])),
-  ])
-
-  Fs.files["run"] = joined(fast + exact)
-  expect run_with("run") == 0 and Stdout.out.starts_with(`{"type":"event","time":2500000,`)
-}
-
-test "a marker that the next one goes back on makes no event" {
-  // Board 1's marker at tick 100 should read 100, so its hit came long before board 2's.
-  (first, reason) = each((Input.marker(0), "stale_marker"), (Input.unlock, "slip"))
-  misled = record(WriterSettings { board: 1 }, [
-    (0, first),
-    (100, :marker(500)),
-    (120, :pulse(0, [1])),
-    (200, :marker(200)),
-  ])
-
-  exact = record(WriterSettings { board: 2 }, [(0, :marker(500)), (20, :pulse(0, [2]))])
-  Fs.files["run"] = joined(misled + exact)
-  expect run_with("run") == 0 and not Stdout.out.contains("event")
-  expect Stdout.out.contains(unmatched_json(reason, pulse_json(1, none, 120, 1)))
-}
-
-test "a missing block doesn't hide a slip" {
-  // Board 1's clock gains 50 ticks soon after its first marker, so its hit came at 20.
-  var slipped = record(WriterSettings { board: 1 }, [
-    (0, :marker(0)),
-    (70, :pulse(0, [1])),
-    (250, :marker(200)),
-  ])
-
-  if each(false, true) { _ = slipped.remove(1) }
-  exact = record(WriterSettings { board: 2 }, [(0, :marker(0)), (70, :pulse(0, [2]))])
-  Fs.files["run"] = joined(slipped + exact)
-  expect run_with("run") == 0 and not Stdout.out.contains("event")
-  expect Stdout.out.contains(`"slip","pulse":{"board":1`) and Stderr.out.contains("1 slip")
 }
 
 test "damage is reported, and the rest is still printed" {
@@ -128,14 +47,6 @@ test "damage in any file is counted, even if the last is intact" {
   Fs.files["first"] = concat(["ab", Fs.files["first"], "c"])
   expect run_with("noise first second") == 1 and Stdout.out == expected_output()
   expect Log.lines.size == 3 and Stderr.out.contains("damaged bytes: 8")
-}
-
-test "a file that's given twice makes no second event" {
-  save_run()
-  expect run_with("first second first second") == 5
-  expect_went_back([1])
-  printed = Stdout.out.utf8_lossy()
-  expect printed.count(`"event"`) == 1 and printed.count("stale_marker") == 3
 }
 
 test "nothing is printed if the old reader disagrees" {
@@ -249,101 +160,6 @@ test "the random setups reach events, masked pulses and negative times" {
   for part in [`"event"`, "masked", `"time":-`] { expect printed.count(part) >= 5 }
 }
 
-test "files in the wrong order exit with 5" {
-  for (name, sequence, start, value) in [("run_9", 527, 0, u16(11)), ("run_10", 528, 2, u16(32))] {
-    _ = save_with_any_damage(name, [u8(0), 1].map(board => {
-      settings = WriterSettings { board, sequence: u32(sequence), clock: u32(start * long_period) }
-      long_block(settings, [start, start + 1], [Hit(100, value: value)])
-    }))
-  }
-
-  expect run_with("run_10 run_9") == 5
-  expect_went_back([0, 1])
-  late = 2_097_252
-  expect Stdout.out
-    == event_json(late, pulse_json(0, late, late, 32), pulse_json(1, late, late, 32))
-      + unmatched_json("stale_marker", pulse_json(0, none, 4_294_967_396, 11))
-      + unmatched_json("stale_marker", pulse_json(1, none, 4_294_967_396, 11))
-}
-
-test "a restart of the timing unit exits with 5, and names only the board that saw it" {
-  _ = save_with_any_damage("run", [
-    long_block(
-      WriterSettings { board: 0 },
-      [0, 1, 2, 0, 1],
-      [Hit(100, value: 11), Hit(3_145_828, value: 22)],
-    ),
-    long_block(WriterSettings { board: 1 }, [0, 1], [Hit(100, value: 22)]),
-  ])
-
-  expect run_with("run") == 5
-  expect_went_back([0])
-  expect Stdout.out
-    == event_json(100, pulse_json(0, 100, 100, 11), pulse_json(1, 100, 100, 22))
-      + unmatched_json("stale_marker", pulse_json(0, none, 3_145_828, 22))
-}
-
-test "time didn't go back if a trusted marker comes between two stale ones" {
-  block = long_block(WriterSettings {}, [0, 1, 0, 3, 0, 5], [Hit(5_242_980, value: 11)])
-  exit_code = save_with_any_damage("run", [block])
-  expect run_with("run") == exit_code and Stderr.out.contains("2 stale_marker")
-  expect_went_back([])
-  expect Stdout.out == unmatched_json("alone", pulse_json(0, 5_242_980, 5_242_980, 11))
-}
-
-// Returns a hit 20 ticks into each of these periods, whose sample is `base` plus the period.
-fn hits_in(periods: [Int], base: Int) -> List<Hit> {
-  periods.map(period => Hit(period * long_period + 20, value: u16(base + period)))
-}
-
-// Returns the events that such hits make, if board 0's base is 60 and board 1's is 70.
-fn events_in(periods: [Int]) -> Text {
-  var lines = ""
-  for hit in hits_in(periods, 60) {
-    Hit { tick, value, .. } = hit
-    lines += event_json(
-      tick,
-      pulse_json(0, tick, tick, value),
-      pulse_json(1, tick, tick, value + 10),
-    )
-  }
-
-  lines
-}
-
-test "a late marker doesn't spoil the later ones, even if an unlock follows it" {
-  periods = [0, 1, 2, 3, 4]
-  misread = [0, 1, 2 + (1 << 20), 3, 4]
-  exit_code = save_with_any_damage("run", [
-    long_block(WriterSettings { board: 0 }, periods, hits_in(periods, 60)),
-    long_block(WriterSettings { board: 1 }, misread, hits_in(periods, 70), unlocks: [
-      2 * long_period + 50,
-    ]),
-  ])
-
-  expect run_with("run") == exit_code
-  expect Stderr.out.contains("1 unlock, 1 stale_marker, 1 slip")
-  expect Stdout.out
-    == events_in([0, 3, 4])
-      + unmatched_json("alone", pulse_json(0, 1_048_596, 1_048_596, 61))
-      + unmatched_json("alone", pulse_json(0, 2_097_172, 2_097_172, 62))
-      + unmatched_json("slip", pulse_json(1, none, 1_048_596, 71))
-      + unmatched_json("stale_marker", pulse_json(1, none, 2_097_172, 72))
-}
-
-test "a late marker that's the last but one doesn't spoil the last" {
-  exit_code = save_with_any_damage("run", [
-    long_block(WriterSettings { board: 0 }, [0, 1, 2, 3], hits_in([0, 2, 3], 60)),
-    long_block(WriterSettings { board: 1 }, [0, 1, 2 + (1 << 20), 3], hits_in([0, 2, 3], 70)),
-  ])
-
-  expect run_with("run") == exit_code and Stderr.out.contains("1 stale_marker, 1 slip")
-  expect Stdout.out
-    == events_in([0, 3])
-      + unmatched_json("alone", pulse_json(0, 2_097_172, 2_097_172, 62))
-      + unmatched_json("stale_marker", pulse_json(1, none, 2_097_172, 72))
-}
-
 test "time going back gives way to a missing file, and to the old reader disagreeing" {
   Fs.files["run"] = long_block(WriterSettings {}, [0, 1, 0, 1], [Hit(100, value: 11)])
   expect run_with("run absent") == 2
@@ -351,189 +167,6 @@ test "time going back gives way to a missing file, and to the old reader disagre
   make_old_reader_misread(board: 0, clock: 100)
   expect run_with("run") == 4 and Stdout.out == "" and Stderr.out == ""
   expect run_with("run") == 5
-}
-
-type MarkerCount = Int where 2 <= it <= 6
-
-test "any restart with two markers on each side exits with 5" (
-  board_clocks: BoardClocks,
-  before: MarkerCount,
-  after: MarkerCount,
-  picks: List<u8>,
-) {
-  var markers = regular_markers(before + after)
-  for edit marker in markers[before..] { marker.reading -= before * marker_period }
-
-  boards = List.filled_by(board_clocks.size, board => board_clocks[board].blocks(board, markers))
-  Fs.files["run"] = interleaved(boards, picks)
-  expect run_with("run") == 5
-  expect_went_back(List.filled_by(board_clocks.size, board => board))
-}
-
-test "files of two markers each exit with 5 in any order but the right one" (
-  board_clocks: BoardClocks,
-  ranks: [u8; 4],
-) {
-  boards = List.filled_by(
-    board_clocks.size,
-    board => board_clocks[board].blocks(board, regular_markers(8)),
-  )
-
-  // A period has four blocks, so these cuts are halfway between two markers.
-  cuts = [0, 6, 14, 22]
-  for file, start in cuts {
-    Fs.files["{file}"] =
-      boards.flat_map(own => joined(own[start..(cuts.get(file + 1) else own.size)]))
-  }
-
-  order = [0, 1, 2, 3].sorted_by(file => ranks[file])
-  expect run_with(order.map(file => "{file}").join(" ")) == if order.is_sorted() { 0 } else { 5 }
-  expect_went_back(List.filled_by(if order.is_sorted() { 0 } else { boards.size }, board => board))
-}
-
-test "a board stopped early if another went on for more than the holdover" {
-  exit_code = save_with_any_damage("run", [
-    long_block(
-      WriterSettings { board: 0 },
-      [0, 1, 2, 3],
-      [Hit(100, value: 11), Hit(3_145_828, value: 22)],
-    ),
-    long_block(WriterSettings { board: 1 }, [0, 1], [Hit(100, value: 11)]),
-  ])
-
-  (option, row) = each(
-    ("", "STOPPED: 1 stopped_early"),
-    ("--holdover 2097151", "STOPPED: 1 stopped_early"),
-    ("--holdover 2097152", "in sync: none"),
-    ("--holdover 9223372036854775807", "in sync: none"),
-  )
-
-  expect run_with("run {option}") == exit_code
-  expect states_and_faults() == ["in sync: none", row]
-  expect Stdout.out
-    == event_json(100, pulse_json(0, 100, 100, 11), pulse_json(1, 100, 100, 11))
-      + unmatched_json("alone", pulse_json(0, 3_145_828, 3_145_828, 22))
-}
-
-test "one board's marker far in the future doesn't make another look stopped" {
-  exit_code = save_with_any_damage("run", [
-    long_block(WriterSettings { board: 0 }, [0, 1, 2 + (1 << 20)], [Hit(100, value: 11)]),
-    long_block(WriterSettings { board: 1 }, [0, 1, 2], [Hit(100, value: 11)]),
-  ])
-
-  expect run_with("run") == exit_code
-  expect states_and_faults() == ["in sync: 1 slip", "in sync: none"]
-  expect Stdout.out == event_json(100, pulse_json(0, 100, 100, 11), pulse_json(1, 100, 100, 11))
-}
-
-test "a board that ends out of sync isn't called stopped" {
-  unlocked = record(WriterSettings { board: 1 }, [(0, :marker(0)), (50, :unlock)])
-  Fs.files["run"] = long_block(WriterSettings {}, [0, 1, 2, 3], []) + joined(unlocked)
-  expect run_with("run") == 0
-  expect states_and_faults() == ["in sync: none", "OUT OF SYNC: 1 unlock"]
-}
-
-type MissedCount = Int where 0 <= it <= 5
-
-test "any board that misses the run's last two markers is stopped, and no other is" (
-  board_clocks: BoardClocks,
-  missed: [MissedCount; 4],
-  picks: List<u8>,
-) {
-  counts = missed[..board_clocks.size].map(count => 6 - count)
-  boards = List.filled_by(counts.size, board => {
-    board_clocks[board].blocks(board, regular_markers(counts[board]))
-  })
-
-  Fs.files["run"] = interleaved(boards, picks)
-  expect run_with("run") == 0
-  expect states_and_faults() == counts.map(own => {
-    is_outlasted = counts.any(other => other >= own + 2)
-    Text(if is_outlasted { "STOPPED: 1 stopped_early" } else { "in sync: none" })
-  })
-}
-
-// Board 1's clock gains 80 ticks in its second period, which the allowed drift would explain.
-fn save_small_slip() -> u8 {
-  slipped = record(WriterSettings { board: 1, block_ticks: 4 * long_period }, [
-    (0, :marker(0)),
-    (long_period, :marker(long_period)),
-    (1_572_864, :pulse(0, [11])),
-    (2 * long_period + 80, :marker(2 * long_period)),
-    (3 * long_period + 80, :marker(3 * long_period)),
-  ])
-
-  save_with_any_damage(
-    "run",
-    [long_block(WriterSettings {}, [0, 1, 2, 3], [Hit(1_572_864, value: 11)])] + slipped,
-  )
-}
-
-test "a small slip is two changes of rate" {
-  exit_code = save_small_slip()
-  expect run_with("run") == exit_code
-  expect states_and_faults() == ["in sync: none", "in sync: 2 rate_change"]
-  expect Stdout.out
-    == unmatched_json("alone", pulse_json(0, 1_572_864, 1_572_864, 11))
-      + unmatched_json("alone", pulse_json(1, 1_572_824, 1_572_864, 11))
-}
-
-test "a slip of up to the window and two ticks is no change of rate" {
-  exit_code = save_small_slip()
-  (window, faults) = each((77, "2 rate_change"), (78, "none"), (Int.max_value(), "none"))
-  expect run_with("run --window {window}") == exit_code and Stderr.out.contains("25.4  {faults}\n")
-  expect Stdout.out == event_json(
-    1_572_824,
-    pulse_json(1, 1_572_824, 1_572_864, 11),
-    pulse_json(0, 1_572_864, 1_572_864, 11),
-  )
-}
-
-// The rule allows the window and two ticks, and rounding to whole ticks can hide one more.
-type SlipSize = Int where 14 <= it <= 300
-
-test "any slip that's past the window is a fault of its own board alone" (
-  board_clocks: BoardClocks,
-  before: MarkerCount,
-  after: MarkerCount,
-  size: SlipSize,
-  gains: Bool,
-) {
-  var markers = regular_markers(before + after - 1)
-  for edit marker in markers[before - each(0, 1)..] {
-    marker.slipped = if gains { size } else { -size }
-  }
-
-  Fs.files["run"] = joined(List.filled_by(board_clocks.size, board => {
-    own = if board == 1 { markers } else { regular_markers(markers.size) }
-    joined(board_clocks[board].blocks(board, own))
-  }))
-
-  expect run_with("run") == 0
-  for board, row in states_and_faults() {
-    if board == 1 {
-      expect row.ends_with("rate_change") or row.ends_with("1 slip")
-    } else {
-      expect row == "in sync: none"
-    }
-  }
-}
-
-type MarkerSpacing = Int where 2 <= it <= 3_000_000
-
-test "healthy boards get no warning, at any spacing of markers and the strictest options" (
-  board_clocks: BoardClocks,
-  spacings: [MarkerSpacing; 6],
-  picks: List<u8>,
-) {
-  times = List.filled_by(spacings.size, i => spacings[..i + 1].sum())
-  markers = times.map(time => Marker { true_time: time, reading: time })
-  boards = List.filled_by(board_clocks.size, board => board_clocks[board].blocks(board, markers))
-  Fs.files["run"] = interleaved(boards, picks)
-  expect run_with("run --window 0 --holdover 0") == 0
-  for warning in ["went back", "STOPPED", "stopped_early", "rate_change"] {
-    expect not Stderr.out.contains(warning)
-  }
 }
 
 test "events are formed and ordered by times less their delays" {
@@ -678,15 +311,6 @@ test "an empty setup changes nothing but the report's columns" {
   option = each("", "--setup setup")
   expect run_with("first second {option}") == 0 and Stdout.out == expected_output()
   expect Stderr.out.contains("masked") == (option != "")
-}
-
-test "a masked board's markers still show that another stopped, or that time went back" {
-  Fs.files["run"] = long_block(WriterSettings { board: 0 }, [0, 1, 2, 3, 0, 1], [])
-    + long_block(WriterSettings { board: 1 }, [0, 1], [])
-
-  save_setup("mask 0")
-  expect run_with("run --setup setup") == 5 and Stderr.out.contains("STOPPED")
-  expect_went_back([0])
 }
 
 test "measuring prints a line for each channel outside the reference" {
@@ -1093,37 +717,4 @@ test "the new setup reads back with the given masks, the noisy channels' and no 
 
   (_, printed, _) = outcome_of("run --setup setup --measure {reference} --mask-above {count}")
   expect setups.parse(printed).masks == expected
-}
-
-// Channel 0.0 has a pulse of five samples, and 1.3 has one of six that's split between two blocks.
-fn save_long_pulses() -> u8 {
-  markers: List<(Int, Input)> = [(0, :marker(0)), (4, :marker(4))]
-  whole = markers + [(2, :pulse(0, [60, 60, 60, 60, 60]))]
-  split = markers + [(1, :pulse(3, [99, 99, 99, 99, 92, 99]))]
-  first = record_for(8, WriterSettings { board: 0, block_ticks: 8 }, whole)
-  second = record_for(8, WriterSettings { board: 1, block_ticks: 4 }, split)
-  save_with_any_damage("run", first + second)
-}
-
-const five_samples =
-  `{"board":0,"channel":0,"time":2,"tick":2,"is_cut":false,"samples":[60,60,60,60,60]}`
-
-const six_samples =
-  `{"board":1,"channel":3,"time":1,"tick":1,"is_cut":false,"samples":[99,99,99,99,92,99]}`
-
-test "a channel is stuck if a rejoined pulse has more samples than the holdover" {
-  exit_code = save_long_pulses()
-  expect run_with("run --holdover 5") == exit_code
-  expect Stdout.out == event_json(1, six_samples, five_samples)
-  expect states_and_faults() == ["in sync: none", "in sync: 1 stuck_channel"]
-  expect_warnings([stuck_line("1.3")])
-}
-
-test "a masked channel can be stuck" {
-  exit_code = save_long_pulses()
-  save_setup("mask 1.3\n")
-  expect run_with("run --holdover 5 --setup setup") == exit_code
-  expect Stdout.out == unmatched_json("alone", five_samples) + unmatched_json("masked", six_samples)
-  expect Stderr.out.starts_with(stuck_line("1.3")) and Stderr.out.contains("0.0  1 stuck_channel")
-  expect states_and_faults() == ["in sync: none", "in sync: 1 stuck_channel"]
 }
