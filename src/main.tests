@@ -2,22 +2,17 @@
 
 import random
 import ./clocks { Loss }
-import ./end_to_end/helpers/boards {
-  Hit, exact_blocks, long_block, on_channel, record_for, short_block,
-}
+import ./end_to_end/helpers/boards { Hit, exact_blocks, long_block, on_channel, record_for }
 import ./end_to_end/helpers/command {
   make_old_reader_misread, measure_twice, outcome_of, save_setup, save_with_any_damage,
 }
-import ./end_to_end/helpers/lines {
-  event_json, expect_warnings, no_reference_line, pulse_json, stuck_line, unmatched_json,
-  went_back_line,
-}
-import ./end_to_end/helpers/sample_run { expected_output, save_run }
+import ./end_to_end/helpers/lines { expect_warnings, no_reference_line, stuck_line, went_back_line }
+import ./end_to_end/helpers/sample_run { expected_output, save_long_cable, save_run }
 import ./lab_runs { BoardClock, TrueHit, regular_markers }
 import ./old_writer { Channel, WriterSettings }
 import ./random_runs
 import ./random_setups { Entry, Sighting, places, random_entries, setup_text }
-import ./recording { Input, interleaved, joined }
+import ./recording { interleaved, joined }
 
 with main
 
@@ -169,76 +164,6 @@ test "time going back gives way to a missing file, and to the old reader disagre
   expect run_with("run") == 5
 }
 
-test "events are formed and ordered by times less their delays" {
-  exit_code = save_with_any_damage("run", [
-    short_block(0, [(0, :marker(0))], [Hit(20, value: 40), Hit(300, value: 41)]),
-    short_block(
-      1,
-      [(0, :marker(0))],
-      [Hit(18, channel: 3, value: 40), Hit(50, value: 41), Hit(340, value: 42)],
-    ),
-    short_block(2, [(0, :marker(0))], [Hit(15, value: 40), Hit(306, value: 41)]),
-  ])
-
-  save_setup(
-    "# cables\r\ndelay 1 30\r\n\r\n\tdelay  1.3\t-2  # short cable\r\n"
-      + "delay 2 -5\r\ndelay 255.15 1000000"
-  )
-
-  expect run_with("run --setup setup") == exit_code and Stderr.out.contains("events: 2,")
-  tied = [
-    pulse_json(0, 20, 20, 40),
-    pulse_json(1, 20, 18, 40, channel: 3),
-    pulse_json(1, 20, 50, 41),
-  ]
-
-  expect Stdout.out
-    == event_json(20, tied.join(","), pulse_json(2, 20, 15, 40))
-      + event_json(300, pulse_json(0, 300, 300, 41), pulse_json(1, 310, 340, 42))
-      + unmatched_json("alone", pulse_json(2, 311, 306, 41))
-}
-
-test "a delay can make a time negative, but never moves a pulse into or out of sync" {
-  signals: List<(Int, Input)> = [(30, :marker(0)), (100, :unlock)]
-  exit_code = save_with_any_damage("run", [
-    short_block(0, signals, [
-      Hit(28, channel: 1, value: 40),
-      Hit(32, value: 41),
-      Hit(95, channel: 1, value: 42),
-      Hit(105, value: 43),
-    ]),
-    short_block(1, signals, [Hit(31, value: 40), Hit(90, value: 41)]),
-  ])
-
-  save_setup("delay 0.0 20\ndelay 0.1 -10\ndelay 1.0 15\ndelay 1 7\n")
-  expect run_with("run --setup setup") == exit_code and Stderr.out.contains("1 unlock")
-  expect Stdout.out
-    == event_json(-18, pulse_json(0, -18, 32, 41), pulse_json(1, -14, 31, 40))
-      + unmatched_json("no_marker_yet", pulse_json(0, none, 28, 40, channel: 1))
-      + unmatched_json("alone", pulse_json(0, 75, 95, 42, channel: 1))
-      + unmatched_json("unlock", pulse_json(0, none, 105, 43))
-      + unmatched_json("alone", pulse_json(1, 45, 90, 41))
-}
-
-test "a bad setup exits with 2, and names its first bad line" {
-  _ = save_with_any_damage("run", [
-    short_block(0, [(0, :marker(0))], [Hit(20, value: 40)]),
-    short_block(1, [(0, :marker(0))], [Hit(26, value: 40)]),
-  ])
-
-  save_setup("delay 1 6\n# spare\ndelay 1.0 6\n\ndelay 1 6\nmask 1.16\n")
-  expect run_with("run --setup setup") == 2 and Stdout.out == "" and Stderr.out == ""
-  expect Log.lines == ["readout: setup: line 5: this place already has a delay"]
-}
-
-// One particle hits two boards, and board 1's cable is 30 ticks longer.
-fn save_long_cable() {
-  _ = save_with_any_damage("run", [
-    short_block(0, [(0, :marker(0))], [Hit(20, value: 60)]),
-    short_block(1, [(0, :marker(0))], [Hit(50, value: 70)]),
-  ])
-}
-
 test "a second setup exits with 2" {
   save_long_cable()
   Fs.files["delays.txt"] = concat(["delay 1 30\n"])
@@ -255,62 +180,6 @@ test "any option that's given twice exits with 2 and is named, even with the sam
   (repeated, separator) = (names[each(0..names.size)], each(" ", "="))
   expect run_with("{once_each} run --{repeated}{separator}1") == 2 and Stdout.out == ""
   expect Log.lines == ["readout: --{repeated} was given twice (see --help)"]
-}
-
-test "a CR that doesn't end its line exits with 2, even in a comment" {
-  save_long_cable()
-  (text, number) =
-    each(("# cables\rdelay 1 30\r", 1), ("delay 0 0\r\nmask 1.15 # sparks\rdelay 1 30\r", 2))
-  save_setup(text)
-  expect run_with("run --setup setup") == 2 and Stdout.out == ""
-  expect Log.lines == ["readout: setup: line {number}: a line has to end with LF or CRLF, not CR"]
-}
-
-test "a setup that can't be read exits with 2" {
-  save_run()
-  expect run_with("first second --setup absent") == 2 and Stdout.out == ""
-  expect Log.lines.size == 1 and Log.lines[0].contains("absent")
-}
-
-test "a masked pulse is in no event, and is counted as masked if it has a time" {
-  signals: List<(Int, Input)> = [(10, :marker(0))]
-  exit_code = save_with_any_damage("run", [
-    short_block(0, signals, [Hit(30, value: 40), Hit(100, value: 41)]),
-    short_block(1, signals, [
-      Hit(5, channel: 15, value: 40),
-      Hit(25, channel: 15, value: 41),
-      Hit(39, value: 42),
-      Hit(104, channel: 15, value: 43),
-    ]),
-    short_block(2, signals, [Hit(34, channel: 7, value: 40)]),
-  ])
-
-  save_setup("mask 1.15\ndelay 1.15 3\nmask 2\nmask 1.15\n")
-  expect run_with("run --setup setup") == exit_code
-  expect Stdout.out
-    == event_json(20, pulse_json(0, 20, 30, 40), pulse_json(1, 29, 39, 42))
-      + unmatched_json("alone", pulse_json(0, 90, 100, 41))
-      + unmatched_json("no_marker_yet", pulse_json(1, none, 5, 40, channel: 15))
-      + unmatched_json("masked", pulse_json(1, 12, 25, 41, channel: 15))
-      + unmatched_json("masked", pulse_json(1, 91, 104, 43, channel: 15))
-      + unmatched_json("masked", pulse_json(2, 24, 34, 40, channel: 7))
-
-  expect Stderr.out.starts_with(
-    "board  at end   blocks  pulses  in events  alone  unsynced  masked  rejoined  cut  markers"
-      + "  last marker  drift ppm  faults\n"
-      + "0      in sync       1       2          1      1         0       0         0    0        1"
-      + "            0          -  none\n"
-      + "1      in sync       1       4          1      0         1       2         0    0        1"
-      + "            0          -  none\n"
-  )
-}
-
-test "an empty setup changes nothing but the report's columns" {
-  save_run()
-  save_setup("")
-  option = each("", "--setup setup")
-  expect run_with("first second {option}") == 0 and Stdout.out == expected_output()
-  expect Stderr.out.contains("masked") == (option != "")
 }
 
 test "measuring prints a line for each channel outside the reference" {
@@ -557,105 +426,6 @@ test "after measuring and masking, each particle is one event of four hits" {
   expect text.count("masked") == 6000
 }
 
-// Five particles hit 0.0, 1.0 and 1.3, and then 1.3 sparks twice.
-fn save_two_sparks() -> u8 {
-  sparking = on_channel(3, [12, 32, 52, 72, 92, 104, 112])
-  save_with_any_damage(
-    "run",
-    exact_blocks(0, on_channel(0, [10, 30, 50, 70, 90]))
-      + exact_blocks(1, on_channel(0, [16, 36, 56, 76, 96]) + sparking),
-  )
-}
-
-test "a channel with more pulses than the count gets a mask instead of a delay" {
-  exit_code = save_two_sparks()
-  (count, printed) = each(
-    ("0", "mask 0.0 # pulses: 5\nmask 1.0 # pulses: 5\nmask 1.3 # pulses: 7\n"),
-    ("6", "mask 1.3 # pulses: 7\ndelay 1.0 6 # 5 of 5\n"),
-    ("+06", "mask 1.3 # pulses: 7\ndelay 1.0 6 # 5 of 5\n"),
-    ("7", "delay 1.0 6 # 5 of 5\ndelay 1.3 2 # 5 of 7\n"),
-    ("1000000000", "delay 1.0 6 # 5 of 5\ndelay 1.3 2 # 5 of 7\n"),
-  )
-
-  expect run_with("run --measure 0 --mask-above {count}")
-    == if count == "0" { 6 } else { exit_code }
-  expect Stdout.out == printed and Stderr.out.contains("events: 5,")
-  expect not Stderr.out.contains("masked")
-}
-
-test "a noisy channel keeps its old delay" {
-  exit_code = save_two_sparks()
-  save_setup("delay 1.3 9 # old\ndelay 1.0 1\n")
-  expect run_with("run --setup setup --measure 0 --mask-above 5") == exit_code
-  expect Stdout.out == "delay 1.3 9 # old\nmask 1.3 # pulses: 7\ndelay 1.0 6 # 5 of 5\n"
-  expect Stderr.out.contains("masked")
-}
-
-fn save_three_noisy_channels() -> u8 {
-  second = on_channel(10, [5, 15, 25, 35]) + on_channel(2, [7, 17, 27]) + on_channel(0, [12])
-  save_with_any_damage(
-    "run",
-    exact_blocks(10, on_channel(1, [5, 15, 25]))
-      + exact_blocks(2, second)
-      + exact_blocks(0, on_channel(0, [10, 50])),
-  )
-}
-
-test "new masks go by board and channel, before the measurements" {
-  exit_code = save_three_noisy_channels()
-  expect run_with("run --measure 0.0 --mask-above 2") == exit_code
-    and Stderr.out.contains("events:")
-  expect Stdout.out
-    == "mask 2.2 # pulses: 3\nmask 2.10 # pulses: 4\nmask 10.1 # pulses: 3\n"
-      + "# 2.0 unmeasured: 1 of 1\n"
-}
-
-test "no mask is added if the given setup masks the channel or its board" {
-  exit_code = save_three_noisy_channels()
-  given = "mask 10  # unplugged\ndelay 2.10 4\ndelay 2.0 1\nmask 2.2\n"
-  save_setup(given)
-  expect run_with("run --setup setup --measure 0 --mask-above 2") == exit_code
-  expect Stdout.out == given + "mask 2.10 # pulses: 4\n# 2.0 unmeasured: 1 of 1\n"
-  expect Stderr.out.contains("masked")
-}
-
-test "a pulse that's cut or has no time counts, and a rejoined one counts once" {
-  split: List<u16> = [40, 40, 40, 40]
-  second = record_for(
-    120,
-    WriterSettings { board: 1, block_ticks: 60 },
-    [(20, :marker(20)), (58, :pulse(4, split)), (58, :pulse(5, split))],
-    on_channel(4, [0, 10, 30]) + on_channel(5, [33, 45]),
-  )
-
-  exit_code = save_with_any_damage("run", exact_blocks(0, [Hit(30)]) + second)
-  expect run_with("run --measure 0 --mask-above 3") == exit_code and Stderr.out.contains("events:")
-  expect Stdout.out == "mask 1.4 # pulses: 4\n# 1.5 unmeasured: 1 of 3\n"
-}
-
-test "a file that's given twice counts twice" {
-  Fs.files["run"] = joined(exact_blocks(1, on_channel(3, [10, 20])))
-  expect run_with("run run --measure 0 --mask-above 3") == 6
-  expect Stdout.out == "mask 1.3 # pulses: 4\n"
-}
-
-test "a noisy channel is no reference, so measuring again prints the same setup" {
-  sparks = on_channel(1, [118, 218, 318, 418, 518, 618])
-  Fs.files["run"] = joined(
-    exact_blocks(0, on_channel(0, [100, 200, 300, 400, 500]) + sparks)
-      + exact_blocks(1, on_channel(0, [120, 220, 320, 420, 520]))
-  )
-
-  (count, reference, printed) = each(
-    (6, "0", "delay 1.0 2 # 5 of 5\n"),
-    (5, "0", "mask 0.1 # pulses: 6\ndelay 1.0 20 # 5 of 5\n"),
-    (5, "0.1", "mask 0.1 # pulses: 6\n# 0.0 unmeasured: 0 of 0\n# 1.0 unmeasured: 0 of 0\n"),
-  )
-
-  save_setup("")
-  expect measure_twice("", reference, count, has_reference: reference == "0") == printed
-}
-
 test "measuring against a noisy or a mistyped place exits with 6, even with damage" {
   _ = save_with_any_damage(
     "run",
@@ -681,40 +451,4 @@ test "having no reference gives way to time going back, and to the old reader di
   make_old_reader_misread(board: 0, clock: 100)
   expect run_with("run --measure 09") == 4 and Stderr.out == ""
   expect run_with("run --measure 09") == 5 and Stderr.out.contains(no_reference_line("9"))
-}
-
-test "a bad count exits with 2, and names the option" {
-  _ = save_two_sparks()
-  count = each("1000000001", "99999999999999999999", "-1", "1.5", "1e3", "many", "")
-  expect run_with("run --measure 0 --mask-above {count}") == 2 and Stdout.out == ""
-  expect Log.lines.size == 1 and Log.lines[0].starts_with("readout: --mask-above ")
-}
-
-test "--mask-above needs --measure" {
-  _ = save_two_sparks()
-  expect run_with("run --mask-above 6") == 2 and Stdout.out == ""
-  expect Log.lines == ["readout: --mask-above needs --measure (see --help)"]
-}
-
-// This uses no model. It counts the pulses that the command itself lists.
-test "the new setup reads back with the given masks, the noisy channels' and no others" (
-  seed: u64,
-) {
-  set_time_limit(120s)
-  histories = random_runs.random_histories(seed)
-  Fs.files["run"] = joined(histories.flat_map(history => history.arriving_blocks()))
-  listing = outcome_of("run").1.utf8_lossy()
-
-  var rng = random.new(~seed)
-  save_setup(setup_text(random_entries(edit rng)))
-  (reference, count) = (places[rng.below(places.size)], rng.below(12))
-  var expected = setups.parse(Fs.files["setup"]).masks
-  for place in places.filter_map(text => Place.read(text)) {
-    channel = place.channel else continue
-    is_noisy = listing.count("\"board\":{place.board},\"channel\":{channel},") > count
-    if is_noisy and not expected.has(Place { board: place.board }) { expected.add(place) }
-  }
-
-  (_, printed, _) = outcome_of("run --setup setup --measure {reference} --mask-above {count}")
-  expect setups.parse(printed).masks == expected
 }

@@ -1,8 +1,10 @@
-// A small, healthy run of two boards, for any test that needs no run of its own.
+// Small runs of two healthy boards, for any test that needs no run of its own.
 
 import ../../main
 import ../../old_writer { WriterSettings }
 import ../../recording { joined, record }
+import ./boards { Hit, short_block }
+import ./command { save_with_any_damage }
 
 with main
 
@@ -38,3 +40,11 @@ const expected_lines: List<Text> = [
 ]
 
 pub fn expected_output() -> Text { expected_lines.join("\n") + "\n" }
+
+// One particle hits two boards, and board 1's cable is 30 ticks longer.
+pub fn save_long_cable() {
+  _ = save_with_any_damage("run", [
+    short_block(0, [(0, :marker(0))], [Hit(20, value: 60)]),
+    short_block(1, [(0, :marker(0))], [Hit(50, value: 70)]),
+  ])
+}
