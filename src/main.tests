@@ -1,11 +1,12 @@
 // The command's tests of its files, its options, the old reader's check and which exit code wins.
 // Those of each other subject are in end_to_end/.
 
-import ./end_to_end/helpers/boards { Hit, long_block }
-import ./end_to_end/helpers/command { make_old_reader_misread }
-import ./end_to_end/helpers/lines { no_reference_line }
+import ./end_to_end/helpers/boards { Hit, long_block, on_channel, record_for, short_block }
+import ./end_to_end/helpers/command { make_old_reader_misread, save_with_any_damage }
+import ./end_to_end/helpers/lines { event_json, no_reference_line }
 import ./end_to_end/helpers/sample_run { expected_output, save_long_cable, save_run }
 import ./old_writer { WriterSettings }
+import ./recording { Input }
 
 with main
 
@@ -13,6 +14,30 @@ test "a run gives the same lines however it's spread over files" {
   save_run()
   expect run_with(each("first second", "second first", "first-head mixed")) == 0
   expect Stdout.out == expected_output() and Log.lines == []
+}
+
+test "a pulse can continue from one file into the next" {
+  first = record_for(40, WriterSettings { board: 0, block_ticks: 20 }, [
+    (0, :marker(0)),
+    (18, :pulse(5, [40, 41, 42])),
+  ])
+
+  second = record_for(40, WriterSettings { board: 1, clock: 50, block_ticks: 20 }, [
+    (2, :marker(0)),
+    (19, :pulse(7, [40, 41, 42])),
+  ])
+
+  a_code = save_with_any_damage("a", [first[0], second[0]])
+  b_code = save_with_any_damage("b", [second[1], first[1]])
+  expect run_with("a b") == max(a_code, b_code)
+
+  // A damaged file has two stray bytes after each of its two blocks.
+  expect Stderr.out.contains("old reader: 6, damaged bytes: {4 * (a_code + b_code)}")
+  expect Stdout.out == event_json(
+    17,
+    `{"board":1,"channel":7,"time":17,"tick":69,"is_cut":false,"samples":[40,41,42]}`,
+    `{"board":0,"channel":5,"time":18,"tick":18,"is_cut":false,"samples":[40,41,42]}`,
+  )
 }
 
 test "the health report goes to standard error" {
@@ -49,6 +74,15 @@ test "each empty file is named, and the rest is still printed" {
   expect run_with(each("a first b second", "first second a b")) == 1
   expect Stdout.out == expected_output() and Stderr.out.ends_with("damaged bytes: 0\n")
   expect Log.lines == ["readout: a: empty file", "readout: b: empty file"]
+}
+
+test "damage and empty files are reported even if a later file is missing" {
+  markers: List<(Int, Input)> = [(0, :marker(0)), (100, :marker(100))]
+  Fs.files["run"] = concat([short_block(0, markers, on_channel(0, [10, 90, 110])), "ab"])
+  Fs.files["empty"] = []
+  expect run_with("run empty absent") == 2 and Stdout.out == "" and Stderr.out == ""
+  expect Log.lines[..2]
+    == ["readout: run: skipped 2 damaged bytes at offset 76", "readout: empty: empty file"]
 }
 
 test "a missing file or a bad option prints no events" {

@@ -129,6 +129,14 @@ test "a bad place or reach exits with 2" {
   expect run_with("first second {option}") == 2 and Stdout.out == ""
 }
 
+test "a bad place's message says what a place is" {
+  expect run_with("run --measure 256") == 2
+  expect Log.lines == [
+    "readout: --measure must be a board (0 to 255), or a board, a dot and a channel (0 to 15)"
+      + " (see --help)",
+  ]
+}
+
 test "a reference that isn't in the run measures nothing" {
   save_run()
   expect run_with("first second --measure 255.15 --reach 1000000") == 6

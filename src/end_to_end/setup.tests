@@ -112,6 +112,15 @@ test "a bad setup exits with 2, and names its first bad line" {
   expect Log.lines == ["readout: setup: line 5: this place already has a delay"]
 }
 
+test "a bad setup is reported before the run's files are read" {
+  save_setup("mask 1\ndelay 1.16 4\n")
+  expect run_with("absent --setup setup") == 2 and Stdout.out == ""
+  expect Log.lines == [
+    "readout: setup: line 2: "
+      + "a place is a board (0 to 255), or a board, a dot and a channel (0 to 15)",
+  ]
+}
+
 test "a CR that doesn't end its line exits with 2, even in a comment" {
   save_long_cable()
   (text, number) =

@@ -3,7 +3,7 @@
 import ../main { run_with }
 import ../old_writer { WriterSettings }
 import ../recording { Input, joined, record }
-import ./helpers/boards { Hit, long_block, long_period }
+import ./helpers/boards { Hit, long_block, long_period, on_channel, record_for }
 import ./helpers/command { save_with_any_damage }
 import ./helpers/lines { event_json, pulse_json, unmatched_json }
 import ./helpers/sample_run { save_run }
@@ -40,11 +40,96 @@ test "a narrower window or a shorter holdover breaks up the event" {
   )
 }
 
+test "a hit that's alone leaves the next to open a window, which never stretches" {
+  start: List<(Int, Input)> = [(0, :marker(0))]
+  exit_code = save_with_any_damage(
+    "run",
+    record_for(80, WriterSettings { board: 0 }, start, on_channel(0, [10, 18]))
+      + record_for(80, WriterSettings { board: 1 }, start, [Hit(28)])
+      + record_for(80, WriterSettings { board: 2 }, start, [Hit(29)]),
+  )
+
+  expect run_with("run") == exit_code and Stderr.out.contains("events: 1, unmatched pulses: 2")
+  expect Stdout.out
+    == event_json(18, pulse_json(0, 18, 18, 40), pulse_json(1, 28, 28, 40))
+      + unmatched_json("alone", pulse_json(0, 10, 10, 40))
+      + unmatched_json("alone", pulse_json(2, 29, 29, 40))
+}
+
+test "a pulse has no time if it begins after the holdover and before the next marker" {
+  first = record_for(
+    80,
+    WriterSettings { board: 0 },
+    [(0, :marker(0)), (25, :marker(25)), (60, :marker(60))],
+    on_channel(0, [30, 62]),
+  )
+
+  second = record_for(
+    80,
+    WriterSettings { board: 1 },
+    [(0, :marker(0)), (59, :pulse(2, [40, 40])), (60, :marker(60))],
+    [Hit(30), Hit(31, channel: 1), Hit(60, channel: 3)],
+  )
+
+  exit_code = save_with_any_damage("run", first + second)
+  expect run_with("run --holdover 30") == exit_code and Stderr.out.contains("1 marker_overdue")
+  reaches_marker = `{"board":1,"channel":2,"tick":59,"is_cut":false,"samples":[40,40]}`
+  expect Stdout.out
+    == event_json(30, pulse_json(0, 30, 30, 40), pulse_json(1, 30, 30, 40))
+      + event_json(60, pulse_json(1, 60, 60, 40, channel: 3), pulse_json(0, 62, 62, 40))
+      + unmatched_json("marker_overdue", pulse_json(1, none, 31, 40, channel: 1))
+      + unmatched_json("marker_overdue", reaches_marker)
+}
+
 test "the allowed drift decides what's a slip" {
   Fs.files["fast"] =
     joined(record(WriterSettings {}, [(0, :marker(0)), (5, :pulse(0, [1])), (103, :marker(100))]))
   (limit, reason) = each((19_999, "slip"), (20_000, "alone"))
   expect run_with("fast --max-drift {limit}") == 0 and Stdout.out.contains(reason)
+}
+
+test "a clock at the limit of its drift makes an exact event, and one more tick is a slip" {
+  recorded = [(0, 100, 60), (1, 106, 64), (2, 107, 64)].flat_map(
+    ((board, marker_tick, hit_tick)) => {
+      settings = WriterSettings { board: u8(board), block_ticks: 120 }
+      record_for(120, settings, [(0, :marker(0)), (marker_tick, :marker(100))], [Hit(hit_tick)])
+    }
+  )
+
+  exit_code = save_with_any_damage("run", recorded)
+  expect run_with("run --max-drift 50000 --window 0") == exit_code
+  expect Stderr.out.contains("60000.0  none")
+  expect Stdout.out
+    == event_json(60, pulse_json(0, 60, 60, 40), pulse_json(1, 60, 64, 40))
+      + unmatched_json("slip", pulse_json(2, none, 64, 40))
+}
+
+test "a missing block cuts the pulses beside it, and ends sync until the next marker" {
+  healthy = record_for(
+    120,
+    WriterSettings { board: 0, block_ticks: 120 },
+    [(0, :marker(0)), (100, :marker(100))],
+    on_channel(0, [10, 90, 110]),
+  )
+
+  broken = record_for(
+    120,
+    WriterSettings { board: 1, block_ticks: 40 },
+    [(0, :marker(0)), (38, :pulse(2, [41, 42])), (80, :pulse(2, [41, 43])), (100, :marker(100))],
+    [12, 91, 111].map(tick => Hit(tick, value: 41)),
+  )
+
+  exit_code = save_with_any_damage("run", [broken[0], healthy[0], broken[2]])
+  expect run_with("run") == exit_code and Stderr.out.contains("1 broken_stream")
+  before_gap = `{"board":1,"channel":2,"time":38,"tick":38,"is_cut":true,"samples":[41,42]}`
+  after_gap = `{"board":1,"channel":2,"tick":80,"is_cut":true,"samples":[41,43]}`
+  expect Stdout.out
+    == event_json(10, pulse_json(0, 10, 10, 40), pulse_json(1, 12, 12, 41))
+      + event_json(110, pulse_json(0, 110, 110, 40), pulse_json(1, 111, 111, 41))
+      + unmatched_json("alone", pulse_json(0, 90, 90, 40))
+      + unmatched_json("alone", before_gap)
+      + unmatched_json("broken_stream", after_gap)
+      + unmatched_json("broken_stream", pulse_json(1, none, 91, 41))
 }
 
 test "a missing block doesn't hide a slip" {

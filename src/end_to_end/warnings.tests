@@ -7,8 +7,8 @@ import ../recording { Input, interleaved, joined, record }
 import ./helpers/boards { Hit, long_block, long_period, record_for }
 import ./helpers/command { save_setup, save_with_any_damage }
 import ./helpers/lines {
-  event_json, expect_warnings, expect_went_back, pulse_json, states_and_faults, stuck_line,
-  unmatched_json,
+  event_json, expect_warnings, expect_went_back, no_reference_line, pulse_json, states_and_faults,
+  stuck_line, unmatched_json, went_back_line,
 }
 import ./helpers/sample_run { save_run }
 
@@ -272,6 +272,19 @@ test "a masked board's markers still show that another stopped, or that time wen
   save_setup("mask 0")
   expect run_with("run --setup setup") == 5 and Stderr.out.contains("STOPPED")
   expect_went_back([0])
+}
+
+test "time going back is reported first, then a stuck channel, and then having no reference" {
+  _ = save_with_any_damage("run", record_for(40, WriterSettings {}, [
+    (0, :marker(50)),
+    (4, :marker(54)),
+    (8, :marker(0)),
+    (12, :marker(4)),
+    (20, :pulse(1, [40, 40, 40, 40, 40, 40])),
+  ]))
+
+  expect run_with("run --holdover 5 --measure 9") == 5 and Stdout.out == ""
+  expect_warnings([went_back_line(0), stuck_line("0.1"), no_reference_line("9")])
 }
 
 test "healthy boards get no warning, at any spacing of markers and the strictest options" (
