@@ -4,7 +4,7 @@
 // and either the events or the cables' measured delays.
 import cli
 import io
-import ./blocks { Block }
+import ./blocks
 import ./clocks { PartsPerMillion, Ticks, Tolerance }
 import ./cross_check { Disagreement, Sample }
 import ./health
@@ -13,6 +13,7 @@ import ./noise { PulseLimit }
 import ./output
 import ./peaks { Reach }
 import ./readout { Rules }
+import ./run_files
 import ./setups { BadLine, Place }
 
 // Groups the pulses in one run's readout blocks into events, and prints them as lines of JSON.
@@ -115,39 +116,9 @@ fn run(options: Options) -> Findings {
   }
 
   rules = options.read_rules()
-  var contents = List<List<u8>>(), all_blocks = List<Block>(), damaged_bytes = 0
-  var has_empty_file = false
-  for file in options.files {
-    invariant damaged_bytes >= 0
-      and (damaged_bytes == 0 and not has_empty_file)
-        == every blocks.decode(_) returned done { done.is_intact() }
-    invariant all_blocks == contents.flat_map(bytes => blocks.decode(bytes).blocks)
-
-    bytes = io.reader(file.path()).read_all() catch e { fail Failure.read_failed(e) }
-    if bytes.is_empty() {
-      Log.line("readout: {file}: empty file")
-      has_empty_file = true
-    }
-
-    decoded = blocks.decode(bytes)
-    spec damaged_before = damaged_bytes
-    for at, damage in decoded.damage {
-      invariant if at == 0 {
-        damaged_bytes == damaged_before
-      } else {
-        damaged_bytes > damaged_before
-      }
-
-      Log.line("readout: {file}: skipped {damage.size} damaged bytes at offset {damage.at}")
-      damaged_bytes += damage.size
-    }
-
-    all_blocks.append(take decoded.blocks)
-    contents.push(bytes)
-  }
-
-  built = readout.build(all_blocks, rules)
-  sample_count = cross_check.check(contents, built.pulses) catch e {
+  input = run_files.read(options.files) catch e { fail Failure.read_failed(e) }
+  built = readout.build(take input.blocks, rules)
+  sample_count = cross_check.check(input.contents, built.pulses) catch e {
     fail Failure.readers_differ(e)
   }
 
@@ -168,13 +139,14 @@ fn run(options: Options) -> Findings {
   }
 
   has_setup = options.setup is not none
-  report = warnings + health.report(built, rules, sample_count, damaged_bytes, has_setup)
+  report =
+    warnings + health.report(built, rules, sample_count, input.integrity.damaged_bytes, has_setup)
   if Stderr.write(report + "\n") is :failed(reason) {
     fail Failure.write_failed(io.Error { path: "standard error", reason })
   }
 
   Findings {
-    is_intact: damaged_bytes == 0 and not has_empty_file,
+    is_intact: input.integrity.is_intact(),
     went_back: built.boards.any(board => board.timeline.went_back()),
     lacks_reference,
   }
