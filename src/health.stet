@@ -1,10 +1,18 @@
 // The report on each board's health, for the shift crew to read.
 
 import unicode { Align }
-import ./blocks { Channel }
 import ./clocks { Loss, Ticks }
-import ./pulses { Pulse }
-import ./readout { Board, Readout, Rules }
+import ./readout { Board, Readout }
+import ./warnings { Warnings }
+
+pub data Report {
+  readout: read Readout,
+  warnings: read Warnings,
+  window: Ticks,  // which decides what's a change of rate
+  has_setup: Bool,
+  checked_samples: Int,
+  damaged_bytes: Int,
+}
 
 // What became of one board's pulses.
 data Tally {
@@ -41,73 +49,36 @@ table Column | title: Str    | align: Align {
   faults     | "faults"      | :left
 }
 
-// Returns a line for each board whose shared time went back, and then for each stuck channel.
-pub fn warnings(readout: Readout, rules: Rules) -> Text {
-  advice = "check the files' order, and whether the timing unit restarted"
-  var lines = ""
-  for number, board in readout.boards {
-    if board.timeline.went_back() {
-      lines.add("readout: board {number}: shared time went back: {advice}\n")
-    }
-  }
+// Returns the warnings' lines, a row for each board that sent blocks, and a line of totals.
+pub fn Report.text(self) -> Text { @warnings.lines() + @board_table() + @totals() }
 
-  for (board, channel) in find_stuck_channels(readout.pulses, rules.tolerance.holdover) {
-    lines.add("readout: channel {board}.{channel}: stuck above the threshold\n")
-  }
-
-  lines
-}
-
-// Returns each one's board and channel, in order.
-fn find_stuck_channels(pulses: [Pulse], holdover: Ticks) -> List<(u8, Channel)> {
-  claim result.is_sorted()
-  claim every place: (u8, Channel) {
-    is_stuck = any pulse in pulses {
-      (pulse.board, pulse.channel) == place and pulse.samples.size > holdover
-    }
-
-    result.count(each => each == place) == if is_stuck { 1 } else { 0 }
-  }
-
-  var stuck = Set<(u8, Channel)>()
-  for pulse in pulses {
-    if pulse.samples.size > holdover { stuck.add((pulse.board, pulse.channel)) }
-  }
-
-  stuck.keys().sorted()
-}
-
-pub fn report(
-  readout: Readout,
-  rules: Rules,
-  checked_samples: Int,
-  damaged_bytes: Int,
-  has_setup: Bool = false,
-) -> Text {
-  columns = Column.all.filter(column => has_setup or column is not :masked)
+fn Report.board_table(self) -> Text {
+  columns = Column.all.filter(column => @has_setup or column is not :masked)
   var rows: List<List<Text>> = [columns.map(column => Text(column.title))]
-  for number, tally in tally_boards(readout, rules.tolerance.holdover) {
-    board = readout.boards[number]
+  for number, tally in tally_boards(@readout, @warnings) {
+    board = @readout.boards[number]
     if board.block_count == 0 { continue }
-    state = state_at_end(board, readout.boards)
-    rows.push(columns.map(column => column.cell(number, board, tally, state, rules.window)))
+    state = state_at_end(board, @readout.boards)
+    rows.push(columns.map(column => column.cell(number, board, tally, state, @window)))
   }
 
   unicode.format_table(rows, columns.map(column => column.align))
-    + "events: {readout.events.size}, unmatched pulses: {readout.unmatched.size}, "
-    + "samples that agree with the old reader: {checked_samples}, damaged bytes: {damaged_bytes}"
 }
 
-fn tally_boards(readout: Readout, holdover: Ticks) -> List<Tally> {
+fn Report.totals(self) -> Text {
+  "events: {@readout.events.size}, unmatched pulses: {@readout.unmatched.size}, "
+    + "samples that agree with the old reader: {@checked_samples}, "
+    + "damaged bytes: {@damaged_bytes}\n"
+}
+
+fn tally_boards(readout: Readout, warnings: Warnings) -> List<Tally> {
   var tallies = List.filled(readout.boards.size, Tally {})
   for pulse in readout.pulses {
     if pulse.pieces > 1 { tallies[pulse.board].rejoined += 1 }
     if pulse.is_cut { tallies[pulse.board].cut += 1 }
   }
 
-  for (board, _) in find_stuck_channels(readout.pulses, holdover) {
-    tallies[board].stuck_channels += 1
-  }
+  for (board, _) in warnings.stuck_channels { tallies[board].stuck_channels += 1 }
 
   for event in readout.events {
     for hit in event.hits { tallies[hit.board].in_events += 1 }

@@ -4,6 +4,27 @@ import ./old_writer { WriterSettings }
 import ./readout { Rules }
 import ./recording { joined, record }
 
+fn report_on(
+  recorded: [List<u8>],
+  tolerance: Tolerance,
+  checked_samples: Int = 0,
+  damaged_bytes: Int = 0,
+) -> List<Text> {
+  rules = Rules { window: 2, tolerance }
+  built = readout.build(blocks.decode(joined(recorded)).blocks, rules)
+  found = warnings.find(built, rules, unusable_reference: none)
+  report = Report {
+    readout: built,
+    warnings: found,
+    window: rules.window,
+    has_setup: false,
+    checked_samples,
+    damaged_bytes,
+  }
+
+  report.text().lines().map(line => Text(line))
+}
+
 test "the report has a row for each board that sent blocks" {
   healthy = record(WriterSettings { board: 1, block_ticks: 21 }, [
     (0, :marker(500)),
@@ -23,10 +44,10 @@ test "the report has a row for each board that sent blocks" {
   ])
 
   unplugged = record(WriterSettings { board: 255 }, [])
-  rules = Rules { window: 2, tolerance: Tolerance { holdover: 1000, max_drift: 0 } }
-  built = readout.build(blocks.decode(joined(unplugged + faulty + healthy)).blocks, rules)
+  tolerance = Tolerance { holdover: 1000, max_drift: 0 }
+  lines = report_on(unplugged + faulty + healthy, tolerance, checked_samples: 7, damaged_bytes: 3)
 
-  expect report(built, rules, 7, 3).lines() == [
+  expect lines == [
     "board  at end       blocks  pulses  in events  alone  unsynced  rejoined  cut  markers"
       + "  last marker  drift ppm  faults",
     "1      in sync           5       3          1      2         0         1    0        2"
@@ -44,9 +65,9 @@ test "a board is in sync at the end only if its very last tick is within the hol
     each((30, "in sync", "none"), (31, "OUT OF SYNC", "1 marker_overdue"))
   recorded =
     record(WriterSettings { block_ticks: 7 }, [(0, :marker(0)), (last_tick, :pulse(0, [1]))])
-  rules = Rules { window: 2, tolerance: Tolerance { holdover: 30, max_drift: 0 } }
-  text = report(readout.build(blocks.decode(joined(recorded)).blocks, rules), rules, 1, 0)
-  expect text.lines()[1].contains(state) and text.lines()[1].ends_with(faults)
+  tolerance = Tolerance { holdover: 30, max_drift: 0 }
+  lines = report_on(recorded, tolerance)
+  expect lines[1].contains(state) and lines[1].ends_with(faults)
 }
 
 test "the losses are followed by a change of rate, a stuck channel and stopping early" {
@@ -60,11 +81,12 @@ test "the losses are followed by a change of rate, a stuck channel and stopping 
   ])
 
   healthy = record(WriterSettings { board: 2 }, [(0, :marker(400)), (50, :marker(450))])
-  rules = Rules { window: 2, tolerance: Tolerance { holdover: 100, max_drift: 100_000 } }
-  built = readout.build(blocks.decode(joined(faulty + healthy)).blocks, rules)
-  text = report(built, rules, 0, 0)
-  expect text.lines()[1]
-    .ends_with("  1 unlock, 1 marker_overdue, 1 rate_change, 1 stuck_channel, 1 stopped_early")
+  tolerance = Tolerance { holdover: 100, max_drift: 100_000 }
+  lines = report_on(faulty + healthy, tolerance)
+  [_stuck_line, _heading, row, ..] = lines else panic("too few lines")
+  expect row.ends_with(
+    "  1 unlock, 1 marker_overdue, 1 rate_change, 1 stuck_channel, 1 stopped_early"
+  )
 }
 
 test "each stuck channel counts once, and they go by board and channel" {
@@ -76,14 +98,12 @@ test "each stuck channel counts once, and they go by board and channel" {
     (15, :pulse(3, [1])),
   ])
 
-  rules = Rules { window: 2, tolerance: Tolerance { holdover: 1, max_drift: 0 } }
-  built = readout.build(blocks.decode(joined(first + second)).blocks, rules)
-  expect warnings(built, rules)
-    == ["2.2", "2.10", "10.1"]
-      .map(place => "readout: channel {place}: stuck above the threshold\n")
-      .join("")
+  tolerance = Tolerance { holdover: 1, max_drift: 0 }
+  lines = report_on(first + second, tolerance)
+  expect lines[..3]
+    == ["2.2", "2.10", "10.1"].map(place => "readout: channel {place}: stuck above the threshold")
 
-  text = report(built, rules, 0, 0)
-  expect text.lines()[1].ends_with("  2 stuck_channel")
-  expect text.lines()[2].ends_with("  1 stuck_channel")
+  [_heading, board_2, board_10, ..] = lines[3..] else panic("too few lines")
+  expect board_2.ends_with("  2 stuck_channel")
+  expect board_10.ends_with("  1 stuck_channel")
 }

@@ -7,14 +7,15 @@ import io
 import ./blocks
 import ./clocks { PartsPerMillion, Ticks, Tolerance }
 import ./cross_check { Disagreement, Sample }
-import ./health
+import ./health { Report }
 import ./measuring { Plan }
 import ./noise { PulseLimit }
 import ./output
 import ./peaks { Reach }
-import ./readout { Rules }
-import ./run_files
+import ./readout { Readout, Rules }
+import ./run_files { Integrity }
 import ./setups { BadLine, Place }
+import ./warnings { Warnings }
 
 // Groups the pulses in one run's readout blocks into events, and prints them as lines of JSON.
 // A report on each board's health goes to standard error.
@@ -43,7 +44,7 @@ Options is cli.Cli {
 }
 
 // What decides the exit code of a run that was printed in full.
-data Findings { is_intact: Bool, went_back: Bool, lacks_reference: Bool }
+data Findings { integrity: Integrity, warnings: Warnings }
 
 type Failure =
   | read_failed(io.Error)
@@ -57,6 +58,11 @@ fn Options.read_rules(self) -> Rules {
     tolerance: Tolerance { holdover: @holdover, max_drift: @max_drift },
     setup: if @setup is some(file) { read_setup(file) } else { setups.Setup {} },
   }
+}
+
+// Returns none unless the command is to measure.
+fn Options.plan(self) -> Plan? {
+  Plan { reference: try @measure, reach: @reach, window: @window, mask_above: @mask_above }
 }
 
 fn read_setup(file: cli.File) -> setups.Setup {
@@ -100,56 +106,66 @@ fn run(options: Options) -> Findings {
   // A run with any damage or an empty file never passes for an intact one.
   claim if succeeds { blocks.decode.calls.size == options.files.size }
   claim if succeeds {
-    result.is_intact == every blocks.decode(_) returned decoded { decoded.is_intact() }
+    result.integrity.is_intact() == every blocks.decode(_) returned decoded { decoded.is_intact() }
   }
 
   claim if succeeds {
     any readout.build(_, _) returned built {
-      result.went_back == any board in built.boards { board.timeline.has_stale_pair() }
+      result.warnings.went_back() == any board in built.boards { board.timeline.has_stale_pair() }
     }
   }
 
   claim if succeeds {
-    result.lacks_reference == any measuring.measure(measured, plan) returned _ {
-      not measuring.has_usable_reference(measured, plan.reference, plan.mask_above)
-    }
+    (result.warnings.unusable_reference is not none)
+      == any measuring.measure(measured, plan) returned _ {
+        not measuring.has_usable_reference(measured, plan.reference, plan.mask_above)
+      }
   }
 
   rules = options.read_rules()
   input = run_files.read(options.files) catch e { fail Failure.read_failed(e) }
   built = readout.build(take input.blocks, rules)
-  sample_count = cross_check.check(input.contents, built.pulses) catch e {
+  checked_samples = cross_check.check(input.contents, built.pulses) catch e {
     fail Failure.readers_differ(e)
   }
 
-  var warnings = health.warnings(built, rules), lacks_reference = false
-  if options.measure is some(reference) {
-    Options { reach, window, mask_above, .. } = options
-    survey = measuring.measure(built, Plan { reference, reach, window, mask_above })
-    output.print_setup(measuring.new_setup(built.setup, survey)) catch e {
-      fail Failure.write_failed(e)
-    }
+  unusable_reference = print_output(built, options.plan()) catch e { fail Failure.write_failed(e) }
+  found = warnings.find(built, rules, unusable_reference)
+  write_report(Report {
+    readout: built,
+    warnings: found,
+    window: rules.window,
+    has_setup: options.setup is not none,
+    checked_samples,
+    damaged_bytes: input.integrity.damaged_bytes,
+  })
 
-    lacks_reference = not survey.has_reference
-    if lacks_reference {
-      warnings.add("readout: --measure {reference}: no usable pulse to measure against\n")
-    }
-  } else {
-    output.print(built) catch e { fail Failure.write_failed(e) }
+  Findings { integrity: input.integrity, warnings: found }
+}
+
+// Prints the pulses, or a new setup if there's a plan to measure. Returns the plan's reference if
+// that had no usable pulse.
+fn print_output(built: Readout, plan_to_measure: Plan?) -> Place? {
+  plan = plan_to_measure else {
+    output.print(built)
+    return none
   }
 
-  has_setup = options.setup is not none
-  report =
-    warnings + health.report(built, rules, sample_count, input.integrity.damaged_bytes, has_setup)
-  if Stderr.write(report + "\n") is :failed(reason) {
+  survey = measuring.measure(built, plan)
+  output.print_setup(measuring.new_setup(built.setup, survey))
+  if survey.has_reference { none } else { plan.reference }
+}
+
+fn write_report(report: Report) {
+  if Stderr.write(report.text()) is :failed(reason) {
     fail Failure.write_failed(io.Error { path: "standard error", reason })
   }
+}
 
-  Findings {
-    is_intact: input.integrity.is_intact(),
-    went_back: built.boards.any(board => board.timeline.went_back()),
-    lacks_reference,
-  }
+fn Findings.exit_code(self) -> u8 {
+  if @warnings.went_back() { return 5 }
+  if @warnings.unusable_reference is not none { return 6 }
+  if @integrity.is_intact() { 0 } else { 1 }
 }
 
 fn describe(sample: Sample?) -> LogLine {
@@ -195,7 +211,5 @@ fn main() -> u8 {
 
   options = cli.read<Options>("readout", reject_repeats: true) catch e { return cli.report(e) }
   findings = run(options) catch failure { return failure.report() }
-  if findings.went_back { return 5 }
-  if findings.lacks_reference { return 6 }
-  if findings.is_intact { 0 } else { 1 }
+  findings.exit_code()
 }

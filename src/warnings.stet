@@ -1,0 +1,75 @@
+// Finds the warnings that get a line before the health report. The report's rows and the exit code
+// go by the same findings.
+
+import ./blocks { Channel }
+import ./clocks { Ticks }
+import ./pulses { Pulse }
+import ./readout { Board, Readout, Rules }
+import ./setups { Place }
+
+pub data Warnings {
+  boards_that_went_back: List<Int>,
+  stuck_channels: List<(u8, Channel)>,
+  unusable_reference: Place?,  // what was measured against, if it had no usable pulse
+}
+
+pub fn find(readout: Readout, rules: Rules, unusable_reference: Place?) -> Warnings {
+  claim result.went_back() == any board in readout.boards { board.timeline.has_stale_pair() }
+  claim result.unusable_reference == unusable_reference
+
+  Warnings {
+    boards_that_went_back: find_boards_that_went_back(readout.boards),
+    stuck_channels: find_stuck_channels(readout.pulses, rules.tolerance.holdover),
+    unusable_reference,
+  }
+}
+
+pub fn Warnings.went_back(self) -> Bool { not @boards_that_went_back.is_empty() }
+
+pub fn Warnings.lines(self) -> Text {
+  advice = "check the files' order, and whether the timing unit restarted"
+  var lines = ""
+  for number in @boards_that_went_back {
+    lines.add("readout: board {number}: shared time went back: {advice}\n")
+  }
+
+  for (board, channel) in @stuck_channels {
+    lines.add("readout: channel {board}.{channel}: stuck above the threshold\n")
+  }
+
+  if @unusable_reference is some(reference) {
+    lines.add("readout: --measure {reference}: no usable pulse to measure against\n")
+  }
+
+  lines
+}
+
+fn find_boards_that_went_back(boards: [Board]) -> List<Int> {
+  claim result.is_empty() == every board in boards { not board.timeline.has_stale_pair() }
+
+  var numbers = List<Int>()
+  for number, board in boards {
+    if board.timeline.went_back() { numbers.push(number) }
+  }
+
+  numbers
+}
+
+// Returns each one's board and channel, in order.
+fn find_stuck_channels(pulses: [Pulse], holdover: Ticks) -> List<(u8, Channel)> {
+  claim result.is_sorted()
+  claim every place: (u8, Channel) {
+    is_stuck = any pulse in pulses {
+      (pulse.board, pulse.channel) == place and pulse.samples.size > holdover
+    }
+
+    result.count(each => each == place) == if is_stuck { 1 } else { 0 }
+  }
+
+  var stuck = Set<(u8, Channel)>()
+  for pulse in pulses {
+    if pulse.samples.size > holdover { stuck.add((pulse.board, pulse.channel)) }
+  }
+
+  stuck.keys().sorted()
+}
