@@ -33,20 +33,20 @@ spec fn lists_marker_times(times: [MarkerTime], changes: [Change]) -> Bool {
     }
 }
 
-spec fn lists_steady_starts(starts: [Int], changes: [Change], tolerance: Tolerance) -> Bool {
+spec fn lists_measured_starts(starts: [Int], changes: [Change], tolerance: Tolerance) -> Bool {
   (every j in 0..starts.size {
     every i in 0..j { starts[i] < starts[j] }
-  }) and every i: Int { starts.has(i) == starts_steady(changes, tolerance, i) }
+  }) and every i: Int { starts.has(i) == is_measured_at(changes, tolerance, i) }
 }
 
-spec fn starts_steady(changes: [Change], tolerance: Tolerance, i: Int) -> Bool {
+spec fn is_measured_at(changes: [Change], tolerance: Tolerance, i: Int) -> Bool {
   0 <= i < changes.size - 1
     and changes[i].kind is :marker(_)
     and changes[i + 1].kind is :marker(_)
     and agree(tolerance, changes[i], changes[i + 1])
 }
 
-spec fn is_ahead_at(changes: [Change], tolerance: Tolerance, i: Int) -> Bool {
+spec fn is_late_at(changes: [Change], tolerance: Tolerance, i: Int) -> Bool {
   is_outvoted_at(changes, tolerance, i) or overshoots_at(changes, tolerance, i)
 }
 
@@ -54,8 +54,8 @@ spec fn is_outvoted_at(changes: [Change], tolerance: Tolerance, i: Int) -> Bool 
   0 <= i < changes.size - 1
     and changes[i].kind is :marker(time)
     and changes[i + 1].time() <= time
-    and starts_steady(changes, tolerance, i + 1)
-    and not starts_steady(changes, tolerance, i - 1)
+    and is_measured_at(changes, tolerance, i + 1)
+    and not is_measured_at(changes, tolerance, i - 1)
 }
 
 spec fn overshoots_at(changes: [Change], tolerance: Tolerance, i: Int) -> Bool {
@@ -98,46 +98,46 @@ spec fn Timeline.has_interval(self, i: Int) -> Bool { @is_marker(i) and @is_mark
 spec fn Timeline.ticks_after(self, i: Int) -> Int { @tick_of(i + 1) - @tick_of(i) }
 spec fn Timeline.shared_ticks_after(self, i: Int) -> Int { @time_of(i + 1) - @time_of(i) }
 
-spec fn Timeline.is_steady(self, i: Int) -> Bool { starts_steady(@changes, @tolerance, i) }
+spec fn Timeline.is_measured_at(self, i: Int) -> Bool { is_measured_at(@changes, @tolerance, i) }
 
-spec fn Timeline.is_contradicted(self, i: Int) -> Bool {
-  (@has_interval(i) and not @is_steady(i))
+spec fn Timeline.is_contradicted_at(self, i: Int) -> Bool {
+  (@has_interval(i) and not @is_measured_at(i))
     or (0 <= i + 1 < @changes.size and @changes[i + 1].kind is :loss(:stale_marker))
 }
 
-spec fn Timeline.is_in_sync(self, i: Int, tick: Int) -> Bool {
+spec fn Timeline.keeps_sync_at(self, i: Int, tick: Int) -> Bool {
   @is_marker(i)
     and 0 <= tick - @tick_of(i) <= @tolerance.holdover
     and (i + 1 == @changes.size or tick < @tick_of(i + 1))
-    and not @is_contradicted(i)
+    and not @is_contradicted_at(i)
     and every gap in @gaps { gap <= @tick_of(i) or tick < gap }
 }
 
-spec fn Timeline.is_estimate(self, i: Int, elapsed: Int, shared_elapsed: Int) -> Bool {
+spec fn Timeline.is_estimate_at(self, i: Int, elapsed: Int, shared_elapsed: Int) -> Bool {
   measured = @measured_for(i)
-  if not @is_steady(measured) { return shared_elapsed == elapsed }
+  if not @is_measured_at(measured) { return shared_elapsed == elapsed }
   is_at_rate(@ticks_after(measured), @shared_ticks_after(measured), elapsed, shared_elapsed)
 }
 
-// The last steady interval that starts at or before `i`, or else the first of all.
+// The last measured interval that starts at or before `i`, or else the first of all.
 spec fn Timeline.measured_for(self, i: Int) -> Int {
   opaque
 
-  claim if @is_steady(i) { result == i }
+  claim if @is_measured_at(i) { result == i }
   claim every j: Int {
-    if @is_steady(j) { @is_steady(result) }
+    if @is_measured_at(j) { @is_measured_at(result) }
   }
 
   claim every j: Int {
-    if @is_steady(j) {
+    if @is_measured_at(j) {
       if j <= i { j <= result <= i } else { result <= j }
     }
   }
 
-  @steady_starts.get(@steady_starts.find_last_where(start => start <= i) else 0) else i
+  @measured_starts.get(@measured_starts.find_last_where(start => start <= i) else 0) else i
 }
 
-spec fn Timeline.has_later_marker_before(self, i: Int, time: Int) -> Bool {
+spec fn Timeline.passes_next_marker_at(self, i: Int, time: Int) -> Bool {
   any j in i + 1..@changes.size { @is_marker(j) and @time_of(j) < time }
 }
 
@@ -154,8 +154,8 @@ pub proof fn times_keep_their_order(timeline: Timeline, early: Int, late: Int) {
       every second: Int {
         (tick, time) = (timeline.tick_of(i), timeline.time_of(i))
         if early < late
-            and timeline.is_estimate(i, early - tick, first - time)
-            and timeline.is_estimate(i, late - tick, second - time) {
+            and timeline.is_estimate_at(i, early - tick, first - time)
+            and timeline.is_estimate_at(i, late - tick, second - time) {
           first <= second
         }
       }
@@ -185,15 +185,15 @@ proof fn rate_keeps_order(ticks: Int, shared_ticks: Int, early: (Int, Int), late
 // Correcting for drift never moves a time by more than the allowed drift and two ticks, or to
 // before its marker.
 proof fn estimate_is_bounded(timeline: Timeline, i: Int, elapsed: Int, shared_elapsed: Int) {
-  about timeline.is_estimate(i, elapsed, shared_elapsed)
+  about timeline.is_estimate_at(i, elapsed, shared_elapsed)
 
-  require elapsed >= 0 and timeline.is_estimate(i, elapsed, shared_elapsed)
+  require elapsed >= 0 and timeline.is_estimate_at(i, elapsed, shared_elapsed)
 
   claim shared_elapsed >= 0
   claim is_within_drift(elapsed, shared_elapsed, timeline.tolerance.max_drift, 2)
 
   measured = timeline.measured_for(i)
-  if timeline.is_steady(measured) {
+  if timeline.is_measured_at(measured) {
     (ticks, shared_ticks) = (timeline.ticks_after(measured), timeline.shared_ticks_after(measured))
     part = min(elapsed, ticks)
     shared_part = shared_elapsed - (elapsed - part)
@@ -201,7 +201,7 @@ proof fn estimate_is_bounded(timeline: Timeline, i: Int, elapsed: Int, shared_el
   }
 }
 
-// Part of a steady interval is steady too, but for one more tick that rounding may add.
+// Part of a measured interval is within the drift too, but for one more tick that rounding may add.
 proof fn part_is_within_drift(
   ticks: Int,
   shared_ticks: Int,

@@ -30,13 +30,13 @@ pub type Timeline {
   pub readonly changes: List<Change>,
   gaps: List<Int>,  // the first tick of each gap
   pub readonly marker_times: List<MarkerTime>,  // the shared time of each marker that was trusted
-  steady_starts: List<Int>,  // the index in `changes` at which each steady interval starts
+  measured_starts: List<Int>,  // the index in `changes` at which each measured interval starts
   tolerance: Tolerance,
 }
   claim are_in_order(@changes)
   claim @gaps.is_sorted()
   claim lists_marker_times(@marker_times, @changes)
-  claim lists_steady_starts(@steady_starts, @changes, @tolerance)
+  claim lists_measured_starts(@measured_starts, @changes, @tolerance)
 
 // From one marker to the next, with no other change between them.
 data Interval { ticks: Int, shared_ticks: Int }
@@ -52,7 +52,7 @@ pub fn Timeline.new(spans: [Span], tolerance: Tolerance) -> Timeline {
     invariant every i in 0..index { changes[i] == meaning(spans, tolerance, recorded[i]) }
     invariant are_in_order(changes) and lists_marker_times(marker_times, changes)
     invariant every i in 0..index {
-      if recorded[i].kind is :marker(time) and not is_ahead(spans, tolerance, recorded[i]) {
+      if recorded[i].kind is :marker(time) and not is_late_in(spans, tolerance, recorded[i]) {
         marker_times.last() is some(latest) and time <= latest
       }
     }
@@ -62,14 +62,14 @@ pub fn Timeline.new(spans: [Span], tolerance: Tolerance) -> Timeline {
       continue
     }
 
-    // Trusting a marker that's behind would put two different moments at the same shared time.
-    is_behind = marker_times.last() is some(latest) and time <= latest
+    // Trusting a marker that isn't fresh would put two different moments at the same shared time.
+    is_fresh = if marker_times.last() is some(latest) { latest < time } else { true }
 
     // Both tests mean the same of the list as they do of the blocks.
-    prove is_behind == not is_fresh(spans, tolerance, change)
-    proof same_ahead(recorded, spans, tolerance, index)
+    prove is_fresh == is_fresh_in(spans, tolerance, change)
+    proof same_lateness(recorded, spans, tolerance, index)
 
-    if is_behind or runs_ahead(recorded, index, tolerance) {
+    if not is_fresh or is_late(recorded, index, tolerance) {
       changes.push(Change { tick: change.tick, kind: :loss(:stale_marker) })
     } else {
       changes.push(change)
@@ -77,8 +77,8 @@ pub fn Timeline.new(spans: [Span], tolerance: Tolerance) -> Timeline {
     }
   }
 
-  steady_starts = find_steady_starts(changes, tolerance)
-  Timeline { changes, gaps: find_gaps(spans), marker_times, steady_starts, tolerance }
+  measured_starts = find_measured_starts(changes, tolerance)
+  Timeline { changes, gaps: find_gaps(spans), marker_times, measured_starts, tolerance }
 }
 
 // Returns every jump, unlock and marker, whether or not the marker can be trusted.
@@ -98,7 +98,7 @@ fn list_changes(spans: [Span]) -> List<Change> {
       lists_signals(changes, done.start, done.block.signals)
     }
 
-    invariant every i in 1..index { lists_break_before(changes, spans, i) }
+    invariant every i in 1..index { lists_jump_before(changes, spans, i) }
 
     if index > 0 and not span.is_continuation and not span.follows_gap {
       changes.push(Change { tick: spans[index - 1].end(), kind: :loss(:broken_stream) })
@@ -125,29 +125,29 @@ fn list_changes(spans: [Span]) -> List<Change> {
 }
 
 // Whether a marker is known to read too late. Trusting it would make the good ones after it stale.
-fn runs_ahead(recorded: [Change], index: Size, tolerance: Tolerance) -> Bool {
-  claim result == is_ahead_at(recorded, tolerance, index)
+fn is_late(recorded: [Change], index: Size, tolerance: Tolerance) -> Bool {
+  claim result == is_late_at(recorded, tolerance, index)
 
-  loses_to_next_two(recorded, index, tolerance) or slips_past_next(recorded, index, tolerance)
+  is_outvoted(recorded, index, tolerance) or overshoots(recorded, index, tolerance)
 }
 
 // The next two markers agree on an earlier time, and the one before doesn't back this one.
-fn loses_to_next_two(recorded: [Change], index: Size, tolerance: Tolerance) -> Bool {
+fn is_outvoted(recorded: [Change], index: Size, tolerance: Tolerance) -> Bool {
   claim result == is_outvoted_at(recorded, tolerance, index)
 
   (interval_after(recorded, index) is some(interval) and interval.shared_ticks <= 0)
-    and is_steady_after(recorded, index + 1, tolerance)
-    and not is_steady_after(recorded, index - 1, tolerance)
+    and is_measured(recorded, index + 1, tolerance)
+    and not is_measured(recorded, index - 1, tolerance)
 }
 
 // This marker shows a slip against the one before, and the next reads between the two. It has to be
 // the later of the two, or the good marker that follows a late one would be stale as well.
-fn slips_past_next(recorded: [Change], index: Size, tolerance: Tolerance) -> Bool {
+fn overshoots(recorded: [Change], index: Size, tolerance: Tolerance) -> Bool {
   claim result == overshoots_at(recorded, tolerance, index)
 
   some(:marker(previous)) = recorded.get(index - 1)?.kind else return false
   some(:marker(time)) = recorded.get(index)?.kind else return false
-  if is_steady_after(recorded, index - 1, tolerance) { return false }
+  if is_measured(recorded, index - 1, tolerance) { return false }
 
   for later in index + 1..recorded.size {
     if recorded[later].kind is :marker(next) { return previous < next < time }
@@ -156,8 +156,8 @@ fn slips_past_next(recorded: [Change], index: Size, tolerance: Tolerance) -> Boo
   false
 }
 
-fn is_steady_after(changes: [Change], index: Int, tolerance: Tolerance) -> Bool {
-  claim result == starts_steady(changes, tolerance, index)
+fn is_measured(changes: [Change], index: Int, tolerance: Tolerance) -> Bool {
+  claim result == is_measured_at(changes, tolerance, index)
 
   interval_after(changes, index) is some(interval) and not interval.is_slip(tolerance.max_drift)
 }
@@ -175,16 +175,16 @@ fn find_gaps(spans: [Span]) -> List<Int> {
   gaps
 }
 
-fn find_steady_starts(changes: [Change], tolerance: Tolerance) -> List<Int> {
-  claim lists_steady_starts(result, changes, tolerance)
+fn find_measured_starts(changes: [Change], tolerance: Tolerance) -> List<Int> {
+  claim lists_measured_starts(result, changes, tolerance)
 
   var starts = List<Int>()
   for index in 0..changes.size {
     invariant every i: Int {
-      starts.has(i) == (i < index and starts_steady(changes, tolerance, i))
+      starts.has(i) == (i < index and is_measured_at(changes, tolerance, i))
     }
 
-    if is_steady_after(changes, index, tolerance) { starts.push(index) }
+    if is_measured(changes, index, tolerance) { starts.push(index) }
   }
 
   starts
@@ -194,19 +194,19 @@ pub fn Timeline.place(self, tick: Int) -> Placement {
   // A time needs a recent marker, which is the latest change, and which no later one contradicts.
   claim if result is :at(time) {
     any i in 0..@changes.size {
-      @is_in_sync(i, tick)
-        and @is_estimate(i, tick - @changes[i].tick, time - @time_of(i))
-        and not @has_later_marker_before(i, time)
+      @keeps_sync_at(i, tick)
+        and @is_estimate_at(i, tick - @changes[i].tick, time - @time_of(i))
+        and not @passes_next_marker_at(i, time)
     }
   }
 
   // Nothing else costs a tick its time.
   claim if result is :lost(loss) {
     every i in 0..@changes.size {
-      if @is_in_sync(i, tick) {
+      if @keeps_sync_at(i, tick) {
         loss is :slip and any time: Int {
-          @is_estimate(i, tick - @changes[i].tick, time - @time_of(i))
-            and @has_later_marker_before(i, time)
+          @is_estimate_at(i, tick - @changes[i].tick, time - @time_of(i))
+            and @passes_next_marker_at(i, time)
         }
       }
     }
@@ -223,7 +223,7 @@ pub fn Timeline.place(self, tick: Int) -> Placement {
       if elapsed > @tolerance.holdover { return :lost(:marker_overdue) }
 
       // Nothing says when the clock slipped, so the whole interval is in doubt.
-      if @has_slipped_after(index) { return :lost(:slip) }
+      if @is_contradicted(index) { return :lost(:slip) }
 
       estimate = @estimate(index, time, elapsed)
       if @passes_next_marker(time, estimate) { :lost(:slip) } else { :at(estimate) }
@@ -239,7 +239,7 @@ fn Timeline.first_gap_after(self, index: Int) -> Int? {
 
 fn Timeline.estimate(self, index: Int, time: MarkerTime, elapsed: Int) -> Int {
   proved require 0 <= index < @changes.size and elapsed >= 0
-  claim @is_estimate(index, elapsed, result - time)
+  claim @is_estimate_at(index, elapsed, result - time)
 
   time + elapsed + @drift_correction(index, elapsed)
 }
@@ -267,24 +267,24 @@ fn Interval.is_slip(self, max_drift: PartsPerMillion) -> Bool {
   i128((@shared_ticks - @ticks).abs() - 1) * million > i128(@shared_ticks) * max_drift
 }
 
-fn Timeline.has_slipped_after(self, index: Int) -> Bool {
-  claim result == @is_contradicted(index)
+fn Timeline.is_contradicted(self, index: Int) -> Bool {
+  claim result == @is_contradicted_at(index)
 
   if @changes.get(index + 1)?.kind is some(:loss(:stale_marker)) { return true }
   interval_after(@changes, index) is some(interval) and interval.is_slip(@tolerance.max_drift)
 }
 
-fn Timeline.steady_interval(self, start: Int) -> Interval {
-  interval_after(@changes, start) else panic("a steady interval starts there")
+fn Timeline.measured_interval(self, start: Int) -> Interval {
+  interval_after(@changes, start) else panic("a measured interval starts there")
 }
 
-// Spreads an interval's drift evenly over it. With no next marker, the last steady interval before
-// stands in, or else the first after, but for no more than its own length, since a short one says
-// little about the clock's rate.
+// Spreads an interval's drift evenly over it. With no next marker, the last measured interval
+// before stands in, or else the first after, but for no more than its own length, since a short one
+// says little about the clock's rate.
 fn Timeline.drift_correction(self, index: Int, elapsed: Int) -> Int {
-  count_so_far = @steady_starts.partition_point(start => start <= index)
-  nearest = @steady_starts[..count_so_far].last() else @steady_starts.first() else return 0
-  interval = @steady_interval(nearest)
+  count_so_far = @measured_starts.partition_point(start => start <= index)
+  nearest = @measured_starts[..count_so_far].last() else @measured_starts.first() else return 0
+  interval = @measured_interval(nearest)
   drift = interval.shared_ticks - interval.ticks
   drift.mul_div(min(elapsed, interval.ticks), interval.ticks, :half_even)
     else panic("two markers are never on the same tick")
@@ -311,7 +311,7 @@ pub fn Timeline.faults(self, end: Int) -> List<Loss> {
 
 // Whether the shared time went back. One stale marker alone may just have been misread.
 pub fn Timeline.went_back(self) -> Bool {
-  claim result == @has_stale_pair()
+  claim result == @spec_went_back()
 
   var is_last_stale = false
   for index, change in @changes {
@@ -329,26 +329,26 @@ pub fn Timeline.went_back(self) -> Bool {
 }
 
 // Whether another board was still running more than the holdover after this one's last marker.
-// Only a steady interval shows that, since a marker that's outside one may have been misread.
+// Only a measured interval shows that, since a marker that's outside one may have been misread.
 pub fn Timeline.is_outlasted_by(self, other: Timeline) -> Bool {
-  claim result == @ends_long_before(other)
+  claim result == @spec_is_outlasted_by(other)
 
   last_marker = @marker_times.last() else return false
-  start = other.steady_starts.last() else return false
-  :marker(end) = other.changes[start + 1].kind else panic("a steady interval ends at a marker")
+  start = other.measured_starts.last() else return false
+  :marker(end) = other.changes[start + 1].kind else panic("a measured interval ends at a marker")
   end - last_marker > @tolerance.holdover
 }
 
-// Counts the steady intervals whose rate differs from that of the steady interval before.
+// Counts the measured intervals whose rate differs from that of the measured interval before.
 pub fn Timeline.count_rate_changes(self, window: Ticks) -> Int {
-  claim result == range_list(1, @steady_starts.size).count(n => @changes_rate_at(n, window))
+  claim result == range_list(1, @measured_starts.size).count(n => @changes_rate_at(n, window))
 
   var count = 0
-  for i in 1..@steady_starts.size {
+  for i in 1..@measured_starts.size {
     invariant count == range_list(1, i).count(n => @changes_rate_at(n, window))
 
-    previous = @steady_interval(@steady_starts[i - 1])
-    if @steady_interval(@steady_starts[i]).differs_in_rate(previous, window) { count += 1 }
+    previous = @measured_interval(@measured_starts[i - 1])
+    if @measured_interval(@measured_starts[i]).differs_in_rate(previous, window) { count += 1 }
   }
 
   count
@@ -358,7 +358,8 @@ pub fn Timeline.count_rate_changes(self, window: Ticks) -> Int {
 // is a tick out.
 fn Interval.differs_in_rate(self, other: Interval, window: Ticks) -> Bool {
   claim if @shared_ticks > 0 and other.shared_ticks > 0 {
-    result == rates_differ((@ticks, @shared_ticks), (other.ticks, other.shared_ticks), window)
+    result
+      == spec_differs_in_rate((@ticks, @shared_ticks), (other.ticks, other.shared_ticks), window)
   }
 
   // The shorter length cancels out of both sides, which keeps them within an i128.
@@ -366,11 +367,11 @@ fn Interval.differs_in_rate(self, other: Interval, window: Ticks) -> Bool {
     > (i128(window) + 2) * max(@shared_ticks, other.shared_ticks)
 }
 
-// Returns how fast the clock ran, in parts per million, if any steady interval measured it.
+// Returns how fast the clock ran, in parts per million, if any measured interval measured it.
 pub fn Timeline.drift(self) -> F64? {
   var ticks = 0, shared_ticks = 0
-  for start in @steady_starts {
-    interval = @steady_interval(start)
+  for start in @measured_starts {
+    interval = @measured_interval(start)
     ticks += interval.ticks
     shared_ticks += interval.shared_ticks
   }

@@ -187,14 +187,14 @@ test "the longest interval doesn't overflow" {
     changes,
     gaps: [],
     marker_times: [0, last_time],
-    steady_starts: [0],
+    measured_starts: [0],
     tolerance: loosest,
   }
 
   expect timeline.place((1 << 47) - 1) == :at(last_time - 2)
 }
 
-test "each fault is listed, and drift is measured over steady intervals alone" {
+test "each fault is listed, and drift is measured over measured intervals alone" {
   timeline = timeline_of([
     (0, :marker(0)),
     (1002, :marker(1000)),

@@ -100,7 +100,7 @@ fn state_at_end(board: Board, all_boards: [Board]) -> State {
   claim (result is :out_of_sync) == (board.timeline.place(board.end - 1) is :lost(_))
   claim if result is not :out_of_sync {
     (result is :stopped) == any other in all_boards {
-      other != board and board.timeline.ends_long_before(other.timeline)
+      other != board and board.timeline.spec_is_outlasted_by(other.timeline)
     }
   }
 

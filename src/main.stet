@@ -111,7 +111,7 @@ fn run(options: Options) -> Findings {
 
   claim if succeeds {
     any readout.build(_, _) returned built {
-      result.warnings.went_back() == any board in built.boards { board.timeline.has_stale_pair() }
+      result.warnings.went_back() == any board in built.boards { board.timeline.spec_went_back() }
     }
   }
 
@@ -193,7 +193,7 @@ fn main() -> u8 {
   // A run in which a board's shared time went back never passes for a good one.
   claim if result is not 2..=4 {
     any readout.build(_, _) returned built {
-      (result == 5) == any board in built.boards { board.timeline.has_stale_pair() }
+      (result == 5) == any board in built.boards { board.timeline.spec_went_back() }
     }
   }
 

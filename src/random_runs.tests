@@ -153,7 +153,7 @@ fn History.turning_points(self) -> List<(Int, Verdict)> {
   var latest = -1
   for edit point in points {
     :time(time) = point.1 else continue
-    if time <= latest or is_outvoted(signals, point.0) or is_bypassed(signals, point.0) {
+    if time <= latest or is_outvoted(signals, point.0) or overshoots(signals, point.0) {
       point.1 = :reason("stale_marker")
     } else {
       latest = time
@@ -169,16 +169,16 @@ fn is_outvoted(signals: [(Int, Verdict)], at: Int) -> Bool {
   future = signals.filter(point => point.0 > at)
   (_, shared_ticks) = lengths(past.last(), future.first()) else return false
   shared_ticks <= 0
-    and steady_lengths(past.last_items(2)).is_empty()
-    and not steady_lengths(future.first_items(2)).is_empty()
+    and measured_lengths(past.last_items(2)).is_empty()
+    and not measured_lengths(future.first_items(2)).is_empty()
 }
 
 // Whether the marker at this tick shows a slip, and the next reads between the last one and it.
-fn is_bypassed(signals: [(Int, Verdict)], at: Int) -> Bool {
+fn overshoots(signals: [(Int, Verdict)], at: Int) -> Bool {
   pair = copy signals.filter(point => point.0 <= at).last_items(2)
   [(_, :time(before)), (_, :time(own))] = pair else return false
   next = signals.first_where(point => point.0 > at and point.1 is :time(_))
-  steady_lengths(pair).is_empty() and next is some((_, :time(after))) and before < after < own
+  measured_lengths(pair).is_empty() and next is some((_, :time(after))) and before < after < own
 }
 
 // Returns the board's ticks and the shared ticks from one point to another, if both are markers.
@@ -187,7 +187,7 @@ fn lengths(from: (Int, Verdict)?, to: (Int, Verdict)?) -> (Int, Int)? {
   (second - first, late - early)
 }
 
-fn is_steady(own: Int, shared_ticks: Int) -> Bool {
+fn is_measured(own: Int, shared_ticks: Int) -> Bool {
   100 * (own - shared_ticks).abs() <= 100 + max_drift_percent * shared_ticks
 }
 
@@ -196,12 +196,12 @@ fn without_breaks(points: [(Int, Verdict)]) -> List<(Int, Verdict)> {
   points.filter(point => point.1 != :reason("broken_stream"))
 }
 
-fn steady_lengths(all_points: [(Int, Verdict)]) -> List<(Int, Int)> {
+fn measured_lengths(all_points: [(Int, Verdict)]) -> List<(Int, Int)> {
   points = without_breaks(all_points)
   List
     .filled_by(points.size, i => lengths(points.get(i), points.get(i + 1)))
     .filter_map(interval => interval)
-    .filter(((own, shared_ticks)) => is_steady(own, shared_ticks))
+    .filter(((own, shared_ticks)) => is_measured(own, shared_ticks))
 }
 
 fn verdict_at(points: [(Int, Verdict)], at: Int) -> Verdict {
@@ -215,12 +215,12 @@ fn verdict_at(points: [(Int, Verdict)], at: Int) -> Verdict {
   if future.first()?.1 == :reason("stale_marker") { return :reason("slip") }
 
   ahead = lengths(past.last(), future.first())
-  if ahead is some((own, shared_ticks)) and not is_steady(own, shared_ticks) {
+  if ahead is some((own, shared_ticks)) and not is_measured(own, shared_ticks) {
     return :reason("slip")
   }
 
   var time = marker_time + elapsed
-  measured = ahead else steady_lengths(past).last() else steady_lengths(future).first()
+  measured = ahead else measured_lengths(past).last() else measured_lengths(future).first()
   if measured is some((own, shared_ticks)) {
     time += (shared_ticks - own).mul_div(min(elapsed, own), own, :half_even) else panic("no ticks")
   }
@@ -388,18 +388,18 @@ fn History.measured_ends(self) -> List<Int> {
   points = without_breaks(@turning_points())
   var ends = List<Int>()
   for i in 1..points.size {
-    is_measured = not steady_lengths(points[i - 1..i + 1]).is_empty()
-    if is_measured and points[i].1 is :time(time) { ends.push(time) }
+    ends_one = not measured_lengths(points[i - 1..i + 1]).is_empty()
+    if ends_one and points[i].1 is :time(time) { ends.push(time) }
   }
 
   ends
 }
 
 fn History.drift(self) -> Text {
-  steady = steady_lengths(@turning_points())
-  if steady.is_empty() { return "-" }
+  measured = measured_lengths(@turning_points())
+  if measured.is_empty() { return "-" }
 
-  (own, shared_ticks) = (steady.sum(each => each.0), steady.sum(each => each.1))
+  (own, shared_ticks) = (measured.sum(each => each.0), measured.sum(each => each.1))
   (F64(own - shared_ticks) * 1e6 / F64(shared_ticks)).to_fixed(1)
 }
 
@@ -433,7 +433,7 @@ fn History.faults(self, end: Int, has_stopped: Bool) -> Text {
     }
   )
 
-  rate_changes = count_rate_changes(steady_lengths(points))
+  rate_changes = count_rate_changes(measured_lengths(points))
   if rate_changes > 0 { found.push("{rate_changes} rate_change") }
   stuck_count = @stuck_places().size
   if stuck_count > 0 { found.push("{stuck_count} stuck_channel") }

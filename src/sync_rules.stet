@@ -73,13 +73,13 @@ spec fn are_successive(spans: [Span], from: Change, to: Change) -> Bool {
   }
 }
 
-spec fn is_ahead(spans: [Span], tolerance: Tolerance, marker: Change) -> Bool {
+spec fn is_late_in(spans: [Span], tolerance: Tolerance, marker: Change) -> Bool {
   opaque
-  is_outvoted(spans, tolerance, marker) or overshoots(spans, tolerance, marker)
+  is_outvoted_in(spans, tolerance, marker) or overshoots_in(spans, tolerance, marker)
 }
 
 // The next marker is no later than this one, and the one after backs it, but none backs this one.
-spec fn is_outvoted(spans: [Span], tolerance: Tolerance, marker: Change) -> Bool {
+spec fn is_outvoted_in(spans: [Span], tolerance: Tolerance, marker: Change) -> Bool {
   opaque
   (any next: Change {
     are_adjacent(spans, marker, next) and next.time() <= marker.time() and any third: Change {
@@ -92,7 +92,7 @@ spec fn is_outvoted(spans: [Span], tolerance: Tolerance, marker: Change) -> Bool
 }
 
 // This marker disagrees with the one before, and the next reads after that one and before this.
-spec fn overshoots(spans: [Span], tolerance: Tolerance, marker: Change) -> Bool {
+spec fn overshoots_in(spans: [Span], tolerance: Tolerance, marker: Change) -> Bool {
   opaque
   any previous: Change, next: Change {
     are_adjacent(spans, previous, marker)
@@ -102,19 +102,19 @@ spec fn overshoots(spans: [Span], tolerance: Tolerance, marker: Change) -> Bool 
   }
 }
 
-// Whether a marker is later than every one before it, apart from those that were ahead.
-spec fn is_fresh(spans: [Span], tolerance: Tolerance, marker: Change) -> Bool {
+// Whether a marker is later than every one before it, apart from those that read too late.
+spec fn is_fresh_in(spans: [Span], tolerance: Tolerance, marker: Change) -> Bool {
   opaque
   every earlier: Change {
     if records(spans, earlier) and earlier.tick < marker.tick and earlier.kind is :marker(time) {
-      time < marker.time() or is_ahead(spans, tolerance, earlier)
+      time < marker.time() or is_late_in(spans, tolerance, earlier)
     }
   }
 }
 
 spec fn meaning(spans: [Span], tolerance: Tolerance, change: Change) -> Change {
   is_stale = change.kind is :marker(_)
-    and (is_ahead(spans, tolerance, change) or not is_fresh(spans, tolerance, change))
+    and (is_late_in(spans, tolerance, change) or not is_fresh_in(spans, tolerance, change))
   if is_stale { Change { tick: change.tick, kind: :loss(:stale_marker) } } else { change }
 }
 
@@ -144,7 +144,7 @@ spec fn lists_signals(changes: [Change], start: Int, signals: [Signal]) -> Bool 
   }
 }
 
-spec fn lists_break_before(changes: [Change], spans: [Span], i: Int) -> Bool {
+spec fn lists_jump_before(changes: [Change], spans: [Span], i: Int) -> Bool {
   if 0 < i < spans.size and follows_jump(spans[i]) {
     any change in changes {
       change.tick == spans[i - 1].start + spans[i - 1].block.ticks
@@ -183,7 +183,7 @@ pub spec fn is_right_placement(
 ) -> Bool {
   match placement {
     :at(time) => any marker: Change {
-      keeps_in_sync(spans, tolerance, marker, tick)
+      keeps_sync_in(spans, tolerance, marker, tick)
         and is_plausible(tolerance, marker, tick, time)
         and uses_a_measured_rate(spans, tolerance, tick - marker.tick, time - marker.time())
         and every next: Change {
@@ -192,7 +192,7 @@ pub spec fn is_right_placement(
     }
 
     :lost(loss) => every marker: Change {
-      if keeps_in_sync(spans, tolerance, marker, tick) {
+      if keeps_sync_in(spans, tolerance, marker, tick) {
         loss is :slip and may_pass_a_marker(spans, tolerance, marker, tick)
       }
     }
@@ -208,7 +208,7 @@ spec fn shows_marker(spans: [Span], tolerance: Tolerance, change: Change) -> Boo
 }
 
 // The marker is recent, nothing has happened since, and the next one finds no slip.
-spec fn keeps_in_sync(spans: [Span], tolerance: Tolerance, marker: Change, tick: Int) -> Bool {
+spec fn keeps_sync_in(spans: [Span], tolerance: Tolerance, marker: Change, tick: Int) -> Bool {
   shows_marker(spans, tolerance, marker)
     and 0 <= tick - marker.tick <= tolerance.holdover
     and (every gap: Int {
@@ -235,7 +235,7 @@ spec fn agree(tolerance: Tolerance, from: Change, to: Change) -> Bool {
   is_within_drift(to.tick - from.tick, to.time() - from.time(), tolerance.max_drift, 1)
 }
 
-spec fn measures_rate(spans: [Span], tolerance: Tolerance, from: Change, to: Change) -> Bool {
+spec fn is_measured_in(spans: [Span], tolerance: Tolerance, from: Change, to: Change) -> Bool {
   shows_marker(spans, tolerance, from)
     and is_next_marker(spans, tolerance, from, to)
     and agree(tolerance, from, to)
@@ -250,11 +250,11 @@ spec fn uses_a_measured_rate(
 ) -> Bool {
   opaque
   (every from: Change {
-    every to: Change { not measures_rate(spans, tolerance, from, to) }
+    every to: Change { not is_measured_in(spans, tolerance, from, to) }
   })
     or any from: Change {
       any to: Change {
-        measures_rate(spans, tolerance, from, to)
+        is_measured_in(spans, tolerance, from, to)
           and is_at_rate(to.tick - from.tick, to.time() - from.time(), elapsed, shared_elapsed)
       }
     }
@@ -304,7 +304,7 @@ pub proof fn placement_is_right(
   }
 
   prove every i in 0..timeline.changes.size {
-    timeline.is_in_sync(i, tick) == keeps_in_sync(spans, tolerance, timeline.changes[i], tick)
+    timeline.keeps_sync_at(i, tick) == keeps_sync_in(spans, tolerance, timeline.changes[i], tick)
   } by {
     // Being in sync means the same of the timeline as it does of the blocks.
     same_sync(timeline, spans, tolerance, i, tick)
@@ -312,17 +312,17 @@ pub proof fn placement_is_right(
 
   prove every i in 0..timeline.changes.size {
     every time: Int {
-      if timeline.is_in_sync(i, tick)
-          and timeline.is_estimate(i, tick - timeline.tick_of(i), time - timeline.time_of(i)) {
+      if timeline.keeps_sync_at(i, tick)
+          and timeline.is_estimate_at(i, tick - timeline.tick_of(i), time - timeline.time_of(i)) {
         is_right_placement(spans, tolerance, tick, :at(time))
-          and if timeline.has_later_marker_before(i, time) {
+          and if timeline.passes_next_marker_at(i, time) {
             may_pass_a_marker(spans, tolerance, timeline.changes[i], tick)
           }
       }
     }
   } by {
-    if timeline.is_in_sync(i, tick)
-        and timeline.is_estimate(i, tick - timeline.tick_of(i), time - timeline.time_of(i)) {
+    if timeline.keeps_sync_at(i, tick)
+        and timeline.is_estimate_at(i, tick - timeline.tick_of(i), time - timeline.time_of(i)) {
       estimate_is_right(timeline, spans, tolerance, i, tick, time)
     }
   }
@@ -336,11 +336,11 @@ proof fn estimate_is_right(
   tick: Int,
   time: Int,
 ) {
-  require timeline.is_built_from(spans, tolerance), timeline.is_in_sync(i, tick)
-  require timeline.is_estimate(i, tick - timeline.tick_of(i), time - timeline.time_of(i))
+  require timeline.is_built_from(spans, tolerance), timeline.keeps_sync_at(i, tick)
+  require timeline.is_estimate_at(i, tick - timeline.tick_of(i), time - timeline.time_of(i))
 
   claim is_right_placement(spans, tolerance, tick, :at(time))
-  claim if timeline.has_later_marker_before(i, time) {
+  claim if timeline.passes_next_marker_at(i, time) {
     may_pass_a_marker(spans, tolerance, timeline.changes[i], tick)
   }
 
@@ -362,13 +362,14 @@ proof fn estimate_uses_a_measured_rate(
   elapsed: Int,
   shared_elapsed: Int,
 ) {
-  require timeline.is_built_from(spans, tolerance), timeline.is_estimate(i, elapsed, shared_elapsed)
+  require timeline.is_built_from(spans, tolerance),
+    timeline.is_estimate_at(i, elapsed, shared_elapsed)
 
   claim uses_a_measured_rate(spans, tolerance, elapsed, shared_elapsed)
 
   measured = timeline.measured_for(i)
-  if timeline.is_steady(measured) {
-    prove measures_rate(
+  if timeline.is_measured_at(measured) {
+    prove is_measured_in(
       spans,
       tolerance,
       timeline.changes[measured],
@@ -376,7 +377,9 @@ proof fn estimate_uses_a_measured_rate(
     )
   } else {
     prove every j in 0..timeline.changes.size {
-      every to: Change { not measures_rate(spans, tolerance, timeline.changes[j], to) }
+      every to: Change {
+        not is_measured_in(spans, tolerance, timeline.changes[j], to)
+      }
     }
   }
 }
@@ -446,7 +449,8 @@ proof fn same_next(timeline: Timeline, spans: [Span], tolerance: Tolerance, i: I
 proof fn same_sync(timeline: Timeline, spans: [Span], tolerance: Tolerance, i: Int, tick: Int) {
   require timeline.is_built_from(spans, tolerance), 0 <= i < timeline.changes.size
 
-  claim timeline.is_in_sync(i, tick) == keeps_in_sync(spans, tolerance, timeline.changes[i], tick)
+  claim timeline.keeps_sync_at(i, tick)
+    == keeps_sync_in(spans, tolerance, timeline.changes[i], tick)
 
   same_next(timeline, spans, tolerance, i)
 }
@@ -465,10 +469,10 @@ proof fn same_neighbors(recorded: [Change], spans: [Span], i: Int) {
   }
 }
 
-proof fn same_ahead(recorded: [Change], spans: [Span], tolerance: Tolerance, i: Int) {
+proof fn same_lateness(recorded: [Change], spans: [Span], tolerance: Tolerance, i: Int) {
   require is_record_of(recorded, spans), 0 <= i < recorded.size, recorded[i].kind is :marker(_)
 
-  claim is_ahead(spans, tolerance, recorded[i]) == is_ahead_at(recorded, tolerance, i)
+  claim is_late_in(spans, tolerance, recorded[i]) == is_late_at(recorded, tolerance, i)
 
   same_neighbors(recorded, spans, i)
 }

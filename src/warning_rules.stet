@@ -3,7 +3,7 @@
 part of clocks
 
 // Two stale markers have no trusted one between them.
-pub spec fn Timeline.has_stale_pair(self) -> Bool {
+pub spec fn Timeline.spec_went_back(self) -> Bool {
   any j in 0..@changes.size {
     @changes[j].kind is :loss(:stale_marker) and @follows_stale(j)
   }
@@ -15,17 +15,18 @@ spec fn Timeline.follows_stale(self, j: Int) -> Bool {
   }
 }
 
-// It has markers, and a steady interval of the other's ends more than the holdover after them all.
-pub spec fn Timeline.ends_long_before(self, other: Timeline) -> Bool {
+// It has markers, and a measured interval of the other's ends more than the holdover after them
+// all.
+pub spec fn Timeline.spec_is_outlasted_by(self, other: Timeline) -> Bool {
   not @marker_times.is_empty() and any i in 0..other.changes.size {
-    other.is_steady(i)
+    other.is_measured_at(i)
       and every time in @marker_times { time + @tolerance.holdover < other.time_of(i + 1) }
   }
 }
 
 // The difference in rate, times the shorter length, is more than the window and two ticks. Both
 // sides are multiplied by the two lengths, so that nothing is rounded.
-spec fn rates_differ(first: (Int, Int), second: (Int, Int), window: Int) -> Bool {
+spec fn spec_differs_in_rate(first: (Int, Int), second: (Int, Int), window: Int) -> Bool {
   ((ticks, length), (other_ticks, other_length)) = (first, second)
   (ticks * other_length - other_ticks * length).abs() * min(length, other_length)
     > (window + 2) * length * other_length
@@ -35,12 +36,12 @@ spec fn Timeline.lengths_after(self, i: Int) -> (Int, Int) {
   (@ticks_after(i), @shared_ticks_after(i))
 }
 
-// Whether steady interval number `n` differs in rate from the one before it.
+// Whether measured interval number `n` differs in rate from the one before it.
 spec fn Timeline.changes_rate_at(self, n: Int, window: Int) -> Bool {
-  0 < n < @steady_starts.size
-    and rates_differ(
-      @lengths_after(@steady_starts[n]),
-      @lengths_after(@steady_starts[n - 1]),
+  0 < n < @measured_starts.size
+    and spec_differs_in_rate(
+      @lengths_after(@measured_starts[n]),
+      @lengths_after(@measured_starts[n - 1]),
       window,
     )
 }
@@ -66,7 +67,7 @@ pub proof fn ordered_markers_never_go_back(
 ) {
   require timeline.is_built_from(spans, tolerance), has_markers_in_order(spans)
 
-  claim not timeline.has_stale_pair()
+  claim not timeline.spec_went_back()
 }
 
 // A board that records every marker that another does, in order, never looks stopped beside it.
@@ -85,7 +86,7 @@ pub proof fn no_stop_without_a_missed_marker(
     }
   }
 
-  claim not timeline.ends_long_before(other)
+  claim not timeline.spec_is_outlasted_by(other)
 
   // None of its markers is stale, so it trusts every time that the other does.
   prove every own: Change {
@@ -119,8 +120,8 @@ pub proof fn one_rate_is_no_change(
 
   claim not timeline.changes_rate_at(n, window)
 
-  if 0 < n < timeline.steady_starts.size {
-    (first, second) = (timeline.steady_starts[n], timeline.steady_starts[n - 1])
+  if 0 < n < timeline.measured_starts.size {
+    (first, second) = (timeline.measured_starts[n], timeline.measured_starts[n - 1])
     rounding_is_no_change(
       clock,
       timeline.lengths_after(first),
@@ -142,7 +143,7 @@ proof fn rounding_is_no_change(
   require second.1 > 0,
     (second.0 * clock.shared_ticks - second.1 * clock.ticks).abs() < clock.shared_ticks
 
-  claim not rates_differ(first, second, window)
+  claim not spec_differs_in_rate(first, second, window)
 
   // The clock's own rate cancels out, which leaves a tick of rounding from each interval.
   cross = (first.0 * second.1 - second.0 * first.1).abs()

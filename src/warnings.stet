@@ -14,7 +14,7 @@ pub data Warnings {
 }
 
 pub fn find(readout: Readout, rules: Rules, unusable_reference: Place?) -> Warnings {
-  claim result.went_back() == any board in readout.boards { board.timeline.has_stale_pair() }
+  claim result.went_back() == any board in readout.boards { board.timeline.spec_went_back() }
   claim result.unusable_reference == unusable_reference
 
   Warnings {
@@ -45,7 +45,7 @@ pub fn Warnings.lines(self) -> Text {
 }
 
 fn find_boards_that_went_back(boards: [Board]) -> List<Int> {
-  claim result.is_empty() == every board in boards { not board.timeline.has_stale_pair() }
+  claim result.is_empty() == every board in boards { not board.timeline.spec_went_back() }
 
   var numbers = List<Int>()
   for number, board in boards {
