@@ -1,4 +1,7 @@
-// What a timeline promises. Only proofs use this.
+// What a timeline promises, in terms of its own list of changes. Only proofs use this.
+//
+// The code works on that list, so these rules check it a function at a time. They're the step from
+// the code to sync_rules.stet, which states the same rules of the blocks.
 
 part of clocks
 
@@ -17,6 +20,31 @@ spec fn are_in_order(changes: [Change]) -> Bool {
   ticks_rise(changes) and every j, later in changes {
     every i in 0..j {
       if changes[i].kind is :marker(time) and later.kind is :marker(next) { time < next }
+    }
+  }
+}
+
+spec fn is_record_of(changes: [Change], spans: [Span]) -> Bool {
+  ticks_rise(changes)
+    and (every change in changes { records(spans, change) })
+    and every change: Change {
+      if records(spans, change) { changes.has(change) }
+    }
+}
+
+spec fn lists_signals(changes: [Change], start: Int, signals: [Signal]) -> Bool {
+  every signal in signals {
+    any change in changes {
+      change.tick == start + signal.offset and change.kind == kind_of(signal.kind)
+    }
+  }
+}
+
+spec fn lists_jump_before(changes: [Change], spans: [Span], i: Int) -> Bool {
+  if 0 < i < spans.size and follows_jump(spans[i]) {
+    any change in changes {
+      change.tick == spans[i - 1].start + spans[i - 1].block.ticks
+        and change.kind is :loss(:broken_stream)
     }
   }
 }
@@ -68,18 +96,6 @@ spec fn overshoots_at(changes: [Change], tolerance: Tolerance, i: Int) -> Bool {
         and previous < next < time
         and every k in i + 1..j { changes[k].kind is :loss(_) }
     }
-}
-
-// Whether a clock that counted `ticks` in `shared_ticks` kept to its drift, but for `slack` ticks.
-pub spec fn is_within_drift(ticks: Int, shared_ticks: Int, max_drift: Int, slack: Int) -> Bool {
-  ((shared_ticks - ticks).abs() - slack) * 1_000_000 <= shared_ticks * max_drift
-}
-
-// Whether `elapsed` ticks come to `shared_elapsed`, to the nearest tick, if the clock counted
-// `ticks` in `shared_ticks`. Past that many, it's taken to be exact.
-pub spec fn is_at_rate(ticks: Int, shared_ticks: Int, elapsed: Int, shared_elapsed: Int) -> Bool {
-  measured = min(elapsed, ticks)
-  2 * ((shared_elapsed - (elapsed - measured)) * ticks - measured * shared_ticks).abs() <= ticks
 }
 
 spec fn Timeline.is_marker(self, i: Int) -> Bool {

@@ -2,9 +2,34 @@
 //
 // This file has the timeline and its intervals. Each of the three jobs is a part: clock_markers
 // judges the markers, clock_placing places ticks, and clock_findings serves the health report.
+//
+// The rules of sync are stated twice. sync_rules says what a board's blocks mean, which is what the
+// crew relies on. clock_rules says the same by index in a list of changes, which is what the code
+// can see. The code is proved against clock_rules, and sync_proofs carries that over to sync_rules.
+//
+//   clock_markers       clock_rules            sync_rules
+//   Timeline.new        are_in_order           is_built_from, is_fresh_in
+//   list_changes        is_record_of           records
+//   is_late             is_late_at             is_late_in
+//   is_outvoted         is_outvoted_at         is_outvoted_in
+//   overshoots          overshoots_at          overshoots_in
+//   find_gaps                                  has_gap_at
+//   is_measured (here)  is_measured_at         is_measured_in
+//
+//   clock_placing       clock_rules            sync_rules
+//   place               keeps_sync_at          keeps_sync_in, is_right_placement
+//   is_contradicted     is_contradicted_at     contradicts
+//   estimate            is_estimate_at         is_on_line, is_plausible, uses_a_measured_rate
+//   passes_next_marker  passes_next_marker_at  may_pass_a_marker
+//
+//   clock_findings      warning_rules
+//   went_back           spec_went_back
+//   is_outlasted_by     spec_is_outlasted_by
+//   differs_in_rate     spec_differs_in_rate
+//   count_rate_changes  changes_rate_at
 
 part clock_markers, clock_placing, clock_findings
-part clock_rules, sync_rules, warning_rules
+part clock_rules, sync_rules, sync_proofs, warning_rules
 
 import ./blocks { MarkerTime, Signal, SignalKind }
 import ./spans { Span, is_orderly }

@@ -1,4 +1,6 @@
 // When a board gets each warning, and why a healthy one gets none. Only proofs use this.
+//
+// These rules check clock_findings.stet.
 
 part of clocks
 
@@ -44,10 +46,6 @@ spec fn Timeline.changes_rate_at(self, n: Int, window: Int) -> Bool {
       @lengths_after(@measured_starts[n - 1]),
       window,
     )
-}
-
-spec fn records_marker(spans: [Span], change: Change) -> Bool {
-  change.kind is :marker(_) and records(spans, change)
 }
 
 spec fn has_markers_in_order(spans: [Span]) -> Bool {
