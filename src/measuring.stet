@@ -1,5 +1,7 @@
 // Measures each channel's delay against a reference, and writes the setup that results.
 
+part measuring_rules
+
 import ./blocks { Channel, board_count, channel_count }
 import ./clocks { Ticks }
 import ./noise { NoisyChannel, PulseLimit }
@@ -40,68 +42,6 @@ pub fn measure(readout: Readout, plan: Plan) -> Survey {
   references = reference_times(arrivals, plan.reference, readout.setup)
   measurements = compare(arrivals, references, plan)
   Survey { noisy, measurements, has_reference: not references.is_empty() }
-}
-
-// Measuring depends on a setup only through the reference's own delays, and which of the channels
-// that aren't noisy are masked. The new setup changes neither.
-pub proof fn new_entries_change_nothing(a: Readout, b: Readout, plan: Plan) {
-  require a.pulses == b.pulses, a.boards == b.boards
-  require every board: u8, channel: Channel {
-    if not noise.is_noisy(a.pulses, board, channel, plan.mask_above) {
-      a.setup.is_masked(board, channel) == b.setup.is_masked(board, channel)
-    }
-  }
-
-  require every place: Place {
-    if not is_channel_outside(place, plan.reference) {
-      a.setup.delays.get(place) == b.setup.delays.get(place)
-    }
-  }
-
-  claim if measure(a, plan) returns first {
-    if measure(b, plan) returns second { first == second }
-  }
-
-  if noisy_channels(a.pulses, plan) returns noisy
-      and with_masks(a.setup, noisy) returns a_setup
-      and with_masks(b.setup, noisy) returns b_setup
-      and all_arrivals(a) returns arrivals {
-    filter_same(
-      arrivals,
-      arrival => not a_setup.is_masked(arrival.board, arrival.channel),
-      arrival => not b_setup.is_masked(arrival.board, arrival.channel),
-    )
-
-    if usable_arrivals(a, a_setup) returns usable {
-      map_same(
-        usable.filter(arrival => plan.reference.covers(arrival.board, arrival.channel)),
-        arrival => arrival.time - a.setup.delay(arrival.board, arrival.channel),
-        arrival => arrival.time - b.setup.delay(arrival.board, arrival.channel),
-      )
-    }
-  }
-}
-
-// Whether any of the reference's pulses has a time, and is neither cut, masked nor noisy.
-pub spec fn has_usable_reference(readout: Readout, reference: Place, limit: PulseLimit?) -> Bool {
-  any pulse in readout.pulses {
-    (reference == Place { board: pulse.board }
-        or reference == Place { board: pulse.board, channel: pulse.channel })
-      and is_usable(readout, readout.setup, pulse)
-      and not noise.is_noisy(readout.pulses, pulse.board, pulse.channel, limit)
-  }
-}
-
-spec fn is_usable(readout: Readout, setup: Setup, pulse: Pulse) -> Bool {
-  board = readout.boards.get(pulse.board) else return false
-  (board.timeline.place(pulse.tick) returns _)
-    and board.timeline.place(pulse.tick) is :at(_)
-    and not pulse.is_cut
-    and not setup.is_masked(pulse.board, pulse.channel)
-}
-
-spec fn is_channel_outside(place: Place, reference: Place) -> Bool {
-  place.channel is not none and place != reference and Place { board: place.board } != reference
 }
 
 fn noisy_channels(pulses: [Pulse], plan: Plan) -> List<NoisyChannel> {
