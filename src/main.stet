@@ -56,7 +56,7 @@ fn Options.read_rules(self) -> Rules {
   Rules {
     window: @window,
     tolerance: Tolerance { holdover: @holdover, max_drift: @max_drift },
-    setup: if @setup is some(file) { read_setup(file) } else { setups.Setup {} },
+    setup: if @setup is some(file) { read_setup(file) } else { setups.Setup.empty() },
   }
 }
 

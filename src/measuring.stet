@@ -8,7 +8,7 @@ import ./noise { NoisyChannel, PulseLimit }
 import ./peaks { Estimate, Reach }
 import ./pulses { Pulse }
 import ./readout { Readout }
-import ./setups { Place, Setup }
+import ./setups { Place, Setup, is_masked_by }
 
 pub data Plan { reference: Place, reach: Reach, window: Ticks, mask_above: PulseLimit? }
 
@@ -38,7 +38,7 @@ pub fn measure(readout: Readout, plan: Plan) -> Survey {
 
   // The new masks apply at once, even within the reference, or measuring again would differ.
   noisy = noisy_channels(readout.pulses, plan)
-  arrivals = usable_arrivals(readout, with_masks(readout.setup, noisy))
+  arrivals = usable_arrivals(readout, masks_to_apply(readout.setup, noisy))
   references = reference_times(arrivals, plan.reference, readout.setup)
   measurements = compare(arrivals, references, plan)
   Survey { noisy, measurements, has_reference: not references.is_empty() }
@@ -48,28 +48,29 @@ fn noisy_channels(pulses: [Pulse], plan: Plan) -> List<NoisyChannel> {
   if plan.mask_above is some(limit) { noise.find(pulses, limit) } else { [] }
 }
 
-fn with_masks(take setup: Setup, noisy: [NoisyChannel]) -> Setup {
+fn masks_to_apply(setup: Setup, noisy: [NoisyChannel]) -> Set<Place> {
   claim every board: u8, channel: Channel {
-    result.is_masked(board, channel)
-      == ((old setup).is_masked(board, channel)
+    is_masked_by(result, board, channel)
+      == (setup.is_masked(board, channel)
         or any each in noisy { each.board == board and each.channel == channel })
   }
 
-  setup.masks.extend(noisy.map(each => each.place()))
-  setup
+  var masks = copy setup.masks
+  masks.extend(noisy.map(each => each.place()))
+  masks
 }
 
-fn usable_arrivals(readout: Readout, setup: Setup) -> List<Arrival> {
+fn usable_arrivals(readout: Readout, masks: Set<Place>) -> List<Arrival> {
   claim every arrival in result {
     any pulse in readout.pulses {
-      is_usable(readout, setup, pulse)
+      is_usable(readout, masks, pulse)
         and pulse.board == arrival.board
         and pulse.channel == arrival.channel
     }
   }
 
   claim every pulse in readout.pulses {
-    if is_usable(readout, setup, pulse) {
+    if is_usable(readout, masks, pulse) {
       any arrival in result {
         arrival.board == pulse.board and arrival.channel == pulse.channel
       }
@@ -77,7 +78,7 @@ fn usable_arrivals(readout: Readout, setup: Setup) -> List<Arrival> {
   }
 
   var arrivals = all_arrivals(readout)
-  arrivals.retain(arrival => not setup.is_masked(arrival.board, arrival.channel))
+  arrivals.retain(arrival => not is_masked_by(masks, arrival.board, arrival.channel))
   arrivals
 }
 

@@ -7,17 +7,17 @@ pub spec fn has_usable_reference(readout: Readout, reference: Place, limit: Puls
   any pulse in readout.pulses {
     (reference == Place { board: pulse.board }
         or reference == Place { board: pulse.board, channel: pulse.channel })
-      and is_usable(readout, readout.setup, pulse)
+      and is_usable(readout, readout.setup.masks, pulse)
       and not noise.is_noisy(readout.pulses, pulse.board, pulse.channel, limit)
   }
 }
 
-spec fn is_usable(readout: Readout, setup: Setup, pulse: Pulse) -> Bool {
+spec fn is_usable(readout: Readout, masks: Set<Place>, pulse: Pulse) -> Bool {
   board = readout.boards.get(pulse.board) else return false
   (board.timeline.place(pulse.tick) returns _)
     and board.timeline.place(pulse.tick) is :at(_)
     and not pulse.is_cut
-    and not setup.is_masked(pulse.board, pulse.channel)
+    and not is_masked_by(masks, pulse.board, pulse.channel)
 }
 
 spec fn is_channel_outside(place: Place, reference: Place) -> Bool {
@@ -45,16 +45,16 @@ pub proof fn new_entries_change_nothing(a: Readout, b: Readout, plan: Plan) {
   }
 
   if noisy_channels(a.pulses, plan) returns noisy
-      and with_masks(a.setup, noisy) returns a_setup
-      and with_masks(b.setup, noisy) returns b_setup
+      and masks_to_apply(a.setup, noisy) returns a_masks
+      and masks_to_apply(b.setup, noisy) returns b_masks
       and all_arrivals(a) returns arrivals {
     filter_same(
       arrivals,
-      arrival => not a_setup.is_masked(arrival.board, arrival.channel),
-      arrival => not b_setup.is_masked(arrival.board, arrival.channel),
+      arrival => not is_masked_by(a_masks, arrival.board, arrival.channel),
+      arrival => not is_masked_by(b_masks, arrival.board, arrival.channel),
     )
 
-    if usable_arrivals(a, a_setup) returns usable {
+    if usable_arrivals(a, a_masks) returns usable {
       map_same(
         usable.filter(arrival => plan.reference.covers(arrival.board, arrival.channel)),
         arrival => arrival.time - a.setup.delay(arrival.board, arrival.channel),

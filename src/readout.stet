@@ -9,7 +9,7 @@ import ./pulses { Pulse, are_rejoined_from }
 import ./setups
 import ./spans { Span, is_layout_of }
 
-pub data Rules { window: Ticks, tolerance: Tolerance, setup: setups.Setup = setups.Setup {} }
+pub data Rules { window: Ticks, tolerance: Tolerance, setup: setups.Setup = setups.Setup.empty() }
 
 // A pulse that's in no event. If it has a time, it was in sync, but was masked or had no partner.
 pub data Unmatched { pulse_id: Int, placement: Placement, is_masked: Bool = false }

@@ -37,10 +37,11 @@ pub type Entry = delay(Place, Delay) | mask(Place)
 // A line that holds an entry. Its text is trimmed at both ends.
 pub data Line { entry: Entry, text: List<u8> }
 
-pub data Setup {
-  lines: List<Line> = [],
-  delays: Map<Place, Delay> = Map(),
-  masks: Set<Place> = Set(),
+// `delays` and `masks` hold just the entries in `lines`, since only `add_line` changes any of them.
+pub type Setup {
+  pub readonly lines: List<Line> = [],
+  pub readonly delays: Map<Place, Delay> = Map(),
+  pub readonly masks: Set<Place> = Set(),
 }
 
 pub table Problem | message: LogLine {
@@ -53,17 +54,23 @@ pub table Problem | message: LogLine {
 
 pub data BadLine { number: Int, problem: Problem }
 
+pub fn Setup.empty() -> Setup { Setup {} }
+
 pub fn Setup.delay(self, board: u8, channel: Channel) -> Delay {
   @delays.get(Place { board, channel }) else @delays.get(Place { board }) else 0
 }
 
 pub fn Setup.is_masked(self, board: u8, channel: Channel) -> Bool {
-  @masks.has(Place { board, channel }) or @masks.has(Place { board })
+  is_masked_by(@masks, board, channel)
+}
+
+pub fn is_masked_by(masks: Set<Place>, board: u8, channel: Channel) -> Bool {
+  masks.has(Place { board, channel }) or masks.has(Place { board })
 }
 
 // Takes bytes, since a comment may be in any encoding.
 pub fn parse(file: [u8]) -> Setup {
-  var setup = Setup {}
+  var setup = Setup.empty()
   for index, line in file.split('\n').list() {
     setup.add_line(line.strip_suffix("\r") else line) catch problem {
       fail BadLine { number: index + 1, problem }
