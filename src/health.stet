@@ -78,7 +78,7 @@ fn tally_boards(readout: Readout, warnings: Warnings) -> List<Tally> {
     if pulse.is_cut { tallies[pulse.board].cut += 1 }
   }
 
-  for (board, _) in warnings.stuck_channels { tallies[board].stuck_channels += 1 }
+  for id in warnings.stuck_channels { tallies[id.board].stuck_channels += 1 }
 
   for event in readout.events {
     for hit in event.hits { tallies[hit.board].in_events += 1 }

@@ -8,11 +8,11 @@ import ./noise { NoisyChannel, PulseLimit }
 import ./peaks { Estimate, Reach }
 import ./pulses { Pulse }
 import ./readout { Readout }
-import ./setups { Place, Setup, is_masked_by }
+import ./setups { ChannelId, Place, Setup, is_masked_by }
 
 pub data Plan { reference: Place, reach: Reach, window: Ticks, mask_above: PulseLimit? }
 
-pub data Measurement { place: Place, estimate: Estimate }
+pub data Measurement { id: ChannelId, estimate: Estimate }
 
 // Both lists go by board and channel.
 pub data Survey {
@@ -25,15 +25,15 @@ pub data Survey {
 data Arrival { board: u8, channel: Channel, time: Int }
 
 pub fn measure(readout: Readout, plan: Plan) -> Survey {
-  // So the new setup leaves the reference's own delays alone, and gives none to a whole board.
-  claim every each in result.measurements { is_channel_outside(each.place, plan.reference) }
+  // So the new setup leaves the reference's own delays alone.
+  claim every each in result.measurements { is_channel_outside(each.id.place(), plan.reference) }
 
   claim noise.are_the_noisy_channels(result.noisy, readout.pulses, plan.mask_above)
   claim result.has_reference == has_usable_reference(readout, plan.reference, plan.mask_above)
 
   // So a noisy channel keeps its old delay.
   claim every each in result.measurements {
-    every noisy in result.noisy { each.place != noisy.place() }
+    every noisy in result.noisy { each.id != noisy.id }
   }
 
   // The new masks apply at once, even within the reference, or measuring again would differ.
@@ -52,11 +52,11 @@ fn masks_to_apply(setup: Setup, noisy: [NoisyChannel]) -> Set<Place> {
   claim every board: u8, channel: Channel {
     is_masked_by(result, board, channel)
       == (setup.is_masked(board, channel)
-        or any each in noisy { each.board == board and each.channel == channel })
+        or any each in noisy { each.id == ChannelId { board, channel } })
   }
 
   var masks = copy setup.masks
-  masks.extend(noisy.map(each => each.place()))
+  masks.extend(noisy.map(each => each.id.place()))
   masks
 }
 
@@ -105,10 +105,10 @@ fn reference_times(arrivals: [Arrival], reference: Place, setup: Setup) -> List<
 // This can't see the setup, so a channel's old delay has no part in its new one.
 fn compare(arrivals: [Arrival], references: [Int], plan: Plan) -> List<Measurement> {
   proved require references.is_sorted()
-  claim every each in result { is_channel_outside(each.place, plan.reference) }
+  claim every each in result { is_channel_outside(each.id.place(), plan.reference) }
   claim every each in result {
     any arrival in arrivals {
-      each.place == Place { board: arrival.board, channel: arrival.channel }
+      each.id == ChannelId { board: arrival.board, channel: arrival.channel }
     }
   }
 
@@ -131,7 +131,7 @@ fn compare(arrivals: [Arrival], references: [Int], plan: Plan) -> List<Measureme
 
       differences = peaks.kept_differences(times, references, plan.reach)
       measurements.push(Measurement {
-        place: Place { board: u8(board), channel: Channel(channel) },
+        id: ChannelId { board: u8(board), channel: Channel(channel) },
         estimate: peaks.estimate(differences, plan.window),
       })
     }
@@ -144,8 +144,9 @@ fn compare(arrivals: [Arrival], references: [Int], plan: Plan) -> List<Measureme
 // measurements.
 pub fn new_setup(given: Setup, survey: Survey) -> List<u8> {
   Survey { noisy, measurements, .. } = survey
-  measured =
-    Set.of(measurements.filter(each => each.estimate.delay is not none).map(each => each.place))
+  measured = Set.of(
+    measurements.filter(each => each.estimate.delay is not none).map(each => each.id.place())
+  )
   var file = List<u8>()
   for line in given.lines {
     if line.entry is :delay(place, _) and measured.has(place) { continue }
@@ -154,8 +155,8 @@ pub fn new_setup(given: Setup, survey: Survey) -> List<u8> {
   }
 
   for each in noisy {
-    if given.is_masked(each.board, each.channel) { continue }
-    file.extend("mask {each.place()} # pulses: {each.pulse_count}\n")
+    if given.is_masked(each.id.board, each.id.channel) { continue }
+    file.extend("mask {each.id} # pulses: {each.pulse_count}\n")
   }
 
   for measurement in measurements { file.extend(measurement.line()) }
@@ -166,7 +167,7 @@ pub fn new_setup(given: Setup, survey: Survey) -> List<u8> {
 fn Measurement.line(self) -> Text {
   counts = "{@estimate.peak_size} of {@estimate.kept}"
   match @estimate.delay {
-    some(delay) => "delay {@place} {delay} # {counts}\n"
-    none => "# {@place} unmeasured: {counts}\n"
+    some(delay) => "delay {@id} {delay} # {counts}\n"
+    none => "# {@id} unmeasured: {counts}\n"
   }
 }

@@ -1,8 +1,8 @@
 test "a channel needs no mask if it or its board has one" {
   noisy: List<NoisyChannel> = [
-    NoisyChannel { board: 1, channel: 0, pulse_count: 1 },
-    NoisyChannel { board: 1, channel: 1, pulse_count: 1 },
-    NoisyChannel { board: 2, channel: 0, pulse_count: 1 },
+    NoisyChannel { id: ChannelId { board: 1, channel: 0 }, pulse_count: 1 },
+    NoisyChannel { id: ChannelId { board: 1, channel: 1 }, pulse_count: 1 },
+    NoisyChannel { id: ChannelId { board: 2, channel: 0 }, pulse_count: 1 },
   ]
 
   given = "mask 1.0\nmask 2\ndelay 1.1 5\n"

@@ -4,13 +4,11 @@ part noise_rules
 
 import ./blocks { Channel, board_count, channel_count }
 import ./pulses { Pulse }
-import ./setups { Place }
+import ./setups { ChannelId }
 
 pub type PulseLimit = Int where 0 <= it <= 1_000_000_000
 
-pub data NoisyChannel { board: u8, channel: Channel, pulse_count: Int }
-
-pub fn NoisyChannel.place(self) -> Place { Place { board: @board, channel: @channel } }
+pub data NoisyChannel { id: ChannelId, pulse_count: Int }
 
 // Returns the channels that have more than `limit` pulses, by board and channel.
 pub fn find(pulses: [Pulse], limit: PulseLimit) -> List<NoisyChannel> {
@@ -24,7 +22,8 @@ pub fn find(pulses: [Pulse], limit: PulseLimit) -> List<NoisyChannel> {
 
       pulse_count = counts[board][channel]
       if pulse_count > limit {
-        noisy.push(NoisyChannel { board: u8(board), channel: Channel(channel), pulse_count })
+        id = ChannelId { board: u8(board), channel: Channel(channel) }
+        noisy.push(NoisyChannel { id, pulse_count })
       }
     }
   }

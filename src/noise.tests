@@ -3,7 +3,7 @@ fn pulses_on(board: u8, channel: Channel, count: Size) -> List<Pulse> {
 }
 
 fn found(pulses: [Pulse], limit: PulseLimit) -> List<Text> {
-  find(pulses, limit).map(noisy => "{noisy.place()} has {noisy.pulse_count}")
+  find(pulses, limit).map(noisy => "{noisy.id} has {noisy.pulse_count}")
 }
 
 test "a channel is noisy only if it has more pulses than the limit" {

@@ -22,19 +22,20 @@ spec fn are_noisy_before(
   end: Int,
 ) -> Bool {
   has_only_noisy = every each in found {
-    rank(each.board, each.channel) < end
-      and is_noisy(pulses, each.board, each.channel, limit)
-      and each.pulse_count == count_on(pulses, each.board, each.channel)
+    rank(each.id.board, each.id.channel) < end
+      and is_noisy(pulses, each.id.board, each.id.channel, limit)
+      and each.pulse_count == count_on(pulses, each.id.board, each.id.channel)
   }
 
   has_all_noisy = every board: u8, channel: Channel {
     if rank(board, channel) < end and is_noisy(pulses, board, channel, limit) {
-      any each in found { each.board == board and each.channel == channel }
+      any each in found { each.id.board == board and each.id.channel == channel }
     }
   }
 
   is_in_order = every i in 1..found.size {
-    rank(found[i - 1].board, found[i - 1].channel) < rank(found[i].board, found[i].channel)
+    rank(found[i - 1].id.board, found[i - 1].id.channel)
+      < rank(found[i].id.board, found[i].id.channel)
   }
 
   has_only_noisy and has_all_noisy and is_in_order

@@ -32,6 +32,17 @@ pub fn Place.covers(self, board: u8, channel: Channel) -> Bool {
   @board == board and (@channel is none or @channel == channel)
 }
 
+// One channel of one board. Unlike a place, it's never a whole board.
+pub data ChannelId { board: u8, channel: Channel }
+
+pub ChannelId is Ordered
+
+pub ChannelId is Shown {
+  fn text(self) -> Text { "{@place()}" }
+}
+
+pub fn ChannelId.place(self) -> Place { Place { board: @board, channel: @channel } }
+
 pub type Entry = delay(Place, Delay) | mask(Place)
 
 // A line that holds an entry. Its text is trimmed at both ends.

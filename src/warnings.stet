@@ -1,15 +1,14 @@
 // Finds the warnings that get a line before the health report. The report's rows and the exit code
 // go by the same findings.
 
-import ./blocks { Channel }
 import ./clocks { Ticks }
 import ./pulses { Pulse }
 import ./readout { Board, Readout, Rules }
-import ./setups { Place }
+import ./setups { ChannelId, Place }
 
 pub data Warnings {
   boards_that_went_back: List<Int>,
-  stuck_channels: List<(u8, Channel)>,
+  stuck_channels: List<ChannelId>,
   unusable_reference: Place?,  // what was measured against, if it had no usable pulse
 }
 
@@ -33,8 +32,8 @@ pub fn Warnings.lines(self) -> Text {
     lines.add("readout: board {number}: shared time went back: {advice}\n")
   }
 
-  for (board, channel) in @stuck_channels {
-    lines.add("readout: channel {board}.{channel}: stuck above the threshold\n")
+  for id in @stuck_channels {
+    lines.add("readout: channel {id}: stuck above the threshold\n")
   }
 
   if @unusable_reference is some(reference) {
@@ -55,20 +54,21 @@ fn find_boards_that_went_back(boards: [Board]) -> List<Int> {
   numbers
 }
 
-// Returns each one's board and channel, in order.
-fn find_stuck_channels(pulses: [Pulse], holdover: Ticks) -> List<(u8, Channel)> {
+fn find_stuck_channels(pulses: [Pulse], holdover: Ticks) -> List<ChannelId> {
   claim result.is_sorted()
-  claim every place: (u8, Channel) {
+  claim every id: ChannelId {
     is_stuck = any pulse in pulses {
-      (pulse.board, pulse.channel) == place and pulse.samples.size > holdover
+      pulse.board == id.board and pulse.channel == id.channel and pulse.samples.size > holdover
     }
 
-    result.count(each => each == place) == if is_stuck { 1 } else { 0 }
+    result.count(each => each == id) == if is_stuck { 1 } else { 0 }
   }
 
-  var stuck = Set<(u8, Channel)>()
+  var stuck = Set<ChannelId>()
   for pulse in pulses {
-    if pulse.samples.size > holdover { stuck.add((pulse.board, pulse.channel)) }
+    if pulse.samples.size > holdover {
+      stuck.add(ChannelId { board: pulse.board, channel: pulse.channel })
+    }
   }
 
   stuck.keys().sorted()
