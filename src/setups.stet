@@ -2,6 +2,7 @@
 
 import ./blocks { Channel }
 
+const valid_place: LogLine = "a board (0 to 255), or a board, a dot and a channel (0 to 15)"
 const blanks = ascii_set(" \t")
 
 pub const max_delay = 1_000_000
@@ -18,7 +19,7 @@ pub Place is Shown {
 }
 
 pub Place is FromText {
-  misfit = "must be a board (0 to 255), or a board, a dot and a channel (0 to 15)"
+  misfit = "must be {valid_place}"
 
   fn read(text: Str) -> Place? {
     (before, after) = text.cut('.')
@@ -57,7 +58,7 @@ pub type Setup {
 
 pub table Problem | message: LogLine {
   not_an_entry    | "expected `delay PLACE TICKS` or `mask PLACE`"
-  bad_place       | "a place is a board (0 to 255), or a board, a dot and a channel (0 to 15)"
+  bad_place       | "a place is {valid_place}"
   bad_delay       | "a delay is whole ticks, from -1000000 to 1000000"
   second_delay    | "this place already has a delay"
   stray_cr        | "a line has to end with LF or CRLF, not CR"
