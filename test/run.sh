@@ -1,22 +1,6 @@
 #!/bin/sh
-# Tests the output and exit codes of the built program, $PROGRAM. It runs in an empty folder.
-set -eu
-
-# Runs a command, saves what it prints in the files out and err, and checks its exit code.
-expect_exit() {
-  expected_code=$1
-  shift
-  code=0
-  "$@" > out 2> err || code=$?
-  if [ "$code" != "$expected_code" ]; then
-    echo "$*: expected exit code $expected_code, but got $code: $(cat err)"
-    exit 1
-  fi
-}
-
-expect_text() {
-  grep -qF -- "$2" "$1" || { echo "expected '$2' in $1, but got: $(cat "$1")"; exit 1; }
-}
+# Tests the built program's messages and exit codes, on real files and a full device.
+. "$(dirname "$0")/helpers.sh"
 
 echo 'not a block' > noise
 expect_exit 1 "$PROGRAM" noise
@@ -30,7 +14,23 @@ expect_text out usage
 
 : > empty
 expect_exit 1 "$PROGRAM" empty
-test "$(head -n 1 err)" = 'readout: empty: empty file'
+expect_equal 'the first message' 'readout: empty: empty file' "$(head -n 1 err)"
 
-# The health report is output too.
+# Lost output exits with 3, whether it's the events, a new setup or the health report.
+simulate 256 1 > wide.drb
+expect_exit 3 sh -c '"$PROGRAM" wide.drb > /dev/full'
+expect_text err 'the output is incomplete'
+expect_exit 3 sh -c '"$PROGRAM" wide.drb --measure 0 > /dev/full'
+expect_text err 'the output is incomplete'
 expect_exit 3 sh -c '"$PROGRAM" empty 2> /dev/full'
+
+# Having no reference gives way to lost output.
+expect_exit 3 sh -c '"$PROGRAM" wide.drb --measure 0 --mask-above 0 > /dev/full'
+
+# Time going back exits with 5, unless output was lost too.
+simulate 2 2 > short.drb
+expect_exit 5 "$PROGRAM" short.drb short.drb
+head -n 2 err > warnings
+expect_count 'boards that went back' 2 warnings '^readout: board [01]: shared time went back: '
+expect_exit 3 sh -c '"$PROGRAM" short.drb short.drb > /dev/full'
+expect_exit 3 sh -c '"$PROGRAM" short.drb short.drb 2> /dev/full'
