@@ -194,7 +194,7 @@ test "the longest interval doesn't overflow" {
   expect timeline.place((1 << 47) - 1) == :at(last_time - 2)
 }
 
-test "each fault is listed, and drift is measured over measured intervals alone" {
+test "each fault is listed, and drift is taken over measured intervals alone" {
   timeline = timeline_of([
     (0, :marker(0)),
     (1002, :marker(1000)),
